@@ -1,0 +1,31 @@
+// A fact is something about an applicant that staff have defined, and that any form may ask about.
+import json { Json }
+
+const id_characters = ascii_set("abcdefghijklmnopqrstuvwxyz0123456789_-")
+
+pub type FactId = Text
+  where 1 <= it.size <= 40 and it.bytes.all(byte => id_characters.has(byte)),
+    "must be 1 to 40 lower-case letters, digits, hyphens or underscores"
+
+pub type Label = Text
+  where it.size <= 200 and not it.is_blank(), "must have some text, of at most 200 bytes"
+
+pub type FreshDays = Int where 1 <= it <= 36_500
+
+pub type Options = List<Label>
+  where 1 <= it.size <= 500 and Set.of(it).size == it.size, "must be 1 to 500 different options"
+
+// A number is 0 or more, such as years of experience. Each of a list of options, such as licenses,
+// is held or not, whatever the others are.
+pub type Kind = number | options(Options)
+
+pub data Fact is Json { label: Label, kind: Kind, fresh_days: FreshDays }
+
+// Forms and answers refer to a fact's kind and options, so those can only be added to.
+pub fn Fact.may_become(self, revised: Fact) -> Bool {
+  match (@kind, revised.kind) {
+    (:number, :number) => true
+    (:options(before), :options(after)) => before.all(option => after.has(option))
+    (:number, :options(_)) | (:options(_), :number) => false
+  }
+}

@@ -1,0 +1,57 @@
+// These tests run the real server on a simulated network, disk and clock.
+import server/scenarios { TestClient, anonymous, as_user, day, wait }
+
+with scenarios
+
+fn with_server(scene: fn()) {
+  scenarios.run(main, settings: ["STAFF_NAME=staff", "STAFF_PASSWORD=staff password"], scene)
+}
+
+fn sign_up(name: Str) -> TestClient {
+  as_user(name).with_login(anonymous().post("/join", "name={name}&password={name}+password", :form))
+}
+
+fn log_in(name: Str) -> TestClient {
+  as_user(name)
+    .with_login(anonymous().post("/login", "name={name}&password={name}+password", :form))
+}
+
+const experience = `{"label":"Years of experience","kind":"number","fresh_days":20}`
+const licenses = `{"label":"Licenses","kind":{"options":["car","truck","bus"]},"fresh_days":10}`
+
+test "only staff define facts" {
+  with_server(() => {
+    expect anonymous().put("/facts/experience", experience).status() == 401
+    expect sign_up("ann").put("/facts/experience", experience).status() == 403
+    expect log_in("staff").put("/facts/experience", experience).status() == 201
+  })
+}
+
+test "a fact can be revised, but can't change its kind or lose an option" {
+  with_server(() => {
+    staff = log_in("staff")
+    expect staff.put("/facts/licenses", licenses).status() == 201
+    expect staff.put("/facts/licenses", licenses.replace(`"bus"`, `"bus","tram"`)).status() == 200
+    expect staff.put("/facts/licenses", licenses).text_at("error") == "fact_narrowed"
+    expect staff.put("/facts/licenses", experience).status() == 409
+  })
+}
+
+test "a malformed fact is refused" {
+  with_server(() => {
+    staff = log_in("staff")
+    expect staff.put("/facts/Licenses", licenses).status() == 404
+    for (good, bad) in [("10", "0"), ("truck", "car"), ("Licenses", " "), ("options", "list")] {
+      expect staff.put("/facts/licenses", licenses.replace(good, bad)).status() == 400
+    }
+  })
+}
+
+test "an old session needs the password to delete the account" {
+  with_server(() => {
+    ann = sign_up("ann")
+    wait(day)
+    expect ann.delete("/me").status() == 403
+    expect ann.call("DELETE", "/me", `{"password":"ann password"}`).status() == 204
+  })
+}
