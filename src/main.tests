@@ -37,6 +37,20 @@ test "a fact can be revised, but can't change its kind or lose an option" {
   })
 }
 
+test "members read the facts a page at a time" {
+  with_server(() => {
+    (staff, ann) = (log_in("staff"), sign_up("ann"))
+    expect staff.put("/facts/licenses", licenses).status() == 201
+    expect staff.put("/facts/experience", experience).status() == 201
+    first = ann.get("/facts?limit=1")
+    expect first.json_at("items")
+      == `[{"id":"experience","label":"Years of experience","kind":"number","fresh_days":20}]`
+
+    second = ann.get("/facts?limit=1&from={first.text_at("next")}")
+    expect second.text_at("items.0.id") == "licenses" and second.json_at("next") == "null"
+  })
+}
+
 test "a malformed fact is refused" {
   with_server(() => {
     staff = log_in("staff")
