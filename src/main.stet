@@ -11,11 +11,13 @@ import server/members
 import server/saved_state
 import ./accounts
 import ./fact_routes
+import ./form_routes
 import ./state { database, staff_role }
 
 fn add_routes(edit router: http.Router<Text>) {
   accounts.add_routes(edit router)
   fact_routes.add_routes(edit router)
+  form_routes.add_routes(edit router)
   router.health("/healthz", () => true)
 }
 

@@ -1,5 +1,6 @@
 // These tests run the real server on a simulated network, disk and clock.
-import server/scenarios { TestClient, anonymous, as_user, day, wait }
+import json
+import server/scenarios { Reply, TestClient, anonymous, as_user, day, wait }
 
 with scenarios
 
@@ -57,6 +58,66 @@ test "a malformed fact is refused" {
     expect staff.put("/facts/Licenses", licenses).status() == 404
     for (good, bad) in [("10", "0"), ("truck", "car"), ("Licenses", " "), ("options", "list")] {
       expect staff.put("/facts/licenses", licenses.replace(good, bad)).status() == 400
+    }
+  })
+}
+
+fn define_facts() {
+  staff = log_in("staff")
+  expect staff.put("/facts/experience", experience).status() == 201
+  expect staff.put("/facts/licenses", licenses).status() == 201
+}
+
+fn with_facts(scene: fn()) {
+  with_server(() => {
+    define_facts()
+    scene()
+  })
+}
+
+fn years(ask: Str) -> Text { `{"fact":"experience","ask":` + ask + "}" }
+
+fn at_least(cut: Int) -> Text { years(json.object().put("at_least", cut).finish()) }
+
+fn checklist(options: List<Text>) -> Text {
+  `{"fact":"licenses","ask":{"checklist":` + json.encode(options) + "}}"
+}
+
+fn post_form(employer: TestClient, questions: [Text]) -> Reply {
+  title = json.quote("A job at {employer.name}")
+  employer.post("/forms", `{"title":` + title + `,"questions":[` + questions.join(",") + "]}")
+}
+
+// Returns the new form's path.
+fn new_form(employer: TestClient, questions: [Text]) -> Text {
+  "/forms/{post_form(employer, questions).text_at("id")}"
+}
+
+test "any member can read a form, but only its employer lists or deletes it" {
+  with_facts(() => {
+    (acme, ann) = (sign_up("acme"), sign_up("ann"))
+    form = new_form(acme, [at_least(5), checklist(["bus", "car"])])
+    shown = ann.get(form)
+    expect shown.text_at("employer") == "acme"
+    expect shown.text_at("questions.0.text") == "Years of experience: at least 5?"
+    expect shown.json_at("questions.1.choices") == `["bus","car"]`
+    expect acme.get("/forms").int_at("items.size") == 1
+    expect ann.get("/forms").int_at("items.size") == 0
+    expect ann.delete(form).status() == 403
+    expect acme.delete(form).status() == 204
+    expect ann.get(form).status() == 404
+  })
+}
+
+test "a form is refused unless it has questions that suit their facts" {
+  with_facts(() => {
+    acme = sign_up("acme")
+    expect post_form(acme, []).status() == 400
+    expect post_form(acme, List.filled(51, at_least(1))).status() == 400
+    unknown_fact = at_least(1).replace("experience", "age")
+    for question in [unknown_fact, checklist(["tram"]), years(`{"checklist":["car"]}`)] {
+      refusal = post_form(acme, [at_least(1), question])
+      expect refusal.status() == 422 and refusal.contains("question 1 ")
     }
   })
 }

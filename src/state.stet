@@ -2,24 +2,46 @@
 import server/saved_state { Tx }
 import server/store
 import ./fact { Fact }
+import ./form { Form }
+import ./question { Question }
 
 pub const staff_role = 1
 
-pub type State { pub facts: store.Table<Text, Fact> = store.Table() }
+pub data FormIndexes { employer: store.Index<Text> }
+
+pub FormIndexes is store.Indexes<Text, Form> {
+  fn add_keys(edit self, _id: Text, form: Form) { @employer.add(form.employer) }
+}
+
+pub type State {
+  pub facts: store.Table<Text, Fact> = store.Table(),
+  pub forms: store.Table<Text, Form, store.InMemory, FormIndexes> = store.Table(),
+}
+
 pub State is store.Tables
 
 pub const database = saved_state.Database<State>.new()
 
+pub fn State.can_ask(self, question: Question) -> Bool {
+  @facts.get(question.fact) is some(fact) and question.ask.suits(fact)
+}
+
+// Looks up a fact that a stored row names.
+pub fn State.fact_in_use(self, id: Str) -> Fact {
+  @facts.get(id) else panic("a fact is never removed")
+}
+
 // Deletes a removed member's rows. The library calls it as that member.
-pub fn State.remove_member(edit self, edit _tx: Tx, _member_id: Str) {
-  State { facts: _ } = self  // A new table won't compile until it's listed here.
+pub fn State.remove_member(edit self, edit tx: Tx, _member_id: Str) {
+  State { facts: _, forms: _ } = self  // A new table won't compile until it's listed here.
+  for id in @forms.all_with_key(it => it.employer, tx.user_id).keys() { @forms.remove(id) }
 }
 
 pub State is saved_state.Stored {
   keeps_members = true
 
   fn rules(before: State, after: State, edit tx: Tx) {
-    State { facts } = after  // A new table won't compile until it's listed here.
+    State { facts, forms } = after  // A new table won't compile until it's listed here.
 
     only_staff = facts.all_changes(before.facts, (_, _, _) => tx.role >= staff_role)
     tx.guard_rule("only staff define facts", only_staff)
@@ -30,5 +52,31 @@ pub State is saved_state.Stored {
     })
 
     tx.guard_rule("a fact keeps its kind and its options", facts_only_grow)
+
+    only_own_forms = forms.all_old_rows(before.forms, form => form.employer == tx.user_id)
+      and forms.all_new_values(before.forms, form => form.employer, id => id == tx.user_id)
+
+    tx.guard_rule("only its employer can add or remove a form", only_own_forms)
+
+    forms_are_fixed = forms.all_changes(
+      before.forms,
+      (_, old_form, new_form) => old_form is none or new_form is none,
+    )
+
+    tx.guard_rule("a form is never edited", forms_are_fixed)
+
+    questions_suit = forms.all_new_values(
+      before.forms,
+      form => form.questions,
+      questions => questions.all(question => after.can_ask(question)),
+    )
+
+    tx.guard_rule("a question suits its fact", questions_suit)
+
+    tx.guard_rule(
+      "an employer has at most 1,000 forms",
+      forms.count_by(it => it.employer, tx.user_id) <= 1_000,
+      message: "You have too many forms. Delete one first.",
+    )
   }
 }

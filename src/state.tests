@@ -5,9 +5,15 @@ fn licenses(take options: fact.Options) -> Fact {
   Fact { label: "Licenses", kind: :options(options), fresh_days: 30 }
 }
 
+fn form_by(employer: Str, option: fact.Label = "car") -> Form {
+  questions: List<Question> = [Question { fact: "licenses", ask: :checklist([option]) }]
+  Form { employer, employer_name: employer, title: "Driver", questions }
+}
+
 fn sample_state() -> State {
   var state = State {}
   state.facts.put("licenses", licenses(["car"]))
+  state.forms.put("driver", form_by("acme"))
   state
 }
 
@@ -30,4 +36,36 @@ test "a fact keeps its kind and its options" {
   expect is_allowed("admin", state => state.facts.put("licenses", licenses(["car", "bus"])))
   expect not is_allowed("admin", state => state.facts.put("licenses", licenses(["bus"])))
   expect not is_allowed("admin", state => state.facts.remove("licenses"))
+}
+
+test "only its employer can add or remove a form" {
+  expect is_allowed("acme", state => state.forms.put("other", form_by("acme")))
+  expect is_allowed("acme", state => state.forms.remove("driver"))
+  expect not is_allowed("ann", state => state.forms.put("other", form_by("acme")))
+  expect not is_allowed("ann", state => state.forms.remove("driver"))
+}
+
+test "a form is never edited" {
+  edited = Form { ..form_by("acme"), title: "Cook" }
+  expect not is_allowed("acme", state => state.forms.put("driver", edited))
+}
+
+test "a question suits its fact" {
+  expect not is_allowed("acme", state => state.forms.put("other", form_by("acme", "bus")))
+}
+
+test "an employer has at most 1,000 forms" {
+  count = each(1_000, 1_001)
+  allowed = is_allowed("acme", state => {
+    for i in 1..count { state.forms.put("{i}", form_by("acme")) }
+  })
+
+  expect allowed == (count == 1_000)
+}
+
+test "a removed employer's forms are deleted, and nobody else's are" {
+  var state = sample_state(), tx = saved_state.fake_tx("acme", Moment.epoch())
+  state.forms.put("other", form_by("bolt"))
+  state.remove_member(edit tx, "acme")
+  expect state.forms.all().keys() == ["other"]
 }
