@@ -1,0 +1,29 @@
+// What questions and answers mean, in the terms that the claims use. None of this runs, and it
+// shares no function with the code that it judges.
+import ./answer { Answer, Range, Subject }
+import ./question { Ask, Question }
+
+pub spec fn asks_about(question: Question, subject: Subject) -> Bool {
+  subject.fact == question.fact and match question.ask {
+    :at_least(_) | :under(_) | :bands(_) => subject.option is none
+    :checklist(options) => any option in options { subject.option == some(option) }
+  }
+}
+
+// Whether the answer tells the truth about `subject`, for an applicant whose value of it is
+// `value`.
+pub spec fn is_true_when(ask: Ask, answer: Answer, subject: Subject, value: Int) -> Bool {
+  match ask {
+    :at_least(cut) => if value >= cut { answer is :yes } else { answer is :no }
+    :under(cut) => if value < cut { answer is :yes } else { answer is :no }
+    :bands(cuts) => answer is :band(band)
+      and 0 <= band <= cuts.size
+      and every i in 0..cuts.size { (value >= cuts[i]) == (i < band) }
+    :checklist(_) => answer is :ticked(ticks)
+      and (value > 0) == any tick in ticks { subject.option == some(tick) }
+  }
+}
+
+pub spec fn is_within(value: Int, range: Range) -> Bool {
+  value >= range.at_least and if range.under is some(end) { value < end }
+}
