@@ -76,3 +76,16 @@ pub fn Statement.contradicts(self, other: Statement) -> Bool {
 }
 
 fn Range.is_below(self, other: Range) -> Bool { @under is some(end) and end <= other.at_least }
+
+pub fn Range.is_empty(self) -> Bool { @is_below(self) }
+
+pub fn Range.ends_before(self, other: Range) -> Bool {
+  end = @under else return false
+  other_end = other.under else return true
+  end < other_end
+}
+
+// Whether the range has values on both sides of the cut.
+pub fn Range.spans(self, cut: Int) -> Bool {
+  @at_least < cut and not (@under is some(end) and end <= cut)
+}

@@ -1,6 +1,6 @@
 // What questions and answers mean, in the terms that the claims use. None of this runs, and it
 // shares no function with the code that it judges.
-import ./answer { Answer, Range, Subject }
+import ./answer { Answer, Range, Statement, Subject }
 import ./question { Ask, Question }
 
 pub spec fn asks_about(question: Question, subject: Subject) -> Bool {
@@ -24,6 +24,33 @@ pub spec fn is_true_when(ask: Ask, answer: Answer, subject: Subject, value: Int)
   }
 }
 
+// Whether applicants with these two values would give the same answer.
+pub spec fn answers_alike(ask: Ask, one: Int, other: Int) -> Bool {
+  match ask {
+    :at_least(cut) | :under(cut) => (one >= cut) == (other >= cut)
+    :bands(cuts) => every cut in cuts { (one >= cut) == (other >= cut) }
+    :checklist(_) => (one > 0) == (other > 0)
+  }
+}
+
 pub spec fn is_within(value: Int, range: Range) -> Bool {
   value >= range.at_least and if range.under is some(end) { value < end }
+}
+
+// Whether every one of the statements could be true of an applicant with this value.
+pub spec fn is_possible(statements: [Statement], subject: Subject, value: Int) -> Bool {
+  every statement in statements {
+    if statement.subject == subject { is_within(value, statement.range) }
+  }
+}
+
+// Whether the statements leave no possibility in which the answer is untrue.
+pub spec fn is_forced(statements: [Statement], question: Question, answer: Answer) -> Bool {
+  every subject: Subject {
+    every value: Size {
+      if asks_about(question, subject) and is_possible(statements, subject, value) {
+        is_true_when(question.ask, answer, subject, value)
+      }
+    }
+  }
 }
