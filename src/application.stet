@@ -1,0 +1,87 @@
+// What an applicant confirmed for one form, and what the service remembers from it.
+import json { Json }
+import ./answer { Answer, Statement, Subject, accepts, implications }
+import ./meaning { asks_about, is_true_when, is_within }
+import ./question { Question }
+
+// `question` is a position on the form.
+pub data Confirmed is Json { question: Int, answer: Answer }
+pub data Remembered { question: Int, statement: Statement }
+
+// The employer is shown `answers`. Only the applicant is shown `remembered`, which is what those
+// imply. It still makes sense once the form has been deleted.
+pub data Application {
+  applicant_name: Text,
+  confirmed_at: Moment,
+  answers: List<Confirmed>,
+  remembered: List<Remembered>,
+}
+
+pub type Refusal =
+  | no_such_question(Int)
+  | answered_twice(Int)
+  | not_a_choice(Int)
+  | contradictory(Int, Int)
+
+// Questions may be left unanswered. The answers may contradict those on other forms, since people
+// change, but not each other.
+pub fn confirm(questions: [Question], answers: [Confirmed], name: Str, now: Moment) -> Application {
+  claim if succeeds { result.answers == answers and result.confirmed_at == now }
+  claim if succeeds { means_the_same(result.remembered, questions, answers) }
+
+  check_answers(questions, answers)
+  remembered = implied_by(questions, answers)
+  for at, later in remembered {
+    clash = remembered[..at].first_where(earlier => earlier.statement.contradicts(later.statement))
+    if clash is some(earlier) { fail Refusal.contradictory(earlier.question, later.question) }
+  }
+
+  Application { applicant_name: name, confirmed_at: now, answers, remembered }
+}
+
+fn check_answers(questions: [Question], answers: [Confirmed]) {
+  for at, confirmed in answers {
+    position = confirmed.question
+    question = questions.get(position) else fail Refusal.no_such_question(position)
+    if not accepts(question.ask, confirmed.answer) { fail Refusal.not_a_choice(position) }
+    if answers[..at].any(earlier => earlier.question == position) {
+      fail Refusal.answered_twice(position)
+    }
+  }
+}
+
+fn implied_by(questions: [Question], answers: [Confirmed]) -> List<Remembered> {
+  proved require every confirmed in answers {
+    questions.get(confirmed.question) is some(question) and accepts(question.ask, confirmed.answer)
+  }
+
+  claim means_the_same(result, questions, answers)
+
+  answers.flat_map(confirmed => {
+    implications(questions[confirmed.question], confirmed.answer)
+      .map(statement => Remembered { question: confirmed.question, statement })
+  })
+}
+
+// Whether what's remembered rules out just the values that the answers do.
+spec fn means_the_same(
+  remembered: [Remembered],
+  questions: [Question],
+  answers: [Confirmed],
+) -> Bool {
+  every subject: Subject {
+    every value: Size {
+      fits_memory = every each in remembered {
+        if each.statement.subject == subject { is_within(value, each.statement.range) }
+      }
+
+      fits_answers = every confirmed in answers {
+        if questions.get(confirmed.question) is some(question) and asks_about(question, subject) {
+          is_true_when(question.ask, confirmed.answer, subject, value)
+        }
+      }
+
+      fits_memory == fits_answers
+    }
+  }
+}
