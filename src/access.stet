@@ -3,8 +3,9 @@
 // Any member may read a form whose id they know, since that's how they apply.
 import error
 import server/http
-import server/private_rows { Reader }
+import server/private_rows { Private, Reader }
 import server/saved_state { Tx }
+import ./application { Application }
 import ./form { Form }
 import ./state { State }
 
@@ -31,9 +32,24 @@ pub fn writer_name(tx: Tx) -> Text {
 
 pub fn Viewer.id(self) -> Str { @reader.owner }
 
+// The key of the viewer's application to a form.
+pub fn Viewer.key(self, form_id: Str) -> (Text, Text) { (@id(), form_id) }
+
 // Fails unless the viewer is the form's employer.
 pub fn own_form(state: State, viewer: Viewer, form_id: Str) -> Form {
   form = error.found(state.forms.get(form_id))
   if form.employer != viewer.id() { fail error.forbidden("that's another employer's form") }
   form
+}
+
+// Returns none unless the viewer is the applicant.
+pub fn read_own(viewer: Viewer, stored: Private<Application>) -> Application? {
+  claim if result is not none { stored.owner == viewer.reader.owner }
+
+  stored.read(viewer.reader)
+}
+
+pub fn own_application(state: State, viewer: Viewer, form_id: Str) -> Application {
+  stored = error.found(state.applications.get(viewer.key(form_id)))
+  error.found(read_own(viewer, stored))
 }

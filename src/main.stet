@@ -8,16 +8,23 @@ import server/auth
 import server/config
 import server/http
 import server/members
+import server/private_rows
 import server/saved_state
+import ./access
 import ./accounts
+import ./application_routes
 import ./fact_routes
 import ./form_routes
 import ./state { database, staff_role }
+
+// A saved application can only be read through these, each of which claims who it reads for.
+claim never uses private_rows.read_as except [access.viewer_for, access.writer_for]
 
 fn add_routes(edit router: http.Router<Text>) {
   accounts.add_routes(edit router)
   fact_routes.add_routes(edit router)
   form_routes.add_routes(edit router)
+  application_routes.add_routes(edit router)
   router.health("/healthz", () => true)
 }
 
@@ -29,7 +36,7 @@ fn main() {
   system.private_file_modes()  // so that this machine's other users can't read what it saves
   host = settings.host("HOST") else "127.0.0.1"
   port = settings.port("PORT") else 8080
-  http_config = http.Config { max_body: 262_144, staff_role, logged_params: ["id"] }
+  http_config = http.Config { max_body: 262_144, staff_role, logged_params: ["id", "form"] }
 
   // Check the settings first, since opening the data may upgrade it, and that can't be undone.
   http_config.validate(host)

@@ -1,6 +1,7 @@
 // These tests run the real server on a simulated network, disk and clock.
 import json
-import server/scenarios { Reply, TestClient, anonymous, as_user, day, wait }
+import tasks
+import server/scenarios { Reply, TestClient, anonymous, as_user, day, kill, start, wait }
 
 with scenarios
 
@@ -88,15 +89,16 @@ fn post_form(employer: TestClient, questions: [Text]) -> Reply {
   employer.post("/forms", `{"title":` + title + `,"questions":[` + questions.join(",") + "]}")
 }
 
-// Returns the new form's path.
+// Returns the new form's id.
 fn new_form(employer: TestClient, questions: [Text]) -> Text {
-  "/forms/{post_form(employer, questions).text_at("id")}"
+  post_form(employer, questions).text_at("id")
 }
 
 test "any member can read a form, but only its employer lists or deletes it" {
   with_facts(() => {
     (acme, ann) = (sign_up("acme"), sign_up("ann"))
-    form = new_form(acme, [at_least(5), checklist(["bus", "car"])])
+    id = new_form(acme, [at_least(5), checklist(["bus", "car"])])
+    form = "/forms/{id}"
     shown = ann.get(form)
     expect shown.text_at("employer") == "acme"
     expect shown.text_at("questions.0.text") == "Years of experience: at least 5?"
@@ -119,6 +121,60 @@ test "a form is refused unless it has questions that suit their facts" {
       refusal = post_form(acme, [at_least(1), question])
       expect refusal.status() == 422 and refusal.contains("question 1 ")
     }
+  })
+}
+
+const yes = `"yes"`
+const no = `"no"`
+
+// Answers the form's first questions, in order. Each answer is JSON.
+fn apply(applicant: TestClient, form: Str, answers: [Str]) -> Reply {
+  confirmed = List.filled_by(answers.size, i => "\{\"question\":{i},\"answer\":{answers[i]}}")
+  applicant.put("/applications/{form}", `{"answers":[` + confirmed.join(",") + "]}")
+}
+
+test "an application survives a crash, is replaced whole, and can be withdrawn" {
+  with_facts(() => {
+    ann = sign_up("ann")
+    form = new_form(sign_up("acme"), [at_least(5), checklist(["bus", "car"])])
+    expect apply(ann, form, [yes, `{"ticked":["car"]}`]).status() == 201
+    kill()
+    start([])
+    expect ann.get("/applications").json_at("items.0.answers.1.answer") == `{"ticked":["car"]}`
+    expect apply(ann, form, [no]).status() == 200
+    expect ann.get("/applications/{form}").json_at("answers") == `[{"question":0,"answer":"no"}]`
+    expect ann.delete("/applications/{form}").status() == 204
+    expect ann.get("/applications/{form}").status() == 404
+    expect ann.delete("/applications/{form}").status() == 404
+  })
+}
+
+test "a refused application leaves the earlier one as it was" {
+  with_facts(() => {
+    ann = sign_up("ann")
+    form = new_form(sign_up("acme"), [at_least(5), at_least(3)])
+    saved = apply(ann, form, [no, yes])
+    expect apply(ann, form, [yes, no]).text_at("error") == "contradictory"
+    expect apply(ann, form, [`{"band":0}`]).text_at("error") == "bad_answer"
+    expect apply(ann, form, [no, no, no]).text_at("error") == "bad_answer"
+    expect apply(ann, "nowhere", [yes]).status() == 404
+    expect ann.get("/applications/{form}").body == saved.body
+  })
+}
+
+test "whatever fails, an acknowledged application is kept, and a retry doesn't add another" {
+  with_facts(() => {
+    (acme, ann) = (sign_up("acme"), sign_up("ann"))
+    forms = [new_form(acme, [at_least(5)]), new_form(acme, [at_least(3)])]
+    replies = simulate(() => tasks.map_index(2, i => apply(ann, forms[i], [yes])))
+    for i, reply in replies {
+      if reply.end is :status(201) {
+        expect ann.get("/applications/{forms[i]}").body == reply.body
+      }
+    }
+
+    for form in forms { expect apply(ann, form, [yes]).status() is 200 | 201 }
+    expect ann.get("/applications").int_at("items.size") == 2
   })
 }
 

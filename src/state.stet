@@ -1,6 +1,8 @@
 // The stored data, and the rules that every change to it has to pass.
+import server/private_rows { Private }
 import server/saved_state { Tx }
 import server/store
+import ./application { Application }
 import ./fact { Fact }
 import ./form { Form }
 import ./question { Question }
@@ -16,6 +18,9 @@ pub FormIndexes is store.Indexes<Text, Form> {
 pub type State {
   pub facts: store.Table<Text, Fact> = store.Table(),
   pub forms: store.Table<Text, Form, store.InMemory, FormIndexes> = store.Table(),
+
+  // By applicant and form. An application is the applicant's own record, so it outlasts its form.
+  pub applications: store.Table<(Text, Text), Private<Application>> = store.Table(),
 }
 
 pub State is store.Tables
@@ -33,7 +38,9 @@ pub fn State.fact_in_use(self, id: Str) -> Fact {
 
 // Deletes a removed member's rows. The library calls it as that member.
 pub fn State.remove_member(edit self, edit tx: Tx, _member_id: Str) {
-  State { facts: _, forms: _ } = self  // A new table won't compile until it's listed here.
+  // A new table won't compile until it's listed here.
+  State { facts: _, forms: _, applications: _ } = self
+  _ = @applications.remove_range(:under(tx.user_id))
   for id in @forms.all_with_key(it => it.employer, tx.user_id).keys() { @forms.remove(id) }
 }
 
@@ -41,7 +48,8 @@ pub State is saved_state.Stored {
   keeps_members = true
 
   fn rules(before: State, after: State, edit tx: Tx) {
-    State { facts, forms } = after  // A new table won't compile until it's listed here.
+    // A new table won't compile until it's listed here.
+    State { facts, forms, applications } = after
 
     only_staff = facts.all_changes(before.facts, (_, _, _) => tx.role >= staff_role)
     tx.guard_rule("only staff define facts", only_staff)
@@ -77,6 +85,20 @@ pub State is saved_state.Stored {
       "an employer has at most 1,000 forms",
       forms.count_by(it => it.employer, tx.user_id) <= 1_000,
       message: "You have too many forms. Delete one first.",
+    )
+
+    only_own_applications = applications.all_changes(
+      before.applications,
+      ((applicant, _), _, row) => applicant == tx.user_id
+        and (row is none or row?.owner == applicant),
+    )
+
+    tx.guard_rule("only its applicant can change an application", only_own_applications)
+
+    tx.guard_rule(
+      "an applicant has at most 1,000 applications",
+      applications.count_under(tx.user_id) <= 1_000,
+      message: "You have too many applications. Withdraw one first.",
     )
   }
 }

@@ -10,10 +10,20 @@ fn form_by(employer: Str, option: fact.Label = "car") -> Form {
   Form { employer, employer_name: employer, title: "Driver", questions }
 }
 
+fn application_by(name: Str) -> Private<Application> {
+  Private(name, Application {
+    applicant_name: name,
+    confirmed_at: Moment.epoch(),
+    answers: [],
+    remembered: [],
+  })
+}
+
 fn sample_state() -> State {
   var state = State {}
   state.facts.put("licenses", licenses(["car"]))
   state.forms.put("driver", form_by("acme"))
+  state.applications.put(("ann", "driver"), application_by("ann"))
   state
 }
 
@@ -68,4 +78,35 @@ test "a removed employer's forms are deleted, and nobody else's are" {
   state.forms.put("other", form_by("bolt"))
   state.remove_member(edit tx, "acme")
   expect state.forms.all().keys() == ["other"]
+}
+
+test "only its applicant can change an application" {
+  expect is_allowed("ann", state => state.applications.remove(("ann", "driver")))
+  expect is_allowed("bo", state => state.applications.put(("bo", "driver"), application_by("bo")))
+  expect not is_allowed(
+    each("acme", "admin"),
+    state => state.applications.remove(("ann", "driver")),
+  )
+  expect not is_allowed(
+    "bo",
+    state => state.applications.put(("bo", "driver"), application_by("ann")),
+  )
+}
+
+test "an applicant has at most 1,000 applications" {
+  count = each(1_000, 1_001)
+  allowed = is_allowed("ann", state => {
+    for i in 1..count {
+      state.applications.put(("ann", "{i}"), application_by("ann"))
+    }
+  })
+
+  expect allowed == (count == 1_000)
+}
+
+test "a removed applicant's applications are deleted, and nobody else's are" {
+  var state = sample_state(), tx = saved_state.fake_tx("ann", Moment.epoch())
+  state.applications.put(("bo", "driver"), application_by("bo"))
+  state.remove_member(edit tx, "ann")
+  expect state.applications.all().keys() == [("bo", "driver")]
 }

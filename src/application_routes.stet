@@ -1,0 +1,81 @@
+// Applicants confirm their answers to a form, and can read or withdraw them later.
+import error
+import json { Json }
+import server/http { Request, Response, SignedIn }
+import server/private_rows { Private }
+import server/verbs { Verbs }
+import ./access
+import ./application { Application, Confirmed, Refusal }
+import ./paging { Page, Wanted }
+import ./state { database }
+
+// A member has one application for each form, so the form's id names it.
+pub fn add_routes(edit router: http.Router<Text>) {
+  router.write("PUT /applications/:form", confirm)
+  router.read("GET /applications", list)
+  router.read("GET /applications/:form", show)
+  router.write("DELETE /applications/:form", withdraw)
+}
+
+data ApplicationView is Json { form: Text, confirmed_at: Moment, answers: List<Confirmed> }
+
+fn application_view(form: Str, sent: Application) -> ApplicationView {
+  ApplicationView { form, confirmed_at: sent.confirmed_at, answers: sent.answers }
+}
+
+data Confirmation is Json { answers: List<Confirmed> }
+
+fn confirm(caller: SignedIn<Text>, request: Request, form: Str, body: Confirmation) -> Response {
+  database.write(request, caller, (state, tx) => {
+    questions = error.found(state.forms.get(form)).questions
+    name = access.writer_name(tx)
+    sent = application.confirm(questions, body.answers, name, tx.now) catch refusal {
+      fail refusal_error(refusal)
+    }
+
+    key = access.writer_for(tx).key(form)
+    status: u16 = if state.applications.has(key) { 200 } else { 201 }
+    state.applications.put(key, Private(tx.user_id, sent))
+    http.json_of(status, application_view(form, sent))
+  })
+}
+
+fn refusal_error(refusal: Refusal) -> error.Error {
+  match refusal {
+    :no_such_question(at) => error.new(422, "the form has no question {at}", code: "bad_answer")
+    :answered_twice(at) => error.new(422, "question {at} is answered twice", code: "bad_answer")
+    :not_a_choice(at) => error.new(422, "question {at} has no such choice", code: "bad_answer")
+    :contradictory(one, other) => error.new(
+      422,
+      "the answers to questions {one} and {other} can't both be true",
+      code: "contradictory",
+    )
+  }
+}
+
+fn list(caller: SignedIn<Text>, request: Request, wanted: Wanted) -> Page<ApplicationView> {
+  database.read(request, state => {
+    viewer = access.viewer_for(caller)
+    rows = state.applications.all().under(viewer.id())
+    page = rows.page(wanted.from, wanted.limit, ((_, form), stored) => {
+      application_view(form, try access.read_own(viewer, stored))
+    })
+
+    Page { items: page.items, next: page.next }
+  })
+}
+
+fn show(caller: SignedIn<Text>, request: Request, form: Str) -> ApplicationView {
+  database.read(request, state => {
+    application_view(form, access.own_application(state, access.viewer_for(caller), form))
+  })
+}
+
+fn withdraw(caller: SignedIn<Text>, request: Request, form: Str) -> Response {
+  database.write(request, caller, (state, tx) => {
+    viewer = access.writer_for(tx)
+    _ = access.own_application(state, viewer, form)
+    state.applications.remove(viewer.key(form))
+    http.empty(204)
+  })
+}
