@@ -5,7 +5,7 @@ import error
 import server/http
 import server/private_rows { Private, Reader }
 import server/saved_state { Tx }
-import ./application { Application }
+import ./application { Application, Confirmed }
 import ./form { Form }
 import ./state { State }
 
@@ -52,4 +52,24 @@ pub fn read_own(viewer: Viewer, stored: Private<Application>) -> Application? {
 pub fn own_application(state: State, viewer: Viewer, form_id: Str) -> Application {
   stored = error.found(state.applications.get(viewer.key(form_id)))
   error.found(read_own(viewer, stored))
+}
+
+// The part of an application that its employer may see.
+pub data Received { applicant_name: Text, confirmed_at: Moment, answers: List<Confirmed> }
+
+// Returns none unless there's such an application, and the form is the viewer's.
+pub fn read_received(state: State, viewer: Viewer, applicant: Str, form_id: Str) -> Received? {
+  claim if result is some(received) {
+    state.forms.row(form_id)?.employer == some(viewer.reader.owner)
+      and state.applications.row((applicant, form_id)) is some(stored)
+      and stored.read(private_rows.read_as(applicant))?.answers == some(received.answers)
+  }
+
+  employer = try state.forms.read(form_id, form => copy form.employer)
+  if employer != viewer.id() { return none }
+  stored = try state.applications.get((applicant, form_id))
+  Application { applicant_name, confirmed_at, answers, .. } =
+    try stored.read(private_rows.read_as(applicant))
+
+  Received { applicant_name, confirmed_at, answers }
 }

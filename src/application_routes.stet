@@ -1,10 +1,11 @@
-// Applicants confirm their answers to a form, and can read or withdraw them later.
+// Applicants confirm their answers to a form, and can read or withdraw them later. The form's
+// employer reads them too.
 import error
 import json { Json }
 import server/http { Request, Response, SignedIn }
 import server/private_rows { Private }
 import server/verbs { Verbs }
-import ./access
+import ./access { Received }
 import ./application { Application, Confirmed, Refusal }
 import ./paging { Page, Wanted }
 import ./state { database }
@@ -15,6 +16,7 @@ pub fn add_routes(edit router: http.Router<Text>) {
   router.read("GET /applications", list)
   router.read("GET /applications/:form", show)
   router.write("DELETE /applications/:form", withdraw)
+  router.read("GET /forms/:form/applications", list_received)
 }
 
 data ApplicationView is Json { form: Text, confirmed_at: Moment, answers: List<Confirmed> }
@@ -77,5 +79,28 @@ fn withdraw(caller: SignedIn<Text>, request: Request, form: Str) -> Response {
     _ = access.own_application(state, viewer, form)
     state.applications.remove(viewer.key(form))
     http.empty(204)
+  })
+}
+
+data ReceivedView is Json { applicant: Text, confirmed_at: Moment, answers: List<Confirmed> }
+
+fn list_received(
+  caller: SignedIn<Text>,
+  request: Request,
+  form: Str,
+  wanted: Wanted,
+) -> Page<ReceivedView> {
+  database.read(request, state => {
+    viewer = access.viewer_for(caller)
+    _ = access.own_form(state, viewer, form)
+    rows = state.applications.all_with_key(it => it.form, form)
+    page = rows.page(wanted.from, wanted.limit, ((applicant, _), _) => {
+      Received { applicant_name, confirmed_at, answers } =
+        try access.read_received(state, viewer, applicant, form)
+
+      ReceivedView { applicant: applicant_name, confirmed_at, answers }
+    })
+
+    Page { items: page.items, next: page.next }
   })
 }

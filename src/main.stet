@@ -18,7 +18,11 @@ import ./form_routes
 import ./state { database, staff_role }
 
 // A saved application can only be read through these, each of which claims who it reads for.
-claim never uses private_rows.read_as except [access.viewer_for, access.writer_for]
+claim never uses private_rows.read_as except [
+  access.viewer_for,
+  access.writer_for,
+  access.read_received,
+]
 
 fn add_routes(edit router: http.Router<Text>) {
   accounts.add_routes(edit router)

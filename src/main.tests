@@ -1,7 +1,10 @@
 // These tests run the real server on a simulated network, disk and clock.
 import json
 import tasks
+import server/access_test { Customer }
+import server/request_search
 import server/scenarios { Reply, TestClient, anonymous, as_user, day, kill, start, wait }
+import server/two_worlds
 
 with scenarios
 
@@ -175,6 +178,88 @@ test "whatever fails, an acknowledged application is kept, and a retry doesn't a
 
     for form in forms { expect apply(ann, form, [yes]).status() is 200 | 201 }
     expect ann.get("/applications").int_at("items.size") == 2
+  })
+}
+
+test "an employer sees only the answers that were confirmed for their own form" {
+  with_facts(() => {
+    (acme, bolt, ann) = (sign_up("acme"), sign_up("bolt"), sign_up("ann"))
+    acme_form = new_form(acme, [at_least(5)])
+    bolt_form = new_form(bolt, [at_least(3), at_least(4)])
+    received = "/forms/{bolt_form}/applications"
+    expect apply(ann, acme_form, [yes]).status() == 201
+    expect bolt.get(received).json_at("items") == "[]"
+
+    // Ann's answer to Acme settles both of Bolt's questions, but she confirms only one.
+    at = apply(ann, bolt_form, [yes]).json_at("confirmed_at")
+    expect bolt.get(received).json_at("items")
+      == `[{"applicant":"ann","confirmed_at":` + at + `,"answers":[{"question":0,"answer":"yes"}]}]`
+
+    for other in [acme, ann, log_in("staff")] { expect other.get(received).status() == 403 }
+    expect ann.delete("/applications/{bolt_form}").status() == 204
+    expect bolt.get(received).json_at("items") == "[]"
+  })
+}
+
+test "an employer pages through their applicants, and loses one who deletes their account" {
+  with_facts(() => {
+    (acme, ann, bo) = (sign_up("acme"), sign_up("ann"), sign_up("bo"))
+    form = new_form(acme, [at_least(5)])
+    for applicant in [ann, bo] { expect apply(applicant, form, [yes]).status() == 201 }
+    first = acme.get("/forms/{form}/applications?limit=1")
+    second = acme.get("/forms/{form}/applications?limit=1&from={first.text_at("next")}")
+    expect [first, second].map(page => page.text_at("items.0.applicant")).sorted() == ["ann", "bo"]
+    expect ann.delete("/me").status() == 204
+    wait(1m)
+    expect acme.get("/forms/{form}/applications").int_at("items.size") == 1
+  })
+}
+
+// A member who has built a form and applied to it, so that every route has something to work on.
+fn set_up_customer(name: Str) -> Customer {
+  (member, spare, staff) = (sign_up(name), log_in(name), log_in("staff"))
+  questions = [
+    at_least(5),
+    years(`{"under":2}`),
+    years(`{"bands":[2,8]}`),
+    checklist(["car", "bus"]),
+  ]
+  form = new_form(member, questions)
+  expect apply(member, form, [yes, no, `{"band":1}`, `{"ticked":["car"]}`]).status() == 201
+  expect staff.put("/facts/experience", experience).status() == 200
+  expect staff.put("/facts/licenses", licenses).status() == 200
+  Customer {
+    people: [member],
+    staff: [staff],
+    staff_only: ["PUT /facts/:id"],
+    leavers: [(spare, spare.new_request("POST", "/logout", ""))],
+  }
+}
+
+test "each route keeps members apart" {
+  set_time_limit(5m)
+  access_test.run(with_facts, set_up_customer, [
+    :shared("GET /facts"),
+    // Whoever has a form's id may read it and apply.
+    :shared_input("GET /forms/:id", "id"),
+    :shared_input("PUT /applications/:form", "form"),
+  ])
+}
+
+test "no sequence of requests breaks a rule" (seed: request_search.Seed) {
+  request_search.run(with_facts, seed, set_up_customer)
+}
+
+test "an employer can't tell that their applicant has applied elsewhere" {
+  two_worlds.run(with_facts, worlds => {
+    (acme, bolt, ann) = (sign_up("acme"), sign_up("bolt"), sign_up("ann"))
+    (acme_form, bolt_form) = (new_form(acme, [at_least(5)]), new_form(bolt, [at_least(3)]))
+    _ = worlds.secretly(owner: ann, outsiders: [bolt, anonymous()], () => apply(ann, acme_form, [
+      yes,
+    ]))
+
+    // This contradicts her secret answer.
+    expect apply(ann, bolt_form, [no]).status() == 201
   })
 }
 

@@ -15,12 +15,21 @@ pub FormIndexes is store.Indexes<Text, Form> {
   fn add_keys(edit self, _id: Text, form: Form) { @employer.add(form.employer) }
 }
 
+pub data ApplicationIndexes { form: store.Index<Text> }
+
+pub ApplicationIndexes is store.Indexes<(Text, Text), Private<Application>> {
+  fn add_keys(edit self, key: (Text, Text), _row: Private<Application>) { @form.add(key.1) }
+}
+
 pub type State {
   pub facts: store.Table<Text, Fact> = store.Table(),
   pub forms: store.Table<Text, Form, store.InMemory, FormIndexes> = store.Table(),
 
   // By applicant and form. An application is the applicant's own record, so it outlasts its form.
-  pub applications: store.Table<(Text, Text), Private<Application>> = store.Table(),
+  pub applications: store.Table<(
+    Text,
+    Text,
+  ), Private<Application>, store.InMemory, ApplicationIndexes> = store.Table(),
 }
 
 pub State is store.Tables
