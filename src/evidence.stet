@@ -1,0 +1,52 @@
+// Which of an applicant's statements still count.
+import ./answer { Statement }
+import ./application { Application, Remembered }
+import ./fact { FreshDays }
+
+// A statement, and the answer that it came from.
+pub data Evidence { form: Text, question: Int, statement: Statement, expires_at: Moment }
+
+// An applicant's applications, each with its form's id.
+pub type History = List<(Text, Application)>
+
+// How long answers stay fresh, by the id of their fact.
+pub type Freshness = Map<Text, FreshDays>
+
+// Leaves out statements about facts that `freshness` doesn't list.
+pub fn unexpired(history: History, freshness: Freshness, now: Moment) -> List<Evidence> {
+  claim every found in result { is_unexpired(history, freshness, now, found.statement) }
+  claim every statement: Statement {
+    if is_unexpired(history, freshness, now, statement) {
+      any found in result { found.statement == statement }
+    }
+  }
+
+  history.flat_map(((form, sent)) => unexpired_in(form, sent, freshness, now))
+}
+
+pub fn unexpired_in(
+  form: Str,
+  sent: Application,
+  freshness: Freshness,
+  now: Moment,
+) -> List<Evidence> {
+  sent.remembered.filter_map(remembered => {
+    Remembered { question, statement } = remembered
+    lifetime = 24h * try freshness.get(statement.subject.fact)
+    if now - sent.confirmed_at >= lifetime { return none }
+    Evidence { form, question, statement, expires_at: sent.confirmed_at + lifetime }
+  })
+}
+
+// Whether the statement is remembered from an application that's younger than its fact allows.
+pub spec fn is_unexpired(
+  history: History,
+  freshness: Freshness,
+  now: Moment,
+  statement: Statement,
+) -> Bool {
+  freshness.get(statement.subject.fact) is some(days) and any entry in history {
+    now.micros() - entry.1.confirmed_at.micros() < days * 86_400_000_000
+      and any remembered in entry.1.remembered { remembered.statement == statement }
+  }
+}
