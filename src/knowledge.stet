@@ -1,6 +1,9 @@
 // What an applicant's statements add up to, and what that settles.
-import ./answer { Answer, Range, Statement, Subject, accepts, subjects }
-import ./meaning { answers_alike, asks_about, is_forced, is_possible, is_true_when, is_within }
+import ./answer { Answer, Range, Statement, Subject, accepts, implications, subjects }
+import ./meaning {
+  answers_alike, asks_about, exclude_each_other, is_consistent, is_forced, is_possible,
+  is_true_when, is_within,
+}
 import ./question { Ask, Cut, Question }
 
 // The positions of the two statements that bound a subject most tightly, from below and from above.
@@ -59,20 +62,12 @@ fn Knowledge.range_of(self, subject: Subject) -> Range {
 pub type Verdict = settled(Answer) | open | conflict(Bounds)
 
 pub fn Knowledge.verdict(self, question: Question) -> Verdict {
-  claim (result is :conflict(_)) == any subject: Subject {
-    asks_about(question, subject)
-      and every value: Size { not is_possible(@statements, subject, value) }
-  }
-
+  claim (result is :conflict(_)) == not is_consistent(@statements, question)
   claim if result is :conflict(pair) {
     pair.floor < @statements.size
       and pair.ceiling < @statements.size
       and asks_about(question, @statements[pair.floor].subject)
-      and @statements[pair.floor].subject == @statements[pair.ceiling].subject
-      and every value: Size {
-        not (is_within(value, @statements[pair.floor].range)
-          and is_within(value, @statements[pair.ceiling].range))
-      }
+      and exclude_each_other(@statements[pair.floor], @statements[pair.ceiling])
   }
 
   claim if result is :settled(answer) {
@@ -143,4 +138,16 @@ fn Knowledge.lowest_answer(self, question: Question) -> Answer {
     :checklist(options) =>
       :ticked(options.filter(option => @range_of(Subject { fact, option }).at_least > 0))
   }
+}
+
+// The positions of enough statements to settle the answer, which has to be the question's verdict.
+pub fn Knowledge.reasons(self, question: Question, answer: Answer) -> List<Size> {
+  var reasons = List<Size>()
+  for needed in implications(question, answer) {
+    bounds = @bounds.get(needed.subject) else panic("only statements can settle a question")
+    if needed.range.at_least > 0 { reasons.push_unique(bounds.floor) }
+    if needed.range.under is not none { reasons.push_unique(bounds.ceiling) }
+  }
+
+  reasons
 }

@@ -54,3 +54,18 @@ pub spec fn is_forced(statements: [Statement], question: Question, answer: Answe
     }
   }
 }
+
+// Whether the statements leave some possibility for each thing that the question asks about.
+pub spec fn is_consistent(statements: [Statement], question: Question) -> Bool {
+  every subject: Subject {
+    if asks_about(question, subject) {
+      any value: Size { is_possible(statements, subject, value) }
+    }
+  }
+}
+
+pub spec fn exclude_each_other(one: Statement, other: Statement) -> Bool {
+  one.subject == other.subject and every value: Size {
+    not (is_within(value, one.range) and is_within(value, other.range))
+  }
+}
