@@ -6,6 +6,7 @@ import server/http
 import server/private_rows { Private, Reader }
 import server/saved_state { Tx }
 import ./application { Application, Confirmed }
+import ./evidence { History }
 import ./form { Form }
 import ./state { State }
 
@@ -52,6 +53,17 @@ pub fn read_own(viewer: Viewer, stored: Private<Application>) -> Application? {
 pub fn own_application(state: State, viewer: Viewer, form_id: Str) -> Application {
   stored = error.found(state.applications.get(viewer.key(form_id)))
   error.found(read_own(viewer, stored))
+}
+
+// All of the viewer's own applications.
+pub fn history(state: State, viewer: Viewer) -> History {
+  var own: History = []
+  for row in state.applications.all().under(viewer.id()) {
+    sent = read_own(viewer, row.value()) else panic("an application's key names its owner")
+    own.push((row.key().1, sent))
+  }
+
+  own
 }
 
 // The part of an application that its employer may see.

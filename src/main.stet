@@ -15,6 +15,7 @@ import ./accounts
 import ./application_routes
 import ./fact_routes
 import ./form_routes
+import ./screening_routes
 import ./state { database, staff_role }
 
 // A saved application can only be read through these, each of which claims who it reads for.
@@ -29,6 +30,7 @@ fn add_routes(edit router: http.Router<Text>) {
   fact_routes.add_routes(edit router)
   form_routes.add_routes(edit router)
   application_routes.add_routes(edit router)
+  screening_routes.add_routes(edit router)
   router.health("/healthz", () => true)
 }
 

@@ -215,6 +215,98 @@ test "an employer pages through their applicants, and loses one who deletes thei
   })
 }
 
+fn screening_of(applicant: TestClient, form: Str) -> Reply {
+  applicant.get("/forms/{form}/screening")
+}
+
+// The suggested answer as JSON, "open" or "conflict", for a form that has one question.
+fn verdict(applicant: TestClient, form: Str) -> Text {
+  reply = screening_of(applicant, form)
+  match (reply.int_at("settled.size"), reply.int_at("open.size"), reply.int_at("conflicts.size")) {
+    (1, 0, 0) => reply.json_at("settled.0.answer")
+    (0, 1, 0) => "open"
+    (0, 0, 1) => "conflict"
+    else => panic("the question isn't listed exactly once")
+  }
+}
+
+test "a screening has suggestions with their reasons, remaining questions and contradictions" {
+  with_facts(() => {
+    (acme, bolt, ann) = (sign_up("acme"), sign_up("bolt"), sign_up("ann"))
+    first = new_form(acme, [at_least(5), checklist(["car", "bus"])])
+    second = new_form(acme, [checklist(["bus"])])
+    expect apply(ann, first, [yes, `{"ticked":["car"]}`]).status() == 201
+    expect apply(ann, second, [`{"ticked":["bus"]}`]).status() == 201
+
+    form =
+      new_form(bolt, [at_least(8), checklist(["bus", "truck"]), at_least(3), checklist(["car"])])
+    reply = screening_of(ann, form)
+    expect reply.int_at("open.size") == 1 and reply.int_at("open.0.question") == 0
+    expect reply.int_at("settled.size") == 2 and reply.int_at("settled.0.question") == 2
+    expect reply.text_at("settled.0.text") == "Years of experience: at least 3?"
+    expect reply.json_at("settled.0.answer") == yes
+    expect reply.text_at("settled.0.because.0.form") == first
+    expect reply.int_at("settled.0.because.0.at_least") == 5
+    expect reply.is_time_near("settled.0.because.0.expires_at", day * 20)
+    expect reply.json_at("settled.1.answer") == `{"ticked":["car"]}`
+    expect reply.int_at("conflicts.size") == 1 and reply.int_at("conflicts.0.question") == 1
+    expect reply.text_at("conflicts.0.between.0.option") == "bus"
+    for (i, source, held) in [(0, second, "true"), (1, first, "false")] {
+      expect reply.text_at("conflicts.0.between.{i}.form") == source
+      expect reply.json_at("conflicts.0.between.{i}.held") == held
+    }
+
+    // Ann's answers settle nothing for anyone else, and Bolt hasn't been sent the suggestions.
+    expect screening_of(bolt, form).int_at("open.size") == 4
+    expect bolt.get("/forms/{form}/applications").json_at("items") == "[]"
+  })
+}
+
+test "confirming a suggestion renews what it says, and not the answer behind it" {
+  with_facts(() => {
+    (acme, ann) = (sign_up("acme"), sign_up("ann"))
+    (five, three) = (new_form(acme, [at_least(5)]), new_form(acme, [at_least(3)]))
+    expect apply(ann, five, [yes]).status() == 201
+    wait(day * 2)
+    expect verdict(ann, three) == yes
+    expect apply(ann, three, [yes]).status() == 201
+
+    // Staff shorten how long answers stay fresh, and that applies to those already given.
+    shorter = experience.replace("20", "3")
+    expect log_in("staff").put("/facts/experience", shorter).status() == 200
+    wait(day - 1m)
+    expect verdict(ann, five) == yes
+    wait(2m)
+    expect verdict(ann, five) == "open" and verdict(ann, three) == yes
+
+    // The employer still has the answer that expired.
+    expect acme.get("/forms/{five}/applications").json_at("items.0.answers.0.answer") == yes
+  })
+}
+
+test "an answer outlasts its form and its employer, but not its withdrawal" {
+  with_facts(() => {
+    (acme, bolt, ann) = (sign_up("acme"), sign_up("bolt"), sign_up("ann"))
+    (five, three) = (new_form(acme, [at_least(5)]), new_form(bolt, [at_least(3)]))
+    expect apply(ann, five, [yes]).status() == 201
+    expect acme.delete("/me").status() == 204
+    wait(1m)
+    expect screening_of(ann, five).status() == 404 and verdict(ann, three) == yes
+    expect ann.delete("/applications/{five}").status() == 204
+    expect verdict(ann, three) == "open"
+  })
+}
+
+test "contradicting answers that are sent at once are both kept, and shown as a conflict" {
+  with_facts(() => {
+    (acme, ann) = (sign_up("acme"), sign_up("ann"))
+    (forms, answers) = ([new_form(acme, [at_least(5)]), new_form(acme, [at_least(3)])], [yes, no])
+    statuses =
+      simulate(only: [], () => tasks.map_index(2, i => apply(ann, forms[i], [answers[i]]).status()))
+    expect statuses == [201, 201] and verdict(ann, forms[0]) == "conflict"
+  })
+}
+
 // A member who has built a form and applied to it, so that every route has something to work on.
 fn set_up_customer(name: Str) -> Customer {
   (member, spare, staff) = (sign_up(name), log_in(name), log_in("staff"))
@@ -242,6 +334,7 @@ test "each route keeps members apart" {
     :shared("GET /facts"),
     // Whoever has a form's id may read it and apply.
     :shared_input("GET /forms/:id", "id"),
+    :shared_input("GET /forms/:form/screening", "form"),
     :shared_input("PUT /applications/:form", "form"),
   ])
 }

@@ -3,6 +3,7 @@ import server/private_rows { Private }
 import server/saved_state { Tx }
 import server/store
 import ./application { Application }
+import ./evidence { Freshness }
 import ./fact { Fact }
 import ./form { Form }
 import ./question { Question }
@@ -43,6 +44,10 @@ pub fn State.can_ask(self, question: Question) -> Bool {
 // Looks up a fact that a stored row names.
 pub fn State.fact_in_use(self, id: Str) -> Fact {
   @facts.get(id) else panic("a fact is never removed")
+}
+
+pub fn State.freshness_of(self, fact_ids: [Text]) -> Freshness {
+  Map.of(fact_ids, id => (id, @fact_in_use(id).fresh_days))
 }
 
 // Deletes a removed member's rows. The library calls it as that member.
