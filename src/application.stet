@@ -1,7 +1,7 @@
 // What an applicant confirmed for one form, and what the service remembers from it.
 import json { Json }
 import ./answer { Answer, Statement, Subject, accepts, implications }
-import ./meaning { asks_about, is_true_when, is_within }
+import ./meaning { asks_about, exclude_each_other, is_true_when, is_within }
 import ./question { Question }
 
 // `question` is a position on the form.
@@ -9,7 +9,7 @@ pub data Confirmed is Json { question: Int, answer: Answer }
 pub data Remembered { question: Int, statement: Statement }
 
 // The employer is shown `answers`. Only the applicant is shown `remembered`, which is what those
-// imply. It still makes sense once the form has been deleted.
+// imply, less what has been forgotten. It still makes sense once the form has been deleted.
 pub data Application {
   applicant_name: Text,
   confirmed_at: Moment,
@@ -61,6 +61,23 @@ fn implied_by(questions: [Question], answers: [Confirmed]) -> List<Remembered> {
     implications(questions[confirmed.question], confirmed.answer)
       .map(statement => Remembered { question: confirmed.question, statement })
   })
+}
+
+// Stops suggesting from one answer. The employer still has it.
+pub fn Application.forget(edit self, question: Int) {
+  claim @answers == old @answers and @confirmed_at == old @confirmed_at
+
+  @remembered.retain(each => each.question != question)
+}
+
+// Of a checklist's answer, this forgets only the options that are contradicted.
+pub fn Application.forget_contradictions(edit self, kept: [Statement]) {
+  claim @answers == old @answers and @confirmed_at == old @confirmed_at
+  claim every each in old @remembered {
+    @remembered.has(each) or any statement in kept { exclude_each_other(statement, each.statement) }
+  }
+
+  @remembered.retain(each => not kept.any(statement => statement.contradicts(each.statement)))
 }
 
 // Whether what's remembered rules out just the values that the answers do.

@@ -307,6 +307,76 @@ test "contradicting answers that are sent at once are both kept, and shown as a 
   })
 }
 
+test "forgetting an answer stops its suggestions, and the employer keeps it" {
+  with_facts(() => {
+    (acme, ann) = (sign_up("acme"), sign_up("ann"))
+    first = new_form(acme, [at_least(5), checklist(["car"])])
+    three = new_form(acme, [at_least(3)])
+    expect apply(ann, first, [yes, `{"ticked":[]}`]).status() == 201
+    received = acme.get("/forms/{first}/applications").body
+    remembered = "/applications/{first}/remembered"
+    expect ann.get(remembered).int_at("remembered.size") == 2
+    expect ann.delete("{remembered}/2").status() == 404
+    expect ann.delete("{remembered}/0").status() == 204
+    expect verdict(ann, three) == "open"
+    expect ann.get(remembered).text_at("remembered.0.option") == "car"
+    expect acme.get("/forms/{first}/applications").body == received
+  })
+}
+
+fn keep(applicant: TestClient, form: Str) -> Int {
+  applicant.post("/applications/{form}/remembered/0/keep", "").status()
+}
+
+test "keeping an answer forgets all that contradict it, and no others" {
+  with_facts(() => {
+    (acme, ann) = (sign_up("acme"), sign_up("ann"))
+    forms = [2, 3, 5, 9].map(cut => new_form(acme, [at_least(cut)]))
+    for i, answer in [no, no, yes, no] { expect apply(ann, forms[i], [answer]).status() == 201 }
+    received = acme.get("/forms/{forms[0]}/applications").body
+    expect forms.all(form => verdict(ann, form) == "conflict")
+    expect keep(ann, forms[2]) == 204
+    expect forms.map(form => verdict(ann, form)) == [yes, yes, yes, no]
+    expect acme.get("/forms/{forms[0]}/applications").body == received
+  })
+}
+
+test "keeping a checklist's answer forgets only the options that contradict it" {
+  with_facts(() => {
+    (acme, ann) = (sign_up("acme"), sign_up("ann"))
+    (both, bus) =
+      (new_form(acme, [checklist(["car", "bus"])]), new_form(acme, [checklist(["bus"])]))
+    expect apply(ann, both, [`{"ticked":["car"]}`]).status() == 201
+    expect apply(ann, bus, [`{"ticked":["bus"]}`]).status() == 201
+    expect keep(ann, bus) == 204
+    expect verdict(ann, both) == `{"ticked":["car","bus"]}`
+  })
+}
+
+test "a conflict ends when one side expires, and that side can't then be kept" {
+  with_facts(() => {
+    (acme, ann) = (sign_up("acme"), sign_up("ann"))
+    (three, five) = (new_form(acme, [at_least(3)]), new_form(acme, [at_least(5)]))
+    expect apply(ann, three, [no]).status() == 201
+    wait(day * 19)
+    expect apply(ann, five, [yes]).status() == 201
+    expect verdict(ann, three) == "conflict"
+    wait(day)
+    expect keep(ann, three) == 404 and verdict(ann, three) == yes
+  })
+}
+
+test "when both sides of a conflict are kept at once, just one of them stays" {
+  with_facts(() => {
+    (acme, ann) = (sign_up("acme"), sign_up("ann"))
+    (forms, answers) = ([new_form(acme, [at_least(5)]), new_form(acme, [at_least(5)])], [yes, no])
+    for i, form in forms { expect apply(ann, form, [answers[i]]).status() == 201 }
+    statuses = simulate(only: [], () => tasks.map_index(2, i => keep(ann, forms[i])))
+    expect statuses.sorted() == [204, 404]
+    expect verdict(ann, forms[0]) == if statuses[0] == 204 { yes } else { no }
+  })
+}
+
 // A member who has built a form and applied to it, so that every route has something to work on.
 fn set_up_customer(name: Str) -> Customer {
   (member, spare, staff) = (sign_up(name), log_in(name), log_in("staff"))

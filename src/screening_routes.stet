@@ -1,18 +1,23 @@
-// Shows an applicant what their earlier answers imply.
+// Shows an applicant what their earlier answers imply, and lets them resolve contradictions.
 import error
 import format
 import json { Json }
-import server/http { Request, SignedIn }
+import server/http { Request, Response, SignedIn }
+import server/private_rows { Private }
 import server/verbs { Verbs }
 import ./access
 import ./answer { Answer, Statement }
-import ./evidence { Evidence }
+import ./application { Application }
+import ./evidence { Evidence, unexpired_in }
 import ./form_routes { QuestionView, question_view }
 import ./screening
-import ./state { database }
+import ./state { database, State }
 
 pub fn add_routes(edit router: http.Router<Text>) {
   router.read("GET /forms/:form/screening", screen)
+  router.read("GET /applications/:form/remembered", show_remembered)
+  router.write("DELETE /applications/:form/remembered/:question", forget)
+  router.write("POST /applications/:form/remembered/:question/keep", keep)
 }
 
 // A statement about a number has `at_least`, `under` or both. One about an option has `held`.
@@ -71,5 +76,52 @@ fn screen(caller: SignedIn<Text>, request: Request, form: Str) -> ScreeningView 
         between: item.between.map(evidence_view),
       }),
     }
+  })
+}
+
+fn still_counted(state: State, form: Str, sent: Application, now: Moment) -> List<Evidence> {
+  freshness = state.freshness_of(sent.remembered.map(each => each.statement.subject.fact))
+  unexpired_in(form, sent, freshness, now)
+}
+
+data RememberedView is Json { remembered: List<EvidenceView> }
+
+fn show_remembered(caller: SignedIn<Text>, request: Request, form: Str) -> RememberedView {
+  now = Clock.now()
+  database.read(request, state => {
+    sent = access.own_application(state, access.viewer_for(caller), form)
+    RememberedView { remembered: still_counted(state, form, sent, now).map(evidence_view) }
+  })
+}
+
+fn forget(caller: SignedIn<Text>, request: Request, form: Str, question: Int) -> Response {
+  database.write(request, caller, (state, tx) => {
+    viewer = access.writer_for(tx)
+    var sent = access.own_application(state, viewer, form)
+    if not sent.answers.any(each => each.question == question) { fail error.not_found() }
+    sent.forget(question)
+    state.applications.put(viewer.key(form), Private(tx.user_id, sent))
+    http.empty(204)
+  })
+}
+
+// The applicant says that this answer is the right one, so whatever contradicts it is forgotten.
+fn keep(caller: SignedIn<Text>, request: Request, form: Str, question: Int) -> Response {
+  database.write(request, caller, (state, tx) => {
+    viewer = access.writer_for(tx)
+    kept = still_counted(state, form, access.own_application(state, viewer, form), tx.now)
+      .filter(evidence => evidence.question == question)
+      .map(evidence => evidence.statement)
+
+    if kept.is_empty() { fail error.not_found() }
+    for (other_form, other) in access.history(state, viewer) {
+      var revised = copy other
+      revised.forget_contradictions(kept)
+      if revised != other {
+        state.applications.put(viewer.key(other_form), Private(tx.user_id, revised))
+      }
+    }
+
+    http.empty(204)
   })
 }
