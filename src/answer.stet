@@ -1,10 +1,10 @@
 // Answers, and what they imply. Every kind of answer comes down to the same thing: that a number
 // is in some range.
-import ./fact { Label }
+import ./fact { OptionName }
 import ./meaning { asks_about, is_true_when, is_within }
 import ./question { Ask, Question }
 
-pub type Ticks = List<Label> where Set.of(it).size == it.size, "can't repeat an option"
+pub type Ticks = List<OptionName> where Set.of(it).size == it.size, "can't repeat an option"
 
 // Bands count from 0. An option that isn't ticked is one that the applicant doesn't have.
 pub type Answer = yes | no | band(Int) | ticked(Ticks)

@@ -1,12 +1,15 @@
 // What an applicant confirmed for one form, and what the service remembers from it.
 import json { Json }
 import ./answer { Answer, Statement, Subject, accepts, implications }
+import ./knowledge { Knowledge }
 import ./meaning { asks_about, exclude_each_other, is_true_when, is_within }
 import ./question { Question }
 
 // `question` is a position on the form.
 pub data Confirmed is Json { question: Int, answer: Answer }
-pub data Remembered { question: Int, statement: Statement }
+
+// The statement is shared and not copied, since a screening may go through a quarter of a million.
+pub data Remembered { question: Int, statement: Frozen<Statement> }
 
 // The employer is shown `answers`. Only the applicant is shown `remembered`, which is what those
 // imply, less what has been forgotten. It still makes sense once the form has been deleted.
@@ -58,8 +61,10 @@ fn implied_by(questions: [Question], answers: [Confirmed]) -> List<Remembered> {
   claim means_the_same(result, questions, answers)
 
   answers.flat_map(confirmed => {
-    implications(questions[confirmed.question], confirmed.answer)
-      .map(statement => Remembered { question: confirmed.question, statement })
+    implications(questions[confirmed.question], confirmed.answer).map(statement => Remembered {
+      question: confirmed.question,
+      statement: Frozen.of(statement),
+    })
   })
 }
 
@@ -71,13 +76,14 @@ pub fn Application.forget(edit self, question: Int) {
 }
 
 // Of a checklist's answer, this forgets only the options that are contradicted.
-pub fn Application.forget_contradictions(edit self, kept: [Statement]) {
+pub fn Application.forget_contradictions(edit self, kept: Knowledge) {
   claim @answers == old @answers and @confirmed_at == old @confirmed_at
   claim every each in old @remembered {
-    @remembered.has(each) or any statement in kept { exclude_each_other(statement, each.statement) }
+    @remembered.has(each)
+      or any statement in kept.statements { exclude_each_other(statement, each.statement) }
   }
 
-  @remembered.retain(each => not kept.any(statement => statement.contradicts(each.statement)))
+  @remembered.retain(each => not kept.contradicts(each.statement))
 }
 
 // Whether what's remembered rules out just the values that the answers do.

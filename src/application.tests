@@ -16,7 +16,8 @@ test "only what was answered is remembered" {
     range: Range { at_least: 2, under: 5 },
   }
 
-  expect confirming([(1, :band(1))]).remembered == [Remembered { question: 1, statement }]
+  expect confirming([(1, :band(1))]).remembered
+    == [Remembered { question: 1, statement: Frozen.of(statement) }]
   expect confirming([]).remembered.is_empty()
 }
 

@@ -4,7 +4,7 @@ import ./application { Application, Remembered }
 import ./fact { FreshDays }
 
 // A statement, and the answer that it came from.
-pub data Evidence { form: Text, question: Int, statement: Statement, expires_at: Moment }
+pub data Evidence { form: Text, question: Int, statement: Frozen<Statement>, expires_at: Moment }
 
 // An applicant's applications, each with its form's id.
 pub type History = List<(Text, Application)>

@@ -10,9 +10,14 @@ pub type FactId = Text
 pub type Label = Text
   where it.size <= 200 and not it.is_blank(), "must have some text, of at most 200 bytes"
 
+// Applications store the options that they name. At this length, even a change to all of one
+// applicant's applications fits in what the store can write at once.
+pub type OptionName = Text
+  where it.size <= 80 and not it.is_blank(), "must have some text, of at most 80 bytes"
+
 pub type FreshDays = Int where 1 <= it <= 36_500
 
-pub type Options = List<Label>
+pub type Options = List<OptionName>
   where 1 <= it.size <= 500 and Set.of(it).size == it.size, "must be 1 to 500 different options"
 
 // A number is 0 or more, such as years of experience. Each of a list of options, such as licenses,

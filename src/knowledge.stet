@@ -10,11 +10,18 @@ import ./question { Ask, Cut, Question }
 // One statement may be both.
 pub data Bounds { floor: Size, ceiling: Size }
 
-pub type Knowledge { pub readonly statements: List<Statement>, bounds: Map<Subject, Bounds> }
+pub type Knowledge {
+  pub readonly statements: List<Frozen<Statement>>,
+  bounds: Map<Subject, Bounds>,
+}
   claim has_bounds_of(@bounds, @statements, @statements.size)
 
 // Whether `bounds` is right for the first `count` statements.
-spec fn has_bounds_of(bounds: Map<Subject, Bounds>, statements: [Statement], count: Int) -> Bool {
+spec fn has_bounds_of(
+  bounds: Map<Subject, Bounds>,
+  statements: [Frozen<Statement>],
+  count: Int,
+) -> Bool {
   0 <= count <= statements.size
     and every subject, found in bounds {
       found.floor < count
@@ -31,7 +38,7 @@ spec fn has_bounds_of(bounds: Map<Subject, Bounds>, statements: [Statement], cou
     }
 }
 
-pub fn Knowledge.new(take statements: List<Statement>) -> Knowledge {
+pub fn Knowledge.new(take statements: List<Frozen<Statement>>) -> Knowledge {
   claim result.statements == statements
 
   var bounds = Map<Subject, Bounds>()
@@ -150,4 +157,13 @@ pub fn Knowledge.reasons(self, question: Question, answer: Answer) -> List<Size>
   }
 
   reasons
+}
+
+pub fn Knowledge.contradicts(self, other: Statement) -> Bool {
+  claim if result {
+    any statement in @statements { exclude_each_other(statement, other) }
+  }
+
+  Bounds { floor, ceiling } = @bounds.get(other.subject) else return false
+  @statements[floor].contradicts(other) or @statements[ceiling].contradicts(other)
 }

@@ -7,7 +7,11 @@ fn checklist(take options: question.Checklist) -> Question {
 }
 
 fn knowing(answers: [(Question, Answer)]) -> Knowledge {
-  Knowledge(answers.flat_map(((asked, given)) => implications(asked, given)))
+  Knowledge(
+    answers
+      .flat_map(((asked, given)) => implications(asked, given))
+      .map(statement => Frozen.of(statement))
+  )
 }
 
 test "at least five years settles at least three, but not at least six" {

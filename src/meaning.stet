@@ -38,14 +38,14 @@ pub spec fn is_within(value: Int, range: Range) -> Bool {
 }
 
 // Whether every one of the statements could be true of an applicant with this value.
-pub spec fn is_possible(statements: [Statement], subject: Subject, value: Int) -> Bool {
+pub spec fn is_possible(statements: [Frozen<Statement>], subject: Subject, value: Int) -> Bool {
   every statement in statements {
     if statement.subject == subject { is_within(value, statement.range) }
   }
 }
 
 // Whether the statements leave no possibility in which the answer is untrue.
-pub spec fn is_forced(statements: [Statement], question: Question, answer: Answer) -> Bool {
+pub spec fn is_forced(statements: [Frozen<Statement>], question: Question, answer: Answer) -> Bool {
   every subject: Subject {
     every value: Size {
       if asks_about(question, subject) and is_possible(statements, subject, value) {
@@ -56,7 +56,7 @@ pub spec fn is_forced(statements: [Statement], question: Question, answer: Answe
 }
 
 // Whether the statements leave some possibility for each thing that the question asks about.
-pub spec fn is_consistent(statements: [Statement], question: Question) -> Bool {
+pub spec fn is_consistent(statements: [Frozen<Statement>], question: Question) -> Bool {
   every subject: Subject {
     if asks_about(question, subject) {
       any value: Size { is_possible(statements, subject, value) }

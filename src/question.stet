@@ -1,6 +1,6 @@
 // The questions that an employer can ask about a fact.
 import json { Json }
-import ./fact { Fact, FactId, Label }
+import ./fact { Fact, FactId, OptionName }
 
 // A cut divides the numbers under it from those that are at least it. There's no "at most", since
 // "no" to "at most 3 years" would read as "at least 4", which is wrong for someone with 3.5.
@@ -11,7 +11,7 @@ pub type Cuts = List<Cut>
     every earlier in 0..later { it[earlier] < it[later] }
   }, "must be 1 to 20 rising numbers"
 
-pub type Checklist = List<Label>
+pub type Checklist = List<OptionName>
   where 1 <= it.size <= 50 and Set.of(it).size == it.size, "must be 1 to 50 different options"
 
 // `bands([2, 5])` offers three bands: under 2, from 2 to under 5, and at least 5.

@@ -63,7 +63,7 @@ spec fn Screening.lists_each_once(self, count: Int) -> Bool {
 }
 
 // Whether each question that's listed is in the list where it belongs.
-spec fn Screening.is_right(self, questions: [Question], said: [Statement]) -> Bool {
+spec fn Screening.is_right(self, questions: [Question], said: [Frozen<Statement>]) -> Bool {
   are_suggestions_forced = every item in @settled {
     questions.get(item.question) is some(question)
       and is_consistent(said, question)

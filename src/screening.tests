@@ -36,7 +36,7 @@ fn Shape.question(self) -> Question {
     :at_least(cut) => :at_least(cut)
     :under(cut) => :under(cut)
     :bands(bits) => :bands([1, 2, 4].filter(cut => bits & cut != 0).map(cut => question.Cut(cut)))
-    :checklist(bits) => :checklist(licenses_in(bits).map(license => fact.Label(license)))
+    :checklist(bits) => :checklist(licenses_in(bits).map(license => fact.OptionName(license)))
   }
 
   Question { fact: if ask is :checklist(_) { "licenses" } else { "years" }, ask }

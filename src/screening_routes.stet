@@ -10,6 +10,7 @@ import ./answer { Answer, Statement }
 import ./application { Application }
 import ./evidence { Evidence, unexpired_in }
 import ./form_routes { QuestionView, question_view }
+import ./knowledge { Knowledge }
 import ./screening
 import ./state { database, State }
 
@@ -17,7 +18,11 @@ pub fn add_routes(edit router: http.Router<Text>) {
   router.read("GET /forms/:form/screening", screen)
   router.read("GET /applications/:form/remembered", show_remembered)
   router.write("DELETE /applications/:form/remembered/:question", forget)
-  router.write("POST /applications/:form/remembered/:question/keep", keep)
+
+  // This may rewrite every one of the caller's applications.
+  router.with(http.Options { cpu: 2s }, group => {
+    group.write("POST /applications/:form/remembered/:question/keep", keep)
+  })
 }
 
 // A statement about a number has `at_least`, `under` or both. One about an option has `held`.
@@ -109,16 +114,18 @@ fn forget(caller: SignedIn<Text>, request: Request, form: Str, question: Int) ->
 fn keep(caller: SignedIn<Text>, request: Request, form: Str, question: Int) -> Response {
   database.write(request, caller, (state, tx) => {
     viewer = access.writer_for(tx)
-    kept = still_counted(state, form, access.own_application(state, viewer, form), tx.now)
+    statements = still_counted(state, form, access.own_application(state, viewer, form), tx.now)
       .filter(evidence => evidence.question == question)
       .map(evidence => evidence.statement)
 
-    if kept.is_empty() { fail error.not_found() }
-    for (other_form, other) in access.history(state, viewer) {
-      var revised = copy other
-      revised.forget_contradictions(kept)
-      if revised != other {
-        state.applications.put(viewer.key(other_form), Private(tx.user_id, revised))
+    if statements.is_empty() { fail error.not_found() }
+    kept = Knowledge(statements)
+    for key in state.applications.all().under(viewer.id()).keys() {
+      var other = access.own_application(state, viewer, key.1)
+      count_before = other.remembered.size
+      other.forget_contradictions(kept)
+      if other.remembered.size < count_before {
+        state.applications.put(key, Private(tx.user_id, other))
       }
     }
 

@@ -5,7 +5,7 @@ fn licenses(take options: fact.Options) -> Fact {
   Fact { label: "Licenses", kind: :options(options), fresh_days: 30 }
 }
 
-fn form_by(employer: Str, option: fact.Label = "car") -> Form {
+fn form_by(employer: Str, option: fact.OptionName = "car") -> Form {
   questions: List<Question> = [Question { fact: "licenses", ask: :checklist([option]) }]
   Form { employer, employer_name: employer, title: "Driver", questions }
 }
