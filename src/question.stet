@@ -26,6 +26,10 @@ pub fn Ask.suits(self, fact: Fact) -> Bool {
   }
 }
 
+pub proof fn revising_a_fact_breaks_no_form(ask: Ask, fact: Fact, revised: Fact) {
+  claim if ask.suits(fact) and fact.may_become(revised) { ask.suits(revised) }
+}
+
 // Employers can't word a question themselves. If they could, one might ask about something other
 // than the fact, and its answer would settle other employers' questions wrongly.
 pub fn Ask.wording(self, fact: Fact) -> Text {

@@ -120,12 +120,12 @@ fn keep(caller: SignedIn<Text>, request: Request, form: Str, question: Int) -> R
 
     if statements.is_empty() { fail error.not_found() }
     kept = Knowledge(statements)
-    for key in state.applications.all().under(viewer.id()).keys() {
-      var other = access.own_application(state, viewer, key.1)
+    for (_, other_form) in state.applications.all().under(viewer.id()).keys() {
+      var other = access.own_application(state, viewer, other_form)
       count_before = other.remembered.size
       other.forget_contradictions(kept)
       if other.remembered.size < count_before {
-        state.applications.put(key, Private(tx.user_id, other))
+        state.applications.put(viewer.key(other_form), Private(tx.user_id, other))
       }
     }
 

@@ -66,26 +66,31 @@ pub State is saved_state.Stored {
     State { facts, forms, applications } = after
 
     only_staff = facts.all_changes(before.facts, (_, _, _) => tx.role >= staff_role)
-    tx.guard_rule("only staff define facts", only_staff)
+    kept_only_staff = tx.keeps_rule("only staff define facts", only_staff)
+    proved require kept_only_staff
 
     facts_only_grow = facts.all_changes(before.facts, (_, old_fact, new_fact) => {
       earlier = old_fact else return true
       new_fact is some(revised) and earlier.may_become(revised)
     })
 
-    tx.guard_rule("a fact keeps its kind and its options", facts_only_grow)
+    kept_facts_only_grow = tx.keeps_rule("a fact keeps its kind and its options", facts_only_grow)
+    proved require kept_facts_only_grow
 
     only_own_forms = forms.all_old_rows(before.forms, form => form.employer == tx.user_id)
       and forms.all_new_values(before.forms, form => form.employer, id => id == tx.user_id)
 
-    tx.guard_rule("only its employer can add or remove a form", only_own_forms)
+    kept_only_own_forms =
+      tx.keeps_rule("only its employer can add or remove a form", only_own_forms)
+    proved require kept_only_own_forms
 
     forms_are_fixed = forms.all_changes(
       before.forms,
       (_, old_form, new_form) => old_form is none or new_form is none,
     )
 
-    tx.guard_rule("a form is never edited", forms_are_fixed)
+    kept_forms_are_fixed = tx.keeps_rule("a form is never edited", forms_are_fixed)
+    proved require kept_forms_are_fixed
 
     questions_suit = forms.all_new_values(
       before.forms,
@@ -93,7 +98,8 @@ pub State is saved_state.Stored {
       questions => questions.all(question => after.can_ask(question)),
     )
 
-    tx.guard_rule("a question suits its fact", questions_suit)
+    kept_questions_suit = tx.keeps_rule("a question suits its fact", questions_suit)
+    proved require kept_questions_suit
 
     tx.guard_rule(
       "an employer has at most 1,000 forms",
@@ -107,7 +113,9 @@ pub State is saved_state.Stored {
         and (row is none or row?.owner == applicant),
     )
 
-    tx.guard_rule("only its applicant can change an application", only_own_applications)
+    kept_only_own_applications =
+      tx.keeps_rule("only its applicant can change an application", only_own_applications)
+    proved require kept_only_own_applications
 
     tx.guard_rule(
       "an applicant has at most 1,000 applications",
