@@ -377,22 +377,24 @@ test "when both sides of a conflict are kept at once, just one of them stays" {
   })
 }
 
-// A member who has built a form and applied to it, so that every route has something to work on.
+// A member who has built a form of each kind and applied to it, so that every route has something
+// to work on.
 fn set_up_customer(name: Str) -> Customer {
-  (member, spare, staff) = (sign_up(name), log_in(name), log_in("staff"))
-  questions = [
-    at_least(5),
-    years(`{"under":2}`),
-    years(`{"bands":[2,8]}`),
-    checklist(["car", "bus"]),
+  (member, spare) = (sign_up(name), log_in(name))
+  answered = [
+    (at_least(5), yes),
+    (years(`{"under":2}`), no),
+    (years(`{"bands":[2,8]}`), `{"band":1}`),
+    (checklist(["car", "bus"]), `{"ticked":["car"]}`),
   ]
-  form = new_form(member, questions)
-  expect apply(member, form, [yes, no, `{"band":1}`, `{"ticked":["car"]}`]).status() == 201
-  expect staff.put("/facts/experience", experience).status() == 200
-  expect staff.put("/facts/licenses", licenses).status() == 200
+
+  for (question, answer) in answered {
+    expect apply(member, new_form(member, [question]), [answer]).status() == 201
+  }
+
   Customer {
     people: [member],
-    staff: [staff],
+    staff: [log_in("staff")],
     staff_only: ["PUT /facts/:id"],
     leavers: [(spare, spare.new_request("POST", "/logout", ""))],
   }
