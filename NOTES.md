@@ -19,3 +19,27 @@ SPEC.md is a short brief. These are the readings that were chosen, for the owner
 5. An employer sees only the answers that I confirmed for their own form.
 6. My answer never changes its meaning after I've given it.
 7. Only staff define facts, and only I can change my answers.
+
+## Other rules
+- A question is worded from its fact's label. Employers can't reword it, or it might stop meaning
+  what other forms take it to mean.
+- Thresholds and the edges of bands are whole numbers from 1 to 10^12. There's no "at most", so
+  suggestions are right for a value such as 3.5 too.
+- A form can't be edited. A fact can't be deleted, change its kind or lose an option. Staff may reword
+  its label, and are trusted to keep its meaning.
+- There's no public list of forms. Any member who has a form's id can read it and apply.
+- An application may leave questions unanswered. One whose own answers contradict each other gets
+  422, but one that contradicts other applications is accepted.
+- Sending an application again confirms all of it anew, including answers that had been forgotten.
+- A contradiction about a number puts every question on that number in conflict. One about an option
+  affects only the checklists that have that option.
+- An answer expires the moment that it's `fresh_days` × 24 hours old. An expired or forgotten answer
+  can't be kept (404).
+- An employer sees the applicant's account name, and keeps seeing answers that have expired or been
+  forgotten. They lose them when the applicant withdraws or deletes their account.
+- When a form or its employer is deleted, applicants keep their own applications, which go on
+  settling questions.
+- A member has at most 1,000 forms and 1,000 applications, and gets 409 past that.
+- A form has 1 to 50 questions, with at most 200 options among them. A checklist has at most 50
+  options, a question 21 bands, and a fact 500 options. `fresh_days` is 1 to 36,500.
+- A fact's id takes 40 bytes, an option 80, a label or a title 200, and a request's body 256 KiB.
