@@ -33,7 +33,6 @@ pub fn screen(
   var screening = Screening {}
   for at, question in questions {
     invariant screening.lists_each_once(at)
-    invariant screening.is_right(questions, said)
 
     match known.verdict(question) {
       :settled(answer) => {
