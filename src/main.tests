@@ -377,18 +377,21 @@ test "when both sides of a conflict are kept at once, just one of them stays" {
   })
 }
 
-// A member who has built a form of each kind and applied to it, so that every route has something
-// to work on.
-fn set_up_customer(name: Str) -> Customer {
-  (member, spare) = (sign_up(name), log_in(name))
-  answered = [
+// A question of each kind, with an answer.
+fn answered_questions() -> List<(Text, Str)> {
+  [
     (at_least(5), yes),
     (years(`{"under":2}`), no),
     (years(`{"bands":[2,8]}`), `{"band":1}`),
     (checklist(["car", "bus"]), `{"ticked":["car"]}`),
   ]
+}
 
-  for (question, answer) in answered {
+// A member who has built a form of each kind and applied to it, so that every route has something
+// to work on.
+fn set_up_customer(name: Str) -> Customer {
+  (member, spare) = (sign_up(name), log_in(name))
+  for (question, answer) in answered_questions() {
     expect apply(member, new_form(member, [question]), [answer]).status() == 201
   }
 
@@ -400,6 +403,10 @@ fn set_up_customer(name: Str) -> Customer {
   }
 }
 
+// This prints two "not tested" notes, which no set-up can remove. To try a case of `ask` or `kind`,
+// it takes one request that worked and changes only that field. So it asks for a checklist about
+// `experience`, or gives that fact options, and the server is right to refuse both. The two tests
+// after it send those cases instead.
 test "each route keeps members apart" {
   set_time_limit(5m)
   access_test.run(with_facts, set_up_customer, [
@@ -409,6 +416,36 @@ test "each route keeps members apart" {
     :shared_input("GET /forms/:form/screening", "form"),
     :shared_input("PUT /applications/:form", "form"),
   ])
+}
+
+test "only staff define or revise a fact, whatever its kind" {
+  fact = each(experience, licenses)
+  with_server(() => {
+    (staff, ann) = (log_in("staff"), sign_up("ann"))
+    for (body, status) in [(fact, 201), (fact.replace(`0}`, `5}`), 200)] {
+      before = ann.get("/facts").body
+      expect anonymous().put("/facts/new", body).status() == 401
+      expect ann.put("/facts/new", body).status() == 403
+      expect ann.get("/facts").body == before
+      expect staff.put("/facts/new", body).status() == status
+      expect ann.get("/facts").body != before
+    }
+  })
+}
+
+test "a form and its applications are only its employer's, whatever it asks" {
+  (question, answer) = each(answered_questions())
+  with_facts(() => {
+    (acme, bolt, ann) = (sign_up("acme"), sign_up("bolt"), sign_up("ann"))
+    expect post_form(anonymous(), [question]).status() == 401
+    (form, twin) = (new_form(acme, [question]), new_form(bolt, [question]))
+    expect apply(ann, form, [answer]).status() == 201
+    expect not bolt.get("/forms").contains(form)
+    expect bolt.get("/forms/{twin}/applications").json_at("items") == "[]"
+    expect bolt.get("/forms/{form}/applications").status() == 403
+    expect bolt.delete("/forms/{form}").status() == 403
+    expect acme.get("/forms/{form}/applications").json_at("items.0.answers.0.answer") == answer
+  })
 }
 
 test "no sequence of requests breaks a rule" (seed: request_search.Seed) {
