@@ -12,17 +12,17 @@ fn with_server(scene: fn()) {
   scenarios.run(main, settings: ["STAFF_NAME=staff", "STAFF_PASSWORD=staff password"], scene)
 }
 
-fn sign_up(name: Str) -> TestClient {
+pub fn sign_up(name: Str) -> TestClient {
   as_user(name).with_login(anonymous().post("/join", "name={name}&password={name}+password", :form))
 }
 
-fn log_in(name: Str) -> TestClient {
+pub fn log_in(name: Str) -> TestClient {
   as_user(name)
     .with_login(anonymous().post("/login", "name={name}&password={name}+password", :form))
 }
 
-const experience = `{"label":"Years of experience","kind":"number","fresh_days":20}`
-const licenses = `{"label":"Licenses","kind":{"options":["car","truck","bus"]},"fresh_days":10}`
+pub const experience = `{"label":"Years of experience","kind":"number","fresh_days":20}`
+pub const licenses = `{"label":"Licenses","kind":{"options":["car","truck","bus"]},"fresh_days":10}`
 
 test "only staff define facts" {
   with_server(() => {
@@ -72,7 +72,7 @@ fn define_facts() {
   expect staff.put("/facts/licenses", licenses).status() == 201
 }
 
-fn with_facts(scene: fn()) {
+pub fn with_facts(scene: fn()) {
   with_server(() => {
     define_facts()
     scene()
@@ -93,7 +93,7 @@ fn post_form(employer: TestClient, questions: [Text]) -> Reply {
 }
 
 // Returns the new form's id.
-fn new_form(employer: TestClient, questions: [Text]) -> Text {
+pub fn new_form(employer: TestClient, questions: [Text]) -> Text {
   post_form(employer, questions).text_at("id")
 }
 
@@ -131,7 +131,7 @@ const yes = `"yes"`
 const no = `"no"`
 
 // Answers the form's first questions, in order. Each answer is JSON.
-fn apply(applicant: TestClient, form: Str, answers: [Str]) -> Reply {
+pub fn apply(applicant: TestClient, form: Str, answers: [Str]) -> Reply {
   confirmed = List.filled_by(answers.size, i => "\{\"question\":{i},\"answer\":{answers[i]}}")
   applicant.put("/applications/{form}", `{"answers":[` + confirmed.join(",") + "]}")
 }
@@ -215,7 +215,7 @@ test "an employer pages through their applicants, and loses one who deletes thei
   })
 }
 
-fn screening_of(applicant: TestClient, form: Str) -> Reply {
+pub fn screening_of(applicant: TestClient, form: Str) -> Reply {
   applicant.get("/forms/{form}/screening")
 }
 

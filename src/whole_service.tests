@@ -1,0 +1,242 @@
+// Runs generated actions on the server and on the slow model, and compares what everyone is shown.
+import json { Json }
+import server/scenarios { TestClient, day, kill, start, wait }
+import ./answer { Answer }
+import ./application { Confirmed }
+import ./main { experience, licenses, log_in, new_form, screening_of, sign_up, with_facts }
+import ./model { Memory, Person, PersonNumber, Said, Shape, everyone, parts, possible_answers }
+import ./question { Question }
+
+with scenarios
+
+type Who = ann | bo
+type FormNumber = Int where 0 <= it < 3
+type Days = Int where 1 <= it <= 3
+
+// `keep` and `forget` pick one of the answers ever given, even if it no longer counts.
+type Action =
+  | apply(Who, FormNumber, as_if: PersonNumber, skips_first: Bool)
+  | keep(u8)
+  | forget(u8)
+  | withdraw(Who, FormNumber)
+  | next_day
+  | set_freshness(of_licenses: Bool, Days)
+  | crash
+
+type Actions = List<Action> where it.size <= 12
+
+data Job { id: Text, questions: List<Question> }
+data Applicant { client: TestClient, memory: Memory = Memory {}, sent: Map<Text, Text> = Map() }
+
+data World {
+  staff: TestClient,
+  employer: TestClient,
+  jobs: List<Job>,
+  applicants: [Applicant; 2],
+  fresh_days: Map<Text, Int> = Map(),
+  ever_answered: List<(Who, Text, Int)> = [],
+}
+
+fn World.expiry(self, said: Said) -> Moment { said.at + day * @fresh_days[said.part.fact] }
+
+fn World.counted(self, who: Who) -> List<Said> {
+  now = Clock.now()
+  @applicants[Int(who)].memory.said.filter(said => now < @expiry(said))
+}
+
+data Confirmation is Json { answers: List<Confirmed> }
+
+fn World.apply(edit self, who: Who, job: Job, speaker: Person, skips_first: Bool) {
+  answers = List
+    .filled_by(job.questions.size, question => Confirmed {
+      question,
+      answer: speaker.answers(job.questions[question]),
+    })
+    .filter(confirmed => confirmed.question > 0 or not skips_first)
+
+  edit applicant = @applicants[Int(who)]
+  before = Clock.now()
+  reply = applicant.client.put("/applications/{job.id}", json.encode(Confirmation { answers }))
+  expect reply.status() == if applicant.sent.has(job.id) { 200 } else { 201 }
+  at = json.decode<Moment>(reply.json_at("confirmed_at"))
+  expect before - 1ms < at <= Clock.now()
+  applicant.sent[job.id] = json.encode(answers)
+  applicant.memory.withdraw(job.id)
+  for Confirmed { question, .. } in answers {
+    @ever_answered.push((who, job.id, question))
+    for part in parts(job.questions[question]) {
+      applicant.memory.said.push(Said { form: job.id, question, part, speaker, at })
+    }
+  }
+}
+
+fn World.picked(self, pick: u8) -> (Who, Text, Int) {
+  @ever_answered[Int(pick) % @ever_answered.size]
+}
+
+fn World.act(edit self, action: Action) {
+  match action {
+    :apply(who, form, as_if, skips_first) =>
+      @apply(who, @jobs[form], everyone()[as_if], skips_first)
+    :keep(pick) => {
+      (who, form, question) = @picked(pick)
+      kept = @counted(who).filter(said => said.form == form and said.question == question)
+      edit applicant = @applicants[Int(who)]
+      reply = applicant.client.post("/applications/{form}/remembered/{question}/keep", "")
+      expect reply.status() == if kept.is_empty() { 404 } else { 204 }
+      applicant.memory.keep(kept)
+    }
+    :forget(pick) => {
+      (who, form, question) = @picked(pick)
+      edit applicant = @applicants[Int(who)]
+      answers = json.decode<List<Confirmed>>(applicant.sent.get(form) else "[]")
+      reply = applicant.client.delete("/applications/{form}/remembered/{question}")
+      expect reply.status()
+        == if answers.any(each => each.question == question) { 204 } else { 404 }
+      applicant.memory.forget(form, question)
+    }
+    :withdraw(who, form) => {
+      id = @jobs[form].id
+      edit applicant = @applicants[Int(who)]
+      status = if applicant.sent.swap_remove(id) is none { 404 } else { 204 }
+      expect applicant.client.delete("/applications/{id}").status() == status
+      applicant.memory.withdraw(id)
+    }
+    :next_day => wait(day + 1s)
+    :set_freshness(of_licenses, days) => {
+      (id, fact) = if of_licenses {
+        ("licenses", licenses.replace("10", "{days}"))
+      } else {
+        ("experience", experience.replace("20", "{days}"))
+      }
+
+      expect @staff.put("/facts/{id}", fact).status() == 200
+      @fresh_days[id] = days
+    }
+    :crash => {
+      kill()
+      start([])
+    }
+  }
+}
+
+// The replies, as README.md describes them.
+data Reason is Json {
+  form: Text,
+  question: Int,
+  fact: Text,
+  at_least: Int?,
+  under: Int?,
+  option: Text?,
+  held: Bool?,
+  expires_at: Moment,
+}
+
+data Listed {
+  question: Int,
+  answer: Answer?,
+  because: List<Reason> = [],
+  between: List<Reason> = [],
+}
+
+data Screening is Json { settled: List<Listed>, open: List<Listed>, conflicts: List<Listed> }
+
+fn Reason.fits(self, person: Person) -> Bool {
+  if @option is some(option) { return @held == some(person.held.has(option)) }
+  person.half_years >= 2 * (@at_least else 0) and person.half_years < 2 * (@under else 1_000)
+}
+
+// Finds the answer that a reason names, which has to count, say the same, and expire when it says.
+fn World.source(self, who: Who, reason: Reason) -> Said {
+  said = @counted(who).first_where(said => {
+    said.form == reason.form and said.question == reason.question and match reason.option {
+      some(option) => said.part.ask is :checklist(options) and options[0] == option
+      none => said.part.ask is not :checklist(_)
+    }
+  }) else panic("a reason is an answer that counts")
+
+  expect reason.fact == said.part.fact and reason.expires_at == @expiry(said)
+  answer = said.speaker.answers(said.part)
+  expect everyone().all(person => reason.fits(person) == (person.answers(said.part) == answer))
+  said
+}
+
+fn answers_left(asked: Question, given: [Said]) -> List<Answer> {
+  possible_answers(asked, given.map(said => (said.part, said.speaker)))
+}
+
+fn World.check_screening(self, who: Who, job: Job) {
+  shown = json.decode<Screening>(screening_of(@applicants[Int(who)].client, job.id).body)
+  expect shown.settled.size + shown.open.size + shown.conflicts.size == job.questions.size
+  for at, asked in job.questions {
+    match answers_left(asked, @counted(who)) {
+      [] => {
+        item = shown.conflicts.first_where(item => item.question == at) else panic("listed")
+        expect item.between.size == 2
+        expect answers_left(asked, item.between.map(reason => @source(who, reason))) == []
+      }
+      [only] => {
+        item = shown.settled.first_where(item => item.question == at) else panic("listed")
+        expect item.answer == only
+        expect answers_left(asked, item.because.map(reason => @source(who, reason))) == [only]
+      }
+      else => expect shown.open.any(item => item.question == at)
+    }
+  }
+}
+
+fn World.check_remembered(self, who: Who, job: Job) {
+  applicant = @applicants[Int(who)]
+  reply = applicant.client.get("/applications/{job.id}/remembered")
+  expect reply.status() == if applicant.sent.has(job.id) { 200 } else { 404 }
+  if reply.status() == 404 { return }
+  expect json.decode<List<Reason>>(reply.json_at("remembered")).map(reason => @source(who, reason))
+    == @counted(who).filter(said => said.form == job.id)
+}
+
+fn World.check_received(self, job: Job) {
+  reply = @employer.get("/forms/{job.id}/applications")
+  shown = List.filled_by(reply.int_at("items.size"), i => {
+    (reply.text_at("items.{i}.applicant"), reply.json_at("items.{i}.answers"))
+  })
+
+  expect shown.sorted()
+    == Who.all.filter_map(who => ("{who.name}", copy try @applicants[Int(who)].sent.get(job.id)))
+}
+
+fn World.check(self) {
+  for job in @jobs {
+    @check_received(job)
+    for who in Who.all {
+      @check_screening(who, job)
+      @check_remembered(who, job)
+    }
+  }
+}
+
+// Ann starts by answering each form as a different person would, so that there are conflicts.
+test "the server agrees with the slow model, whatever is confirmed, kept or forgotten" (
+  forms: [[Shape; 2]; 3],
+  first_as_if: [PersonNumber; 3],
+  actions: Actions,
+) {
+  set_time_limit(5m)
+  with_facts(() => {
+    employer = sign_up("acme")
+    jobs = forms.map(shapes => {
+      questions = shapes.map(shape => shape.question())
+      Job { id: new_form(employer, questions.map(question => json.encode(question))), questions }
+    })
+
+    applicants = [Applicant { client: sign_up("ann") }, Applicant { client: sign_up("bo") }]
+    var world = World { staff: log_in("staff"), employer, jobs, applicants }
+    world.act(:set_freshness(of_licenses: false, 2))
+    world.act(:set_freshness(of_licenses: true, 1))
+    for form, as_if in first_as_if { world.act(:apply(:ann, form, as_if, skips_first: false)) }
+    world.check()
+    for action in actions {
+      world.act(action)
+      world.check()
+    }
+  })
+}
