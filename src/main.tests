@@ -465,6 +465,68 @@ test "an employer can't tell that their applicant has applied elsewhere" {
   })
 }
 
+test "an employer can't tell what their form's screening suggested, or that it was asked for" {
+  is_always_screened = each(true, false)
+  two_worlds.run(with_facts, worlds => {
+    (acme, bolt, ann) = (sign_up("acme"), sign_up("bolt"), sign_up("ann"))
+    (acme_form, bolt_form) = (new_form(acme, [at_least(5)]), new_form(bolt, [at_least(3)]))
+    _ = worlds.secretly_either(
+      owner: ann,
+      outsiders: [bolt, anonymous()],
+      () => {
+        expect apply(ann, acme_form, [yes]).status() == 201
+        screening_of(ann, bolt_form)
+      },
+      () => {
+        reply = apply(ann, acme_form, [no])
+        if is_always_screened { screening_of(ann, bolt_form) } else { reply }
+      },
+    )
+
+    // In one world she confirms a suggestion, and in the other she answers an open question.
+    expect apply(ann, bolt_form, [yes]).status() == 201
+  })
+}
+
+type PrivateStep = keep_theirs | keep_other | forget_theirs | forget_other | withdraw_other
+
+test "an employer can't tell that their applicant kept, forgot or withdrew an answer" {
+  step = each(PrivateStep.all)
+  two_worlds.run(with_facts, worlds => {
+    (acme, bolt, ann) = (sign_up("acme"), sign_up("bolt"), sign_up("ann"))
+    (other, theirs) = (new_form(acme, [at_least(5)]), new_form(bolt, [at_least(3)]))
+    expect apply(ann, other, [yes]).status() == 201 and apply(ann, theirs, [no]).status() == 201
+    reply = worlds.secretly(owner: ann, outsiders: [bolt, anonymous()], () => match step {
+      :keep_theirs => ann.post("/applications/{theirs}/remembered/0/keep", "")
+      :keep_other => ann.post("/applications/{other}/remembered/0/keep", "")
+      :forget_theirs => ann.delete("/applications/{theirs}/remembered/0")
+      :forget_other => ann.delete("/applications/{other}/remembered/0")
+      :withdraw_other => ann.delete("/applications/{other}")
+    })
+
+    expect reply.status() == 204
+  })
+}
+
+test "an employer can't tell what a withdrawn application said, or that there was one" {
+  two_worlds.run(with_facts, worlds => {
+    (bolt, ann, bo) = (sign_up("bolt"), sign_up("ann"), sign_up("bo"))
+    (form, other) = (new_form(bolt, [at_least(3)]), new_form(bo, [at_least(5)]))
+    _ = worlds.secretly(owner: ann, outsiders: [bolt, anonymous()], () => {
+      expect apply(ann, form, [no]).status() == 201
+      expect ann.delete("/applications/{form}").status() == 204
+
+      // A secret has to leave something that its owner can see.
+      apply(ann, other, [yes])
+    })
+
+    expect apply(bo, form, [yes]).status() == 201
+
+    // A page's `next` would give away a row that had only been hidden.
+    worlds.also_get(["/forms/{form}/applications?limit=1"])
+  })
+}
+
 test "an old session needs the password to delete the account" {
   with_server(() => {
     ann = sign_up("ann")
