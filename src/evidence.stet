@@ -21,6 +21,12 @@ pub fn unexpired(history: History, freshness: Freshness, now: Moment) -> List<Ev
     }
   }
 
+  claim every found in result {
+    any entry in history {
+      found.form == entry.0 and found.is_from(entry.1, freshness, now)
+    }
+  }
+
   history.flat_map(((form, sent)) => unexpired_in(form, sent, freshness, now))
 }
 
@@ -30,6 +36,15 @@ pub fn unexpired_in(
   freshness: Freshness,
   now: Moment,
 ) -> List<Evidence> {
+  claim every found in result { found.form == form and found.is_from(sent, freshness, now) }
+  claim every each in sent.remembered {
+    if freshness.get(each.statement.subject.fact) is some(days) and is_fresh(sent, days, now) {
+      any found in result {
+        found.question == each.question and found.statement == each.statement
+      }
+    }
+  }
+
   sent.remembered.filter_map(remembered => {
     Remembered { question, statement } = remembered
     lifetime = 24h * try freshness.get(statement.subject.fact)
@@ -46,7 +61,19 @@ pub spec fn is_unexpired(
   statement: Statement,
 ) -> Bool {
   freshness.get(statement.subject.fact) is some(days) and any entry in history {
-    now.micros() - entry.1.confirmed_at.micros() < days * 86_400_000_000
+    is_fresh(entry.1, days, now)
       and any remembered in entry.1.remembered { remembered.statement == statement }
   }
+}
+
+pub spec fn is_fresh(sent: Application, days: Int, now: Moment) -> Bool {
+  now.micros() - sent.confirmed_at.micros() < days * 86_400_000_000
+}
+
+// Whether the application remembers this from that question, it's fresh, and it says until when.
+pub spec fn Evidence.is_from(self, sent: Application, freshness: Freshness, now: Moment) -> Bool {
+  freshness.get(@statement.subject.fact) is some(days)
+    and is_fresh(sent, days, now)
+    and @expires_at == sent.confirmed_at + 24h * days
+    and any each in sent.remembered { each.question == @question and each.statement == @statement }
 }

@@ -149,14 +149,44 @@ fn Knowledge.lowest_answer(self, question: Question) -> Answer {
 
 // The positions of enough statements to settle the answer, which has to be the question's verdict.
 pub fn Knowledge.reasons(self, question: Question, answer: Answer) -> List<Size> {
+  proved require accepts(question.ask, answer)
+  proved require is_consistent(@statements, question) and is_forced(@statements, question, answer)
+  claim every position in result {
+    position < @statements.size and asks_about(question, @statements[position].subject)
+  }
+
+  claim is_forced(result.map(position => @statements[position]), question, answer)
+
   var reasons = List<Size>()
-  for needed in implications(question, answer) {
+  implied = implications(question, answer)
+  for at, needed in implied {
+    invariant every position in reasons {
+      position < @statements.size and asks_about(question, @statements[position].subject)
+    }
+
+    invariant every i in 0..at { @confines(reasons, implied[i]) }
+
+    spec range = @range_of(needed.subject)
+    prove is_possible(@statements, needed.subject, range.at_least)
+    prove is_within(range.at_least, needed.range)
+    prove if needed.range.under is some(end) { not is_possible(@statements, needed.subject, end) }
     bounds = @bounds.get(needed.subject) else panic("only statements can settle a question")
     if needed.range.at_least > 0 { reasons.push_unique(bounds.floor) }
     if needed.range.under is not none { reasons.push_unique(bounds.ceiling) }
   }
 
   reasons
+}
+
+// Whether the statements at these positions rule out every value that `needed` does.
+spec fn Knowledge.confines(self, positions: [Size], needed: Statement) -> Bool {
+  every value: Size {
+    is_within(value, needed.range) or any position in positions {
+      position < @statements.size
+        and @statements[position].subject == needed.subject
+        and not is_within(value, @statements[position].range)
+    }
+  }
 }
 
 pub fn Knowledge.contradicts(self, other: Statement) -> Bool {

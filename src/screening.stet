@@ -27,6 +27,10 @@ pub fn screen(
 
   claim result.lists_each_once(questions.size)
   claim result.is_right(questions, said)
+  claim result.has_good_reasons(questions)
+  claim every found: Evidence {
+    if result.cites(found) { unexpired(history, freshness, now).has(found) }
+  }
 
   evidence = unexpired(history, freshness, now)
   known = Knowledge(evidence.map(found => found.statement))
@@ -86,4 +90,19 @@ spec fn Screening.is_right(self, questions: [Question], said: [Frozen<Statement>
   }
 
   are_suggestions_forced and are_open_ones_unsettled and are_conflicts_real
+}
+
+// Whether each suggestion's reasons are about its question, and would settle it by themselves.
+spec fn Screening.has_good_reasons(self, questions: [Question]) -> Bool {
+  every item in @settled {
+    questions.get(item.question) is some(question)
+      and every found in item.because { asks_about(question, found.statement.subject) }
+      and is_forced(item.because.map(found => found.statement), question, item.answer)
+  }
+}
+
+// Whether this is shown as a reason for a suggestion, or as one side of a conflict.
+spec fn Screening.cites(self, found: Evidence) -> Bool {
+  any item in @settled { item.because.has(found) }
+    or any item in @conflicts { item.between[0] == found or item.between[1] == found }
 }
