@@ -45,20 +45,37 @@ pub fn own_form(state: State, viewer: Viewer, form_id: Str) -> Form {
 
 // Returns none unless the viewer is the applicant.
 pub fn read_own(viewer: Viewer, stored: Private<Application>) -> Application? {
-  claim if result is not none { stored.owner == viewer.reader.owner }
+  claim (result is not none) == (stored.owner == viewer.reader.owner)
 
   stored.read(viewer.reader)
 }
 
 pub fn own_application(state: State, viewer: Viewer, form_id: Str) -> Application {
+  claim if succeeds { state.application(viewer.id(), form_id) == some(result) }
+
   stored = error.found(state.applications.get(viewer.key(form_id)))
   error.found(read_own(viewer, stored))
 }
 
 // All of the viewer's own applications.
 pub fn history(state: State, viewer: Viewer) -> History {
+  claim every entry in result { state.application(viewer.id(), entry.0) == some(entry.1) }
+  claim every form_id: Text {
+    if state.application(viewer.id(), form_id) is some(sent) {
+      any entry in result { entry.0 == form_id and entry.1 == sent }
+    }
+  }
+
   var own: History = []
   for row in state.applications.all().under(viewer.id()) {
+    invariant every entry in own { state.application(viewer.id(), entry.0) == some(entry.1) }
+    invariant every form_id: Text {
+      if state.application(viewer.id(), form_id) is some(sent) {
+        _rest.rows_left().has(viewer.key(form_id))
+          or any entry in own { entry.0 == form_id and entry.1 == sent }
+      }
+    }
+
     sent = read_own(viewer, row.value()) else panic("an application's key names its owner")
     own.push((row.key().1, sent))
   }

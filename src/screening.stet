@@ -25,6 +25,9 @@ pub fn screen(
 ) -> Screening {
   spec said = unexpired(history, freshness, now).map(found => found.statement)
 
+  // An answer that's left out could turn a conflict into a suggestion.
+  proved require every question in questions { freshness.has(question.fact) }
+  claim unexpired(history, freshness, now) returns _
   claim result.lists_each_once(questions.size)
   claim result.is_right(questions, said)
   claim result.has_good_reasons(questions)
@@ -55,7 +58,7 @@ pub fn screen(
 }
 
 // Whether each of the first `count` questions is listed exactly once, and nothing else is.
-spec fn Screening.lists_each_once(self, count: Int) -> Bool {
+pub spec fn Screening.lists_each_once(self, count: Int) -> Bool {
   every at: Int {
     times = @settled.count(item => item.question == at)
       + @open.count(item => item == at)
@@ -66,7 +69,7 @@ spec fn Screening.lists_each_once(self, count: Int) -> Bool {
 }
 
 // Whether each question that's listed is in the list where it belongs.
-spec fn Screening.is_right(self, questions: [Question], said: [Frozen<Statement>]) -> Bool {
+pub spec fn Screening.is_right(self, questions: [Question], said: [Frozen<Statement>]) -> Bool {
   are_suggestions_forced = every item in @settled {
     questions.get(item.question) is some(question)
       and is_consistent(said, question)
@@ -93,7 +96,7 @@ spec fn Screening.is_right(self, questions: [Question], said: [Frozen<Statement>
 }
 
 // Whether each suggestion's reasons are about its question, and would settle it by themselves.
-spec fn Screening.has_good_reasons(self, questions: [Question]) -> Bool {
+pub spec fn Screening.has_good_reasons(self, questions: [Question]) -> Bool {
   every item in @settled {
     questions.get(item.question) is some(question)
       and every found in item.because { asks_about(question, found.statement.subject) }
@@ -102,7 +105,7 @@ spec fn Screening.has_good_reasons(self, questions: [Question]) -> Bool {
 }
 
 // Whether this is shown as a reason for a suggestion, or as one side of a conflict.
-spec fn Screening.cites(self, found: Evidence) -> Bool {
+pub spec fn Screening.cites(self, found: Evidence) -> Bool {
   any item in @settled { item.because.has(found) }
     or any item in @conflicts { item.between[0] == found or item.between[1] == found }
 }

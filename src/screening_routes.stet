@@ -7,12 +7,11 @@ import server/private_rows { Private }
 import server/verbs { Verbs }
 import ./access
 import ./answer { Answer, Statement }
-import ./application { Application }
-import ./evidence { Evidence, unexpired_in }
+import ./evidence { Evidence }
 import ./form_routes { QuestionView, question_view }
 import ./knowledge { Knowledge }
-import ./screening
-import ./state { database, State }
+import ./memory
+import ./state { database }
 
 pub fn add_routes(edit router: http.Router<Text>) {
   router.read("GET /forms/:form/screening", screen)
@@ -66,9 +65,7 @@ fn screen(caller: SignedIn<Text>, request: Request, form: Str) -> ScreeningView 
   now = Clock.now()
   database.read(request, state => {
     asked = error.found(state.forms.get(form))
-    history = access.history(state, access.viewer_for(caller))
-    freshness = state.freshness_of(asked.questions.map(question => question.fact))
-    result = screening.screen(asked.questions, history, freshness, now)
+    result = memory.screen(state, access.viewer_for(caller), asked.questions, now)
     ScreeningView {
       settled: result.settled.map(item => SettledView {
         asked: format.Flat(question_view(state, asked, item.question)),
@@ -84,18 +81,13 @@ fn screen(caller: SignedIn<Text>, request: Request, form: Str) -> ScreeningView 
   })
 }
 
-fn still_counted(state: State, form: Str, sent: Application, now: Moment) -> List<Evidence> {
-  freshness = state.freshness_of(sent.remembered.map(each => each.statement.subject.fact))
-  unexpired_in(form, sent, freshness, now)
-}
-
 data RememberedView is Json { remembered: List<EvidenceView> }
 
 fn show_remembered(caller: SignedIn<Text>, request: Request, form: Str) -> RememberedView {
   now = Clock.now()
   database.read(request, state => {
-    sent = access.own_application(state, access.viewer_for(caller), form)
-    RememberedView { remembered: still_counted(state, form, sent, now).map(evidence_view) }
+    counted = memory.still_counted(state, access.viewer_for(caller), form, now)
+    RememberedView { remembered: counted.map(evidence_view) }
   })
 }
 
@@ -114,7 +106,7 @@ fn forget(caller: SignedIn<Text>, request: Request, form: Str, question: Int) ->
 fn keep(caller: SignedIn<Text>, request: Request, form: Str, question: Int) -> Response {
   database.write(request, caller, (state, tx) => {
     viewer = access.writer_for(tx)
-    statements = still_counted(state, form, access.own_application(state, viewer, form), tx.now)
+    statements = memory.still_counted(state, viewer, form, tx.now)
       .filter(evidence => evidence.question == question)
       .map(evidence => evidence.statement)
 

@@ -37,6 +37,12 @@ pub State is store.Tables
 
 pub const database = saved_state.Database<State>.new()
 
+// What's stored for an applicant and a form. Only claims can look inside a row this way.
+pub spec fn State.application(self, applicant: Str, form_id: Str) -> Application? {
+  stored = try @applications.row((applicant, form_id))
+  stored.read(private_rows.read_as(stored.owner))
+}
+
 pub fn State.can_ask(self, question: Question) -> Bool {
   @facts.get(question.fact) is some(fact) and question.ask.suits(fact)
 }
@@ -47,6 +53,9 @@ pub fn State.fact_in_use(self, id: Str) -> Fact {
 }
 
 pub fn State.freshness_of(self, fact_ids: [Text]) -> Freshness {
+  claim every id in fact_ids { result.has(id) }
+  claim every id, days in result { @facts.row(id)?.fresh_days == some(days) }
+
   Map.of(fact_ids, id => (id, @fact_in_use(id).fresh_days))
 }
 
