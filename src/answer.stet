@@ -1,7 +1,9 @@
 // Answers, and what they imply. Every kind of answer comes down to the same thing: that a number
 // is in some range.
 import ./fact { OptionName }
-import ./meaning { asks_about, is_true_when, is_within }
+import ./meaning {
+  asks_about, exclude_each_other, is_choice, is_satisfiable, is_true_when, is_within,
+}
 import ./question { Ask, Question }
 
 pub type Ticks = List<OptionName> where Set.of(it).size == it.size, "can't repeat an option"
@@ -18,6 +20,8 @@ pub data Range { at_least: Size = 0, under: Size? = none }
 pub data Statement { subject: Subject, range: Range }
 
 pub fn accepts(ask: Ask, answer: Answer) -> Bool {
+  claim result == is_choice(ask, answer)
+
   match ask {
     :at_least(_) | :under(_) => answer is :yes | :no
     :bands(cuts) => answer is :band(band) and 0 <= band <= cuts.size
@@ -38,6 +42,7 @@ pub fn subjects(question: Question) -> List<Subject> {
 pub fn implications(question: Question, answer: Answer) -> List<Statement> {
   require accepts(question.ask, answer)
   claim every statement in result { asks_about(question, statement.subject) }
+  claim every statement in result { is_satisfiable(statement) }
   claim every subject: Subject {
     if asks_about(question, subject) {
       any statement in result { statement.subject == subject }
@@ -72,6 +77,16 @@ fn implied_range(ask: Ask, answer: Answer, subject: Subject) -> Range {
 }
 
 pub fn Statement.contradicts(self, other: Statement) -> Bool {
+  claim if result { exclude_each_other(self, other) }
+  claim if is_satisfiable(self) and is_satisfiable(other) and exclude_each_other(self, other) {
+    result
+  }
+
+  spec lowest = max(@range.at_least, other.range.at_least)
+  prove if exclude_each_other(self, other) {
+    not (is_within(lowest, @range) and is_within(lowest, other.range))
+  }
+
   @subject == other.subject and (@range.is_below(other.range) or other.range.is_below(@range))
 }
 

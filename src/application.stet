@@ -2,7 +2,9 @@
 import json { Json }
 import ./answer { Answer, Statement, Subject, accepts, implications }
 import ./knowledge { Knowledge }
-import ./meaning { asks_about, exclude_each_other, is_true_when, is_within }
+import ./meaning {
+  asks_about, exclude_each_other, is_choice, is_implied, is_satisfiable, is_true_when, is_within,
+}
 import ./question { Question }
 
 // `question` is a position on the form.
@@ -31,10 +33,23 @@ pub type Refusal =
 pub fn confirm(questions: [Question], answers: [Confirmed], name: Str, now: Moment) -> Application {
   claim if succeeds { result.answers == answers and result.confirmed_at == now }
   claim if succeeds { means_the_same(result.remembered, questions, answers) }
+  claim if succeeds {
+    result.remembers_only_its_answers(questions) and result.is_coherent()
+  }
+
+  // It's refused only for the reason that's given, so any answers that someone could give pass.
+  claim if fails refusal { refusal.is_deserved(questions, answers) }
+  claim if succeeds { are_choices(questions, answers) }
 
   check_answers(questions, answers)
   remembered = implied_by(questions, answers)
   for at, later in remembered {
+    invariant every j in 0..at {
+      every i in 0..j {
+        not exclude_each_other(remembered[i].statement, remembered[j].statement)
+      }
+    }
+
     clash = remembered[..at].first_where(earlier => earlier.statement.contradicts(later.statement))
     if clash is some(earlier) { fail Refusal.contradictory(earlier.question, later.question) }
   }
@@ -43,6 +58,9 @@ pub fn confirm(questions: [Question], answers: [Confirmed], name: Str, now: Mome
 }
 
 fn check_answers(questions: [Question], answers: [Confirmed]) {
+  claim if succeeds { are_choices(questions, answers) }
+  claim if fails refusal { refusal.is_deserved(questions, answers) }
+
   for at, confirmed in answers {
     position = confirmed.question
     question = questions.get(position) else fail Refusal.no_such_question(position)
@@ -59,6 +77,9 @@ fn implied_by(questions: [Question], answers: [Confirmed]) -> List<Remembered> {
   }
 
   claim means_the_same(result, questions, answers)
+  claim every each in result {
+    each.is_from(questions, answers) and is_satisfiable(each.statement)
+  }
 
   answers.flat_map(confirmed => {
     implications(questions[confirmed.question], confirmed.answer).map(statement => Remembered {
@@ -87,7 +108,7 @@ pub fn Application.forget_contradictions(edit self, kept: Knowledge) {
 }
 
 // Whether what's remembered rules out just the values that the answers do.
-spec fn means_the_same(
+pub spec fn means_the_same(
   remembered: [Remembered],
   questions: [Question],
   answers: [Confirmed],
@@ -106,5 +127,49 @@ spec fn means_the_same(
 
       fits_memory == fits_answers
     }
+  }
+}
+
+// Whether each answer is to a different question on the form, and is one of its choices.
+pub spec fn are_choices(questions: [Question], answers: [Confirmed]) -> Bool {
+  every at in 0..answers.size {
+    questions.get(answers[at].question) is some(question)
+      and is_choice(question.ask, answers[at].answer)
+      and every earlier in 0..at { answers[earlier].question != answers[at].question }
+  }
+}
+
+spec fn Refusal.is_deserved(self, questions: [Question], answers: [Confirmed]) -> Bool {
+  match self {
+    :no_such_question(_) | :answered_twice(_) | :not_a_choice(_) =>
+      not are_choices(questions, answers)
+    :contradictory(one, other) => any first: Remembered {
+      any second: Remembered {
+        first.question == one
+          and second.question == other
+          and first.is_from(questions, answers)
+          and second.is_from(questions, answers)
+          and exclude_each_other(first.statement, second.statement)
+      }
+    }
+  }
+}
+
+// Whether this is implied by the answer to the question that it names.
+spec fn Remembered.is_from(self, questions: [Question], answers: [Confirmed]) -> Bool {
+  questions.get(@question) is some(question) and any confirmed in answers {
+    confirmed.question == @question and is_implied(@statement, question, confirmed.answer)
+  }
+}
+
+pub spec fn Application.remembers_only_its_answers(self, questions: [Question]) -> Bool {
+  every each in @remembered { each.is_from(questions, @answers) }
+}
+
+// Whether everything that's remembered could be true, and no two parts of it contradict each other.
+pub spec fn Application.is_coherent(self) -> Bool {
+  every one in @remembered {
+    is_satisfiable(one.statement)
+      and every other in @remembered { not exclude_each_other(one.statement, other.statement) }
   }
 }

@@ -69,3 +69,25 @@ pub spec fn exclude_each_other(one: Statement, other: Statement) -> Bool {
     not (is_within(value, one.range) and is_within(value, other.range))
   }
 }
+
+// Whether some applicant could say this.
+pub spec fn is_satisfiable(statement: Statement) -> Bool {
+  is_within(statement.range.at_least, statement.range)
+}
+
+// Whether the statement is just what the answer says about one of the things that were asked.
+pub spec fn is_implied(statement: Statement, question: Question, answer: Answer) -> Bool {
+  asks_about(question, statement.subject) and every value: Size {
+    is_within(value, statement.range)
+      == is_true_when(question.ask, answer, statement.subject, value)
+  }
+}
+
+// Whether the answer is one that the question offers.
+pub spec fn is_choice(ask: Ask, answer: Answer) -> Bool {
+  match answer {
+    :yes | :no => ask is :at_least(_) | :under(_)
+    :band(band) => ask is :bands(cuts) and 0 <= band <= cuts.size
+    :ticked(ticks) => ask is :checklist(options) and every tick in ticks { options.has(tick) }
+  }
+}
