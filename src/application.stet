@@ -91,14 +91,15 @@ fn implied_by(questions: [Question], answers: [Confirmed]) -> List<Remembered> {
 
 // Stops suggesting from one answer. The employer still has it.
 pub fn Application.forget(edit self, question: Int) {
-  claim @answers == old @answers and @confirmed_at == old @confirmed_at
+  claim @is_left_of(old self)
+  claim every each in old @remembered { @remembered.has(each) == (each.question != question) }
 
   @remembered.retain(each => each.question != question)
 }
 
 // Of a checklist's answer, this forgets only the options that are contradicted.
 pub fn Application.forget_contradictions(edit self, kept: Knowledge) {
-  claim @answers == old @answers and @confirmed_at == old @confirmed_at
+  claim @is_left_of(old self)
   claim every each in old @remembered {
     @remembered.has(each)
       or any statement in kept.statements { exclude_each_other(statement, each.statement) }
@@ -172,4 +173,12 @@ pub spec fn Application.is_coherent(self) -> Bool {
     is_satisfiable(one.statement)
       and every other in @remembered { not exclude_each_other(one.statement, other.statement) }
   }
+}
+
+// Whether this is `earlier` with nothing added or changed, though some of it may be forgotten.
+pub spec fn Application.is_left_of(self, earlier: Application) -> Bool {
+  @applicant_name == earlier.applicant_name
+    and @confirmed_at == earlier.confirmed_at
+    and @answers == earlier.answers
+    and every each in @remembered { earlier.remembered.has(each) }
 }

@@ -59,6 +59,7 @@ fn create(caller: SignedIn<Text>, request: Request, new: NewForm) -> Response {
     }
 
     id = tx.new_id()
+    if state.has_applications_to(id) { panic("a form's id is never used again") }
     state.forms.insert(id, form)
     Created(form_view(state, id, form)).respond()
   })

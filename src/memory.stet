@@ -1,9 +1,12 @@
-// What the service remembers of an applicant, read from the stored data. The claims here are about
-// the tables themselves, so they also cover finding the right applications and facts.
+// Reads and forgets what the service remembers of an applicant. The claims here are about the
+// tables themselves, so they also cover finding the right applications and facts.
+import error
+import server/private_rows { Private }
 import ./access { Viewer }
 import ./answer { Statement }
 import ./application { Application }
 import ./evidence { Evidence, is_fresh, unexpired, unexpired_in }
+import ./knowledge { Knowledge }
 import ./meaning { asks_about, is_possible }
 import ./question { Question }
 import ./screening { Screening }
@@ -76,6 +79,52 @@ pub fn still_counted(state: State, viewer: Viewer, form_id: Str, now: Moment) ->
   sent = access.own_application(state, viewer, form_id)
   freshness = state.freshness_of(sent.remembered.map(each => each.statement.subject.fact))
   unexpired_in(form_id, sent, freshness, now)
+}
+
+// Stops suggesting from one answer.
+pub fn forget(edit state: State, viewer: Viewer, form_id: Str, question: Int) {
+  claim has_only_forgotten(state, old state)
+
+  var sent = access.own_application(state, viewer, form_id)
+  if not sent.answers.any(each => each.question == question) { fail error.not_found() }
+  sent.forget(question)
+  state.applications.put(viewer.key(form_id), Private(viewer.id(), sent))
+}
+
+// The applicant says that this answer is the right one, so whatever contradicts it is forgotten.
+pub fn keep(edit state: State, viewer: Viewer, form_id: Str, question: Int, now: Moment) {
+  claim has_only_forgotten(state, old state)
+
+  statements = still_counted(state, viewer, form_id, now)
+    .filter(found => found.question == question)
+    .map(found => found.statement)
+
+  if statements.is_empty() { fail error.not_found() }
+  kept = Knowledge(statements)
+  for (_, other_form) in state.applications.all().under(viewer.id()).keys() {
+    invariant has_only_forgotten(state, old state)
+
+    var other = access.own_application(state, viewer, other_form)
+    count_before = other.remembered.size
+    other.forget_contradictions(kept)
+    if other.remembered.size < count_before {
+      state.applications.put(viewer.key(other_form), Private(viewer.id(), other))
+    }
+  }
+}
+
+// Whether the only difference is that some applications remember less.
+spec fn has_only_forgotten(state: State, before: State) -> Bool {
+  identical(state.facts, before.facts)
+    and identical(state.forms, before.forms)
+    and every applicant: Text {
+      every form_id: Text {
+        match (state.application(applicant, form_id), before.application(applicant, form_id)) {
+          (some(sent), some(earlier)) => sent.is_left_of(earlier)
+          (sent, earlier) => sent is none and earlier is none
+        }
+      }
+    }
 }
 
 // Whether the application is younger than the statement's fact allows.

@@ -3,13 +3,11 @@ import error
 import format
 import json { Json }
 import server/http { Request, Response, SignedIn }
-import server/private_rows { Private }
 import server/verbs { Verbs }
 import ./access
 import ./answer { Answer, Statement }
 import ./evidence { Evidence }
 import ./form_routes { QuestionView, question_view }
-import ./knowledge { Knowledge }
 import ./memory
 import ./state { database }
 
@@ -93,34 +91,14 @@ fn show_remembered(caller: SignedIn<Text>, request: Request, form: Str) -> Remem
 
 fn forget(caller: SignedIn<Text>, request: Request, form: Str, question: Int) -> Response {
   database.write(request, caller, (state, tx) => {
-    viewer = access.writer_for(tx)
-    var sent = access.own_application(state, viewer, form)
-    if not sent.answers.any(each => each.question == question) { fail error.not_found() }
-    sent.forget(question)
-    state.applications.put(viewer.key(form), Private(tx.user_id, sent))
+    memory.forget(edit state, access.writer_for(tx), form, question)
     http.empty(204)
   })
 }
 
-// The applicant says that this answer is the right one, so whatever contradicts it is forgotten.
 fn keep(caller: SignedIn<Text>, request: Request, form: Str, question: Int) -> Response {
   database.write(request, caller, (state, tx) => {
-    viewer = access.writer_for(tx)
-    statements = memory.still_counted(state, viewer, form, tx.now)
-      .filter(evidence => evidence.question == question)
-      .map(evidence => evidence.statement)
-
-    if statements.is_empty() { fail error.not_found() }
-    kept = Knowledge(statements)
-    for (_, other_form) in state.applications.all().under(viewer.id()).keys() {
-      var other = access.own_application(state, viewer, other_form)
-      count_before = other.remembered.size
-      other.forget_contradictions(kept)
-      if other.remembered.size < count_before {
-        state.applications.put(viewer.key(other_form), Private(tx.user_id, other))
-      }
-    }
-
+    memory.keep(edit state, access.writer_for(tx), form, question, tx.now)
     http.empty(204)
   })
 }

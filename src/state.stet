@@ -2,7 +2,7 @@
 import server/private_rows { Private }
 import server/saved_state { Tx }
 import server/store
-import ./application { Application }
+import ./application { Application, are_choices, means_the_same }
 import ./evidence { Freshness }
 import ./fact { Fact }
 import ./form { Form }
@@ -45,6 +45,14 @@ pub spec fn State.application(self, applicant: Str, form_id: Str) -> Application
 
 pub fn State.can_ask(self, question: Question) -> Bool {
   @facts.get(question.fact) is some(fact) and question.ask.suits(fact)
+}
+
+pub fn State.has_applications_to(self, form_id: Str) -> Bool {
+  claim if not result {
+    every applicant: Text { @application(applicant, form_id) is none }
+  }
+
+  @applications.count_by(it => it.form, form_id) > 0
 }
 
 // Looks up a fact that a stored row names.
@@ -110,6 +118,14 @@ pub State is saved_state.Stored {
     kept_questions_suit = tx.keeps_rule("a question suits its fact", questions_suit)
     proved require kept_questions_suit
 
+    // An application outlasts its form, and would pass to a new one that had the same id.
+    forms_are_new = forms.all_changes(before.forms, (id, _, new_form) => {
+      new_form is none or not after.has_applications_to(id)
+    })
+
+    kept_forms_are_new = tx.keeps_rule("a new form has no applications", forms_are_new)
+    proved require kept_forms_are_new
+
     tx.guard_rule(
       "an employer has at most 1,000 forms",
       forms.count_by(it => it.employer, tx.user_id) <= 1_000,
@@ -131,5 +147,44 @@ pub State is saved_state.Stored {
       applications.count_under(tx.user_id) <= 1_000,
       message: "You have too many applications. Withdraw one first.",
     )
+
+    // These two never run, since keeping one answer may rewrite a quarter of a million statements.
+    if not tx.skips_proof {
+      proved require only_confirms_or_forgets(before, after, tx.now)
+      proved require if before.is_valid() { after.is_valid() }
+    }
   }
 }
+
+// Whether each application is either confirmed now, with all that it implies remembered, or is as
+// it was but for what's been forgotten.
+spec fn only_confirms_or_forgets(before: State, after: State, now: Moment) -> Bool {
+  every applicant: Text {
+    every form_id: Text {
+      if after.application(applicant, form_id) is some(sent) {
+        (before.application(applicant, form_id) is some(earlier) and sent.is_left_of(earlier))
+          or (after.forms.row(form_id) is some(form)
+            and sent.confirmed_at == now
+            and are_choices(form.questions, sent.answers)
+            and means_the_same(sent.remembered, form.questions, sent.answers))
+      }
+    }
+  }
+}
+
+// Whether each application agrees with itself, and remembers only what its answers imply. Once its
+// form is deleted there's nothing to compare it with, but then it can only forget.
+pub spec fn State.is_valid(self) -> Bool {
+  every applicant: Text {
+    every form_id: Text {
+      if @application(applicant, form_id) is some(sent) {
+        sent.is_coherent()
+          and if @forms.row(form_id) is some(form) {
+            sent.remembers_only_its_answers(form.questions)
+          }
+      }
+    }
+  }
+}
+
+pub proof fn new_state_is_valid() { claim State {}.is_valid() }

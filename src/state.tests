@@ -64,6 +64,13 @@ test "a question suits its fact" {
   expect not is_allowed("acme", state => state.forms.put("other", form_by("acme", "bus")))
 }
 
+test "a new form has no applications" {
+  expect not is_allowed("ann", state => {
+    state.applications.put(("ann", "reused"), application_by("ann"))
+    state.forms.put("reused", form_by("ann"))
+  })
+}
+
 test "an employer has at most 1,000 forms" {
   count = each(1_000, 1_001)
   allowed = is_allowed("acme", state => {
