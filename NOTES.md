@@ -33,6 +33,8 @@ SPEC.md is a short brief. These are the readings that were chosen, for the owner
 - Sending an application again confirms all of it anew, including answers that had been forgotten.
 - A contradiction about a number puts every question on that number in conflict. One about an option
   affects only the checklists that have that option.
+- Keeping an answer forgets all that contradicts it, even what has expired. Two other answers that
+  contradict only each other stay in conflict.
 - An answer expires the moment that it's `fresh_days` × 24 hours old. An expired or forgotten answer
   can't be kept (404).
 - An employer sees the applicant's account name, and keeps seeing answers that have expired or been

@@ -52,6 +52,8 @@ pub fn read_own(viewer: Viewer, stored: Private<Application>) -> Application? {
 
 pub fn own_application(state: State, viewer: Viewer, form_id: Str) -> Application {
   claim if succeeds { state.application(viewer.id(), form_id) == some(result) }
+  claim succeeds
+    == (state.applications.row(viewer.key(form_id))?.owner == some(viewer.reader.owner))
 
   stored = error.found(state.applications.get(viewer.key(form_id)))
   error.found(read_own(viewer, stored))

@@ -105,6 +105,16 @@ pub fn Application.forget_contradictions(edit self, kept: Knowledge) {
       or any statement in kept.statements { exclude_each_other(statement, each.statement) }
   }
 
+  claim every each in @remembered {
+    every statement in kept.statements {
+      if is_satisfiable(statement) and is_satisfiable(each.statement) {
+        not exclude_each_other(statement, each.statement)
+      }
+    }
+  }
+
+  claim @remembered.size < old @remembered.size or self == old self
+
   @remembered.retain(each => not kept.contradicts(each.statement))
 }
 

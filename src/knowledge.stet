@@ -2,7 +2,7 @@
 import ./answer { Answer, Range, Statement, Subject, accepts, implications, subjects }
 import ./meaning {
   answers_alike, asks_about, exclude_each_other, is_consistent, is_forced, is_possible,
-  is_true_when, is_within,
+  is_satisfiable, is_true_when, is_within,
 }
 import ./question { Ask, Cut, Question }
 
@@ -192,6 +192,22 @@ spec fn Knowledge.confines(self, positions: [Size], needed: Statement) -> Bool {
 pub fn Knowledge.contradicts(self, other: Statement) -> Bool {
   claim if result {
     any statement in @statements { exclude_each_other(statement, other) }
+  }
+
+  claim every statement in @statements {
+    if is_satisfiable(statement)
+        and is_satisfiable(other)
+        and exclude_each_other(statement, other) {
+      result
+    }
+  }
+
+  prove every statement in @statements {
+    if is_satisfiable(statement)
+        and is_satisfiable(other)
+        and exclude_each_other(statement, other) {
+      statement.contradicts(other)
+    }
   }
 
   Bounds { floor, ceiling } = @bounds.get(other.subject) else return false

@@ -341,6 +341,17 @@ test "keeping an answer forgets all that contradict it, and no others" {
   })
 }
 
+test "keeping an answer that agrees with both sides leaves them in conflict" {
+  with_facts(() => {
+    (acme, ann) = (sign_up("acme"), sign_up("ann"))
+    forms = [2, 3, 5].map(cut => new_form(acme, [at_least(cut)]))
+    for i, answer in [yes, no, yes] { expect apply(ann, forms[i], [answer]).status() == 201 }
+    expect keep(ann, forms[0]) == 204 and verdict(ann, forms[0]) == "conflict"
+    expect keep(ann, forms[1]) == 204
+    expect forms.map(form => verdict(ann, form)) == [yes, no, no]
+  })
+}
+
 test "keeping a checklist's answer forgets only the options that contradict it" {
   with_facts(() => {
     (acme, ann) = (sign_up("acme"), sign_up("ann"))

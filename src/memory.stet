@@ -1,13 +1,15 @@
 // Reads and forgets what the service remembers of an applicant. The claims here are about the
 // tables themselves, so they also cover finding the right applications and facts.
+part memory_terms, memory_lemmas
+
 import error
 import server/private_rows { Private }
 import ./access { Viewer }
 import ./answer { Statement }
-import ./application { Application }
+import ./application { Application, Remembered }
 import ./evidence { Evidence, is_fresh, unexpired, unexpired_in }
 import ./knowledge { Knowledge }
-import ./meaning { asks_about, is_possible }
+import ./meaning { asks_about, exclude_each_other, is_possible, is_satisfiable }
 import ./question { Question }
 import ./screening { Screening }
 import ./state { State }
@@ -83,17 +85,45 @@ pub fn still_counted(state: State, viewer: Viewer, form_id: Str, now: Moment) ->
 
 // Stops suggesting from one answer.
 pub fn forget(edit state: State, viewer: Viewer, form_id: Str, question: Int) {
-  claim has_only_forgotten(state, old state)
+  claim has_only_forgotten(state, old state, viewer.id())
+  claim if succeeds {
+    every id: Text {
+      every each: Remembered {
+        is_that_answer = id == form_id and each.question == question
+        remembers(state, viewer.id(), id, each)
+          == (remembers(old state, viewer.id(), id, each) and not is_that_answer)
+      }
+    }
+  }
+
+  claim if (old state).is_valid() {
+    succeeds
+      == ((old state).application(viewer.id(), form_id) is some(sent)
+        and any confirmed in sent.answers { confirmed.question == question })
+  }
 
   var sent = access.own_application(state, viewer, form_id)
   if not sent.answers.any(each => each.question == question) { fail error.not_found() }
   sent.forget(question)
-  state.applications.put(viewer.key(form_id), Private(viewer.id(), sent))
+  save_remainder(edit state, viewer, form_id, sent)
 }
 
 // The applicant says that this answer is the right one, so whatever contradicts it is forgotten.
 pub fn keep(edit state: State, viewer: Viewer, form_id: Str, question: Int, now: Moment) {
-  claim has_only_forgotten(state, old state)
+  spec kept_ones = counted_from(old state, viewer.id(), form_id, question, now)
+
+  claim has_only_forgotten(state, old state, viewer.id())
+  claim if (old state).is_valid() { succeeds == (kept_ones.size > 0) }
+
+  // It forgets all that contradicts the answer, and nothing else.
+  claim if succeeds and (old state).is_valid() {
+    every other_form: Text {
+      is_cleared(state, old state, viewer.id(), other_form, kept_ones)
+    }
+  }
+
+  // So the answer still counts, and can't be one side of a conflict.
+  claim if succeeds and (old state).is_valid() { is_unopposed(state, viewer.id(), now, kept_ones) }
 
   statements = still_counted(state, viewer, form_id, now)
     .filter(found => found.question == question)
@@ -101,69 +131,54 @@ pub fn keep(edit state: State, viewer: Viewer, form_id: Str, question: Int, now:
 
   if statements.is_empty() { fail error.not_found() }
   kept = Knowledge(statements)
-  for (_, other_form) in state.applications.all().under(viewer.id()).keys() {
-    invariant has_only_forgotten(state, old state)
+  prove every statement in kept.statements { kept_ones.has(statement) }
+  prove every statement in kept_ones { kept.statements.has(statement) }
+  prove if state.is_valid() {
+    every statement in kept_ones { is_satisfiable(statement) }
+  }
 
-    var other = access.own_application(state, viewer, other_form)
-    count_before = other.remembered.size
-    other.forget_contradictions(kept)
-    if other.remembered.size < count_before {
-      state.applications.put(viewer.key(other_form), Private(viewer.id(), other))
-    }
+  forget_contradictions(edit state, viewer, kept)
+  prove if (old state).is_valid() { is_unopposed(state, viewer.id(), now, kept_ones) } by {
+    clearing_ends_the_conflict(state, old state, viewer.id(), form_id, question, now)
   }
 }
 
-// Whether the only difference is that some applications remember less.
-spec fn has_only_forgotten(state: State, before: State) -> Bool {
-  identical(state.facts, before.facts)
-    and identical(state.forms, before.forms)
-    and every applicant: Text {
-      every form_id: Text {
-        match (state.application(applicant, form_id), before.application(applicant, form_id)) {
-          (some(sent), some(earlier)) => sent.is_left_of(earlier)
-          (sent, earlier) => sent is none and earlier is none
-        }
-      }
+fn forget_contradictions(edit state: State, viewer: Viewer, kept: Knowledge) {
+  claim has_only_forgotten(state, old state, viewer.id())
+  claim if (old state).is_valid() { succeeds }
+  claim spares_what_agrees(state, old state, viewer.id(), kept.statements)
+  claim if succeeds {
+    every form_id: Text {
+      has_no_contradiction(state, viewer.id(), form_id, kept.statements)
     }
-}
-
-// Whether the application is younger than the statement's fact allows.
-spec fn is_fresh_by(state: State, sent: Application, statement: Statement, now: Moment) -> Bool {
-  state.facts.row(statement.subject.fact) is some(fact) and is_fresh(sent, fact.fresh_days, now)
-}
-
-// Every unexpired statement in any of the applicant's stored applications, whatever it's about.
-spec fn all_that_counts(state: State, applicant: Str, now: Moment) -> [Frozen<Statement>] {
-  opaque
-
-  claim every statement in result {
-    any form_id: Text { counted_in(state, applicant, form_id, now).has(statement) }
   }
 
-  claim every form_id: Text {
-    every statement in counted_in(state, applicant, form_id, now) { result.has(statement) }
+  keys = state.applications.all().under(viewer.id()).keys()
+  for done, (_, form_id) in keys {
+    invariant has_only_forgotten(state, old state, viewer.id())
+    invariant spares_what_agrees(state, old state, viewer.id(), kept.statements)
+    invariant every i in 0..done {
+      has_no_contradiction(state, viewer.id(), keys[i].1, kept.statements)
+    }
+
+    var sent = access.own_application(state, viewer, form_id)
+    count_before = sent.remembered.size
+    sent.forget_contradictions(kept)
+    if sent.remembered.size < count_before { save_remainder(edit state, viewer, form_id, sent) }
+  }
+}
+
+// Replaces one of the viewer's applications with what's left of it.
+fn save_remainder(edit state: State, viewer: Viewer, form_id: Str, take sent: Application) {
+  proved require state.applications.row(viewer.key(form_id))?.owner == some(viewer.id())
+  proved require state.application(viewer.id(), form_id) is some(earlier)
+    and sent.is_left_of(earlier)
+  claim has_only_forgotten(state, old state, viewer.id())
+  claim state.application(viewer.id(), form_id) == some(old sent)
+  claim every other: Text {
+    other == form_id
+      or state.application(viewer.id(), other) == (old state).application(viewer.id(), other)
   }
 
-  state.applications.entries()
-    .filter(entry => entry.0.0 == applicant)
-    .flat_map(entry => counted_in(state, applicant, entry.0.1, now))
-}
-
-spec fn counted_in(state: State, applicant: Str, form_id: Str, now: Moment) -> [Frozen<Statement>] {
-  sent = state.application(applicant, form_id) else return []
-  sent.remembered
-    .filter(each => is_fresh_by(state, sent, each.statement, now))
-    .map(each => each.statement)
-}
-
-// Whether the applicant's application to the form that's named remembers this from the question
-// that's named, and it expires when it says, which isn't yet.
-spec fn counts(state: State, applicant: Str, now: Moment, found: Evidence) -> Bool {
-  state.application(applicant, found.form) is some(sent)
-    and state.facts.row(found.statement.subject.fact) is some(fact)
-    and is_fresh(sent, fact.fresh_days, now)
-    and found.expires_at == sent.confirmed_at + 24h * fact.fresh_days
-    and any each in sent.remembered {
-      each.question == found.question and each.statement == found.statement
-    }
+  state.applications.put(viewer.key(form_id), Private(viewer.id(), sent))
 }

@@ -172,13 +172,15 @@ spec fn only_confirms_or_forgets(before: State, after: State, now: Moment) -> Bo
   }
 }
 
-// Whether each application agrees with itself, and remembers only what its answers imply. Once its
-// form is deleted there's nothing to compare it with, but then it can only forget.
+// Whether each application is under its owner's key, agrees with itself, and remembers only what
+// its answers imply. Once its form is deleted there's nothing to compare it with, but then it can
+// only forget.
 pub spec fn State.is_valid(self) -> Bool {
   every applicant: Text {
     every form_id: Text {
       if @application(applicant, form_id) is some(sent) {
-        sent.is_coherent()
+        @applications.row((applicant, form_id))?.owner == some(applicant)
+          and sent.is_coherent()
           and if @forms.row(form_id) is some(form) {
             sent.remembers_only_its_answers(form.questions)
           }

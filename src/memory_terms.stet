@@ -1,0 +1,136 @@
+// The terms that memory.stet's claims use. None of this runs.
+part of memory
+
+spec fn remembers(state: State, applicant: Str, form_id: Str, each: Remembered) -> Bool {
+  state.application(applicant, form_id) is some(sent) and sent.remembered.has(each)
+}
+
+// Whether the application is younger than the statement's fact allows.
+spec fn is_fresh_by(state: State, sent: Application, statement: Statement, now: Moment) -> Bool {
+  state.facts.row(statement.subject.fact) is some(fact) and is_fresh(sent, fact.fresh_days, now)
+}
+
+// Whether the applicant's application to the form that's named remembers this from the question
+// that's named, and it expires when it says, which isn't yet.
+spec fn counts(state: State, applicant: Str, now: Moment, found: Evidence) -> Bool {
+  state.application(applicant, found.form) is some(sent)
+    and state.facts.row(found.statement.subject.fact) is some(fact)
+    and is_fresh(sent, fact.fresh_days, now)
+    and found.expires_at == sent.confirmed_at + 24h * fact.fresh_days
+    and any each in sent.remembered {
+      each.question == found.question and each.statement == found.statement
+    }
+}
+
+// Every unexpired statement in any of the applicant's stored applications, whatever it's about.
+spec fn all_that_counts(state: State, applicant: Str, now: Moment) -> [Frozen<Statement>] {
+  opaque
+
+  claim every statement in result {
+    any form_id: Text { counted_in(state, applicant, form_id, now).has(statement) }
+  }
+
+  claim every form_id: Text {
+    every statement in counted_in(state, applicant, form_id, now) { result.has(statement) }
+  }
+
+  state.applications.entries()
+    .filter(entry => entry.0.0 == applicant)
+    .flat_map(entry => counted_in(state, applicant, entry.0.1, now))
+}
+
+// The unexpired statements that are remembered from one application.
+spec fn counted_in(state: State, applicant: Str, form_id: Str, now: Moment) -> [Frozen<Statement>] {
+  sent = state.application(applicant, form_id) else return []
+  sent.remembered
+    .filter(each => is_fresh_by(state, sent, each.statement, now))
+    .map(each => each.statement)
+}
+
+// The unexpired statements that are remembered from one answer.
+spec fn counted_from(
+  state: State,
+  applicant: Str,
+  form_id: Str,
+  question: Int,
+  now: Moment,
+) -> [Frozen<Statement>] {
+  sent = state.application(applicant, form_id) else return []
+  sent.remembered
+    .filter(each => each.question == question and is_fresh_by(state, sent, each.statement, now))
+    .map(each => each.statement)
+}
+
+// Whether the only difference is that some of this applicant's applications remember less.
+spec fn has_only_forgotten(state: State, before: State, applicant: Str) -> Bool {
+  identical(state.facts, before.facts)
+    and identical(state.forms, before.forms)
+    and every key: (Text, Text) {
+      (row, old_row) = (state.applications.row(key), before.applications.row(key))
+      identical(row, old_row)
+        or (key.0 == applicant
+          and row?.owner == some(applicant)
+          and old_row?.owner == some(applicant)
+          and state.application(key.0, key.1) is some(sent)
+          and before.application(key.0, key.1) is some(earlier)
+          and sent.is_left_of(earlier))
+    }
+}
+
+spec fn agrees_with_all(statement: Statement, kept: [Frozen<Statement>]) -> Bool {
+  every other in kept { not exclude_each_other(other, statement) }
+}
+
+// Whether the application remembers just what it did before, less what contradicts `kept`.
+spec fn is_cleared(
+  state: State,
+  before: State,
+  applicant: Str,
+  form_id: Str,
+  kept: [Frozen<Statement>],
+) -> Bool {
+  every each: Remembered {
+    remembers(state, applicant, form_id, each)
+      == (remembers(before, applicant, form_id, each) and agrees_with_all(each.statement, kept))
+  }
+}
+
+// Whether each of `kept` counts, and nothing that counts contradicts it.
+spec fn is_unopposed(state: State, applicant: Str, now: Moment, kept: [Frozen<Statement>]) -> Bool {
+  counted = all_that_counts(state, applicant, now)
+  every statement in kept { counted.has(statement) }
+    and every other in counted { agrees_with_all(other, kept) }
+}
+
+// Whether nothing has been forgotten unless it contradicts `kept`.
+spec fn spares_what_agrees(
+  state: State,
+  before: State,
+  applicant: Str,
+  kept: [Frozen<Statement>],
+) -> Bool {
+  every form_id: Text {
+    every each: Remembered {
+      if remembers(before, applicant, form_id, each) and agrees_with_all(each.statement, kept) {
+        remembers(state, applicant, form_id, each)
+      }
+    }
+  }
+}
+
+// Whether the application remembers nothing that contradicts `kept`. This leaves out statements
+// that are impossible by themselves, which a valid state doesn't have.
+spec fn has_no_contradiction(
+  state: State,
+  applicant: Str,
+  form_id: Str,
+  kept: [Frozen<Statement>],
+) -> Bool {
+  every each: Remembered {
+    if remembers(state, applicant, form_id, each) and is_satisfiable(each.statement) {
+      every statement in kept {
+        if is_satisfiable(statement) { not exclude_each_other(statement, each.statement) }
+      }
+    }
+  }
+}
