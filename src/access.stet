@@ -8,6 +8,7 @@ import server/saved_state { Tx }
 import ./application { Application, Confirmed }
 import ./evidence { History }
 import ./form { Form }
+import ./paging { Page, Wanted }
 import ./state { State }
 
 // Who is asking. The field is private, so that handlers can't read a row themselves.
@@ -38,6 +39,8 @@ pub fn Viewer.key(self, form_id: Str) -> (Text, Text) { (@id(), form_id) }
 
 // Fails unless the viewer is the form's employer.
 pub fn own_form(state: State, viewer: Viewer, form_id: Str) -> Form {
+  claim succeeds == viewer.is_employer_of(state, form_id)
+
   form = error.found(state.forms.get(form_id))
   if form.employer != viewer.id() { fail error.forbidden("that's another employer's form") }
   form
@@ -90,10 +93,10 @@ pub data Received { applicant_name: Text, confirmed_at: Moment, answers: List<Co
 
 // Returns none unless there's such an application, and the form is the viewer's.
 pub fn read_received(state: State, viewer: Viewer, applicant: Str, form_id: Str) -> Received? {
-  claim if result is some(received) {
-    state.forms.row(form_id)?.employer == some(viewer.reader.owner)
-      and state.applications.row((applicant, form_id)) is some(stored)
-      and stored.read(private_rows.read_as(applicant))?.answers == some(received.answers)
+  claim if result is not none { viewer.is_employer_of(state, form_id) }
+  claim if result is not none { result == confirmed_part(state, applicant, form_id) }
+  claim if state.is_valid() and viewer.is_employer_of(state, form_id) {
+    result == confirmed_part(state, applicant, form_id)
   }
 
   employer = try state.forms.read(form_id, form => copy form.employer)
@@ -103,4 +106,37 @@ pub fn read_received(state: State, viewer: Viewer, applicant: Str, form_id: Str)
     try stored.read(private_rows.read_as(applicant))
 
   Received { applicant_name, confirmed_at, answers }
+}
+
+// One page of the applications to a form. Fails unless the viewer is its employer.
+pub fn received_page(state: State, viewer: Viewer, form_id: Str, wanted: Wanted) -> Page<Received> {
+  claim succeeds == viewer.is_employer_of(state, form_id)
+  claim if succeeds {
+    every received in result.items {
+      any applicant: Text { confirmed_part(state, applicant, form_id) == some(received) }
+    }
+  }
+
+  _ = own_form(state, viewer, form_id)
+  rows = state.applications.all_with_key(it => it.form, form_id)
+  page = rows.page(wanted.from, wanted.limit, ((applicant, _), _) => {
+    read_received(state, viewer, applicant, form_id)
+  })
+
+  Page { items: page.items, next: page.next }
+}
+
+spec fn Viewer.is_employer_of(self, state: State, form_id: Str) -> Bool {
+  state.forms.row(form_id)?.employer == some(@reader.owner)
+}
+
+// This reads one application, and not what's remembered from it. So it can't depend on what the
+// applicant has said elsewhere, kept or forgotten.
+spec fn confirmed_part(state: State, applicant: Str, form_id: Str) -> Received? {
+  sent = try state.application(applicant, form_id)
+  Received {
+    applicant_name: sent.applicant_name,
+    confirmed_at: sent.confirmed_at,
+    answers: sent.answers,
+  }
 }

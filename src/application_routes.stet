@@ -84,6 +84,11 @@ fn withdraw(caller: SignedIn<Text>, request: Request, form: Str) -> Response {
 
 data ReceivedView is Json { applicant: Text, confirmed_at: Moment, answers: List<Confirmed> }
 
+fn received_view(received: Received) -> ReceivedView {
+  Received { applicant_name, confirmed_at, answers } = received
+  ReceivedView { applicant: applicant_name, confirmed_at, answers }
+}
+
 fn list_received(
   caller: SignedIn<Text>,
   request: Request,
@@ -91,16 +96,7 @@ fn list_received(
   wanted: Wanted,
 ) -> Page<ReceivedView> {
   database.read(request, state => {
-    viewer = access.viewer_for(caller)
-    _ = access.own_form(state, viewer, form)
-    rows = state.applications.all_with_key(it => it.form, form)
-    page = rows.page(wanted.from, wanted.limit, ((applicant, _), _) => {
-      Received { applicant_name, confirmed_at, answers } =
-        try access.read_received(state, viewer, applicant, form)
-
-      ReceivedView { applicant: applicant_name, confirmed_at, answers }
-    })
-
-    Page { items: page.items, next: page.next }
+    page = access.received_page(state, access.viewer_for(caller), form, wanted)
+    Page { items: page.items.map(received_view), next: page.next }
   })
 }
