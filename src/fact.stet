@@ -28,9 +28,18 @@ pub data Fact is Json { label: Label, kind: Kind, fresh_days: FreshDays }
 
 // Forms and answers refer to a fact's kind and options, so those can only be added to.
 pub fn Fact.may_become(self, revised: Fact) -> Bool {
+  claim result
+    == ((@kind is :number) == (revised.kind is :number) and every option: OptionName {
+      if @offers(option) { revised.offers(option) }
+    })
+
   match (@kind, revised.kind) {
     (:number, :number) => true
     (:options(before), :options(after)) => before.all(option => after.has(option))
     (:number, :options(_)) | (:options(_), :number) => false
   }
+}
+
+pub spec fn Fact.offers(self, option: Str) -> Bool {
+  @kind is :options(options) and any offered in options { offered == option }
 }

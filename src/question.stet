@@ -20,6 +20,13 @@ pub type Ask = at_least(Cut) | under(Cut) | bands(Cuts) | checklist(Checklist)
 pub data Question is Json { fact: FactId, ask: Ask }
 
 pub fn Ask.suits(self, fact: Fact) -> Bool {
+  claim result
+    == if self is :checklist(asked) {
+      every option in asked { fact.offers(option) }
+    } else {
+      fact.kind is :number
+    }
+
   match self {
     :at_least(_) | :under(_) | :bands(_) => fact.kind is :number
     :checklist(asked) => fact.kind is :options(known) and asked.all(option => known.has(option))

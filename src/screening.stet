@@ -27,7 +27,9 @@ pub fn screen(
 
   // An answer that's left out could turn a conflict into a suggestion.
   proved require every question in questions { freshness.has(question.fact) }
-  claim unexpired(history, freshness, now) returns _
+
+  claim never panics
+  claim unexpired(history, freshness, now) returns _  // So that a caller's proof can name it.
   claim result.lists_each_once(questions.size)
   claim result.is_right(questions, said)
   claim result.has_good_reasons(questions)
