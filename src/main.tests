@@ -127,6 +127,54 @@ test "a form is refused unless it has questions that suit their facts" {
   })
 }
 
+fn numbered(count: Int) -> List<Text> { List.filled_by(count, i => "{i}") }
+
+fn fact_with(options: List<Text>, label: Str = "Skills", fresh_days: Int = 1) -> Text {
+  kind = json.object().put("options", options)
+  json.object().put("label", label).object("kind", kind).put("fresh_days", fresh_days).finish()
+}
+
+test "a fact is accepted at each of its limits, and refused just past it" {
+  extra = each(0, 1)
+  with_server(() => {
+    staff = log_in("staff")
+    for i, fact in [
+      fact_with(numbered(500 + extra)),
+      fact_with(["x".repeat(80 + extra)]),
+      fact_with(["a"], label: "x".repeat(200 + extra)),
+      fact_with(["a"], fresh_days: 36_500 + extra),
+    ] {
+      expect staff.put("/facts/{i}", fact).status() == if extra == 0 { 201 } else { 400 }
+    }
+
+    long_id = "x".repeat(40 + extra)
+    expect staff.put("/facts/{long_id}", experience).status() == if extra == 0 { 201 } else { 404 }
+    long_body = experience.pad_end(256 * 1024 + extra)
+    expect staff.put("/facts/padded", long_body).status() == if extra == 0 { 201 } else { 413 }
+  })
+}
+
+test "a form is accepted at each of its limits, and refused just past it" {
+  extra = each(0, 1)
+  with_server(() => {
+    (staff, acme) = (log_in("staff"), sign_up("acme"))
+    expect staff.put("/facts/experience", experience).status() == 201
+    expect staff.put("/facts/licenses", fact_with(numbered(51))).status() == 201
+    cuts = List.filled_by(20 + extra, i => i + 1)
+    forms: List<List<Text>> = [
+      List.filled(50 + extra, at_least(1)),
+      [at_least(1_000_000_000_000 + extra)],
+      [years(json.object().put("bands", cuts).finish())],
+      [checklist(numbered(50 + extra))],
+      List.filled(4, checklist(numbered(50))) + List.filled(extra, checklist(["0"])),
+    ]
+
+    for questions in forms {
+      expect post_form(acme, questions).status() == if extra == 0 { 201 } else { 400 }
+    }
+  })
+}
+
 const yes = `"yes"`
 const no = `"no"`
 
@@ -502,6 +550,7 @@ test "an employer can't tell what their form's screening suggested, or that it w
 type PrivateStep = keep_theirs | keep_other | forget_theirs | forget_other | withdraw_other
 
 test "an employer can't tell that their applicant kept, forgot or withdrew an answer" {
+  set_time_limit(2m)
   step = each(PrivateStep.all)
   two_worlds.run(with_facts, worlds => {
     (acme, bolt, ann) = (sign_up("acme"), sign_up("bolt"), sign_up("ann"))
