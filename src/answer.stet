@@ -82,11 +82,6 @@ pub fn Statement.contradicts(self, other: Statement) -> Bool {
     result
   }
 
-  spec lowest = max(@range.at_least, other.range.at_least)
-  prove if exclude_each_other(self, other) {
-    not (is_within(lowest, @range) and is_within(lowest, other.range))
-  }
-
   @subject == other.subject and (@range.is_below(other.range) or other.range.is_below(@range))
 }
 

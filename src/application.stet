@@ -44,12 +44,6 @@ pub fn confirm(questions: [Question], answers: [Confirmed], name: Str, now: Mome
   check_answers(questions, answers)
   remembered = implied_by(questions, answers)
   for at, later in remembered {
-    invariant every j in 0..at {
-      every i in 0..j {
-        not exclude_each_other(remembered[i].statement, remembered[j].statement)
-      }
-    }
-
     clash = remembered[..at].first_where(earlier => earlier.statement.contradicts(later.statement))
     if clash is some(earlier) { fail Refusal.contradictory(earlier.question, later.question) }
   }

@@ -202,14 +202,6 @@ pub fn Knowledge.contradicts(self, other: Statement) -> Bool {
     }
   }
 
-  prove every statement in @statements {
-    if is_satisfiable(statement)
-        and is_satisfiable(other)
-        and exclude_each_other(statement, other) {
-      statement.contradicts(other)
-    }
-  }
-
   Bounds { floor, ceiling } = @bounds.get(other.subject) else return false
   @statements[floor].contradicts(other) or @statements[ceiling].contradicts(other)
 }

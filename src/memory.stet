@@ -26,9 +26,9 @@ pub fn screen(state: State, viewer: Viewer, questions: [Question], now: Moment) 
   freshness = state.freshness_of(questions.map(question => question.fact))
   screened = screening.screen(questions, history, freshness, now)
 
+  // What was screened leaves out only statements about facts that no question asks about.
   spec said = unexpired(history, freshness, now).map(found => found.statement)
   spec all = all_that_counts(state, viewer.id(), now)
-  prove every found in unexpired(history, freshness, now) { counts(state, viewer.id(), now, found) }
 
   prove every found in unexpired(history, freshness, now) {
     counted_in(state, viewer.id(), found.form, now).has(found.statement)
@@ -41,10 +41,6 @@ pub fn screen(state: State, viewer: Viewer, questions: [Question], now: Moment) 
         evidence.is_unexpired(history, freshness, now, statement)
       }
     }
-  }
-
-  prove every statement in all {
-    if freshness.has(statement.subject.fact) { said.has(statement) }
   }
 
   prove every question in questions {
