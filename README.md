@@ -76,31 +76,57 @@ is the `next` of the page before. An error is `{"error": code, "message": text}`
 
 ## What's proved, and what's tested
 
-Proved, for the functions that decide these, whenever they return:
-- What's remembered from an accepted application rules out just the values that its answers do.
+The proofs are about calls that return, and they trust sign-in and the store. What questions and
+answers mean is written out for them in src/meaning.stet.
+
+### Proved of a screening, from the stored applications and facts
 - A remembered answer counts exactly while it's younger than its fact's `fresh_days`.
 - An answer is suggested only if the answers that count are consistent about what's asked, and leave
   no other possibility. A question is open only if they leave more than one.
 - A question is in conflict just when they leave no possibility, and the two that are shown really
   do exclude each other.
 - Every question is listed exactly once.
-- Keeping an answer forgets only what contradicts it, and neither keeping nor forgetting changes
-  the confirmed answers.
+- What a suggestion is `because` of is about its question, and would settle it by itself.
+- Each reason, and each side of a conflict, is the applicant's own and still counts. It names the
+  form and the question that it came from, and the moment when it expires.
 
-Proved for every route:
+### Proved of confirming, keeping and forgetting
+- Answers are accepted just when each is a choice of a different question on the form, and no two
+  of them contradict each other. An application that passes may still be past a quota.
+- What's remembered from them rules out just the values that they do.
+- Any confirmed answer can be forgotten, which forgets nothing else.
+- Any answer that still counts can be kept. That forgets all that contradicts it and nothing else,
+  so it still counts afterwards, and is neither side of any conflict.
+- Neither keeping nor forgetting changes a confirmed answer, its date, or anyone else's data.
+
+### Proved for every route
 - An application is only opened for its applicant, or for the employer of its form. The employer's
-  way in returns the answers confirmed for that form. This trusts sign-in and the store.
+  list is refused to everyone else, and never to them. Each of its items is the name, date and
+  confirmed answers of an application to that form.
 - Only staff change facts, only an employer adds or removes their form, and only an applicant
-  changes their application. A form is never edited, and a fact never loses its kind or an option.
+  changes their application.
+- A form is never edited, its questions suit their facts, and a fact never loses its kind or an option.
+- An application changes only by being confirmed whole at that moment, by forgetting, or by being
+  deleted. It never contradicts itself, and remembers only what its own answers imply.
 
-Only tested:
-- That the routes give those functions the right applications, facts and time, and write the results
-  out as JSON faithfully.
-- Which applications are accepted or refused, the wording of questions, that `because` is enough to
-  settle its answer, and that keeping an answer forgets *all* that contradicts it.
-- That the whole agrees with a slow model which tries every applicant, including those with half years.
-- That an employer can't tell from any reply that an applicant has applied elsewhere.
-- Crashes, retries, simultaneous requests, deleting an account, and the largest applicant that the
-  limits allow, whose screening takes about 0.2 s.
+That last rule holds of an empty store, and every change keeps it, but nothing checks it of data
+that's loaded from disk. The proofs of what can be kept and forgotten, and with what result, rely on it.
 
-Sizes and quotas are checked at run time. NOTES.md lists them, with the other choices that were made.
+### Checked at run time
+- The quotas of 1,000 forms and 1,000 applications, on every change.
+- The sizes in NOTES.md, when a request is read.
+- That a new form's id has no applications left from a deleted form, each time that one is built.
+
+### Only tested
+- That the routes pass on the right caller, form, answers and time, and write the results out as JSON
+  faithfully, and how questions and errors are worded.
+- That paging through a list gives all of it, once.
+- That the whole server agrees with a slow model which tries every applicant, including those with
+  half years, through confirming, keeping, forgetting, withdrawing, expiry and crashes.
+- That no reply tells an employer what an applicant said elsewhere, was suggested, kept, forgot or
+  withdrew. Nothing checks how long a reply takes.
+- Retries, simultaneous requests, deleting an account, and the largest applicant that the limits
+  allow, whose screening takes about 0.2 s.
+
+The test "each route keeps members apart" prints two "not tested" notes, about requests that it makes
+up and the server rightly refuses. The two tests after it in src/main.tests cover those cases.
