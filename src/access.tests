@@ -1,7 +1,9 @@
 // An employer can time their list, so the work that it takes mustn't depend on what's private.
 // These tests count the bytes that it allocates, which unlike its time are the same in every run.
 import sim
+import ./fact { Fact }
 import ./memory
+import ./model { PersonNumber, Shape, everyone }
 import ./question { Question }
 
 fn viewer_named(id: Str) -> Viewer { writer_for(saved_state.fake_tx(id, Moment.epoch())) }
@@ -9,6 +11,9 @@ fn viewer_named(id: Str) -> Viewer { writer_for(saved_state.fake_tx(id, Moment.e
 // Each employer has one form, whose id is their name.
 fn state_with_forms(questions: List<Question>) -> State {
   var state = State {}
+  state.facts.put("experience", Fact { label: "Years", kind: :number, fresh_days: 1 })
+  kind: fact.Kind = :options(["car", "bus", "truck"])
+  state.facts.put("licenses", Fact { label: "Licenses", kind, fresh_days: 1 })
   for employer in ["acme", "bolt"] {
     state.forms.put(employer, Form { employer, employer_name: employer, title: "Job", questions })
   }
@@ -33,4 +38,61 @@ test "an employer's list costs the same once their applicant has forgotten an an
   before = cost_of_acmes_list(state)
   memory.forget(edit state, viewer_named("ann"), "acme", 0)
   expect cost_of_acmes_list(state) == before
+}
+
+fn answers_of(person: PersonNumber, questions: [Question]) -> List<Confirmed> {
+  speaker = everyone()[person]
+  List.filled_by(questions.size, at => Confirmed {
+    question: at,
+    answer: speaker.answers(questions[at]),
+  })
+}
+
+type Applicant = ann | bo
+type Employer = acme | bolt
+type Position = Int where 0 <= it < 3
+
+// All that an applicant can do without Acme's knowing.
+type PrivateStep =
+  | tell_bolt(PersonNumber)
+  | withdraw_from_bolt
+  | forget(Employer, Position)
+  | forget_all(Employer)
+  | keep(Employer, Position)
+
+fn PrivateStep.take_as(self, applicant: Str, edit state: State, questions: [Question]) {
+  viewer = viewer_named(applicant)
+  match self {
+    :tell_bolt(person) => apply(edit state, applicant, "bolt", answers_of(person, questions))
+    :withdraw_from_bolt => state.applications.remove(viewer.key("bolt"))
+    :forget(employer, at) => memory.forget(edit state, viewer, employer.name, at)
+    :forget_all(employer) => for at in 0..questions.size {
+      memory.forget(edit state, viewer, employer.name, at)
+    }
+    :keep(employer, at) => memory.keep(edit state, viewer, employer.name, at, Moment.epoch())
+  }
+}
+
+// Ann is on Acme's first page, and Bo is read to see if there's another. A large table stores its
+// rows differently, so there may be a crowd after them.
+test "nothing that applicants do in private changes what an employer's list costs" (
+  shapes: [Shape; 3],
+  person: PersonNumber,
+  is_crowded: Bool,
+  steps: [(Applicant, PrivateStep); 6],
+) {
+  questions = shapes.map(shape => shape.question())
+  answers = answers_of(person, questions)
+  var state = state_with_forms(questions)
+  for applicant in Applicant.all { apply(edit state, applicant.name, "acme", answers) }
+  if is_crowded {
+    for i in 0..3_000 { apply(edit state, "other {i}", "acme", answers) }
+  }
+
+  before = cost_of_acmes_list(state)
+  for (applicant, step) in steps {
+    // The answer that a step names may not be there.
+    step.take_as(applicant.name, edit state, questions) catch error.Error { status: 404, .. } {}
+    expect cost_of_acmes_list(state) == before
+  }
 }
