@@ -101,11 +101,16 @@ pub fn read_received(state: State, viewer: Viewer, applicant: Str, form_id: Str)
 
   employer = try state.forms.read(form_id, form => copy form.employer)
   if employer != viewer.id() { return none }
-  stored = try state.applications.get((applicant, form_id))
-  Application { applicant_name, confirmed_at, answers, .. } =
-    try stored.read(private_rows.read_as(applicant))
 
-  Received { applicant_name, confirmed_at, answers }
+  // Don't copy the row, since the time that takes would show the employer how much is remembered.
+  try state.applications.read((applicant, form_id), stored => {
+    sent = stored.read(private_rows.read_as(applicant)) else return none
+    Received {
+      applicant_name: sent.applicant_name,
+      confirmed_at: sent.confirmed_at,
+      answers: sent.answers,
+    }
+  })
 }
 
 // One page of the applications to a form. Fails unless the viewer is its employer.
