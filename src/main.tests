@@ -595,3 +595,28 @@ test "an old session needs the password to delete the account" {
     expect ann.call("DELETE", "/me", `{"password":"ann password"}`).status() == 204
   })
 }
+
+fn apply_with_key(applicant: TestClient, form: Str, key: Int) -> Reply {
+  apply(applicant.with_header("idempotency-key", "key-{key}"), form, [yes])
+}
+
+// A member who filled both of their quotas in a day would use 2,000 keys.
+test "a member can have only 5,000 replies a day stored for retries" {
+  set_time_limit(5m)
+  with_facts(() => {
+    (ann, bo) = (sign_up("ann"), sign_up("bo"))
+    form = new_form(sign_up("acme"), [at_least(5)])
+    first = apply_with_key(ann, form, 0)
+
+    // Ann still has just one application, but each reply is stored.
+    for key in 1..5_000 { expect apply_with_key(ann, form, key).status() == 200 }
+    expect apply_with_key(ann, form, 5_000).status() == 429
+
+    // That doesn't stop her retries, her writes without a key, anyone else, or her next day.
+    expect apply_with_key(ann, form, 0).body == first.body
+    expect apply(ann, form, [yes]).status() == 200
+    expect apply_with_key(bo, form, 5_000).status() == 201
+    wait(day + 1h)
+    expect apply_with_key(ann, form, 5_000).status() == 200
+  })
+}
