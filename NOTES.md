@@ -42,6 +42,8 @@ SPEC.md is a short brief. These are the readings that were chosen, for the owner
 - When a form or its employer is deleted, applicants keep their own applications, which go on
   settling questions.
 - A member has at most 1,000 forms and 1,000 applications, and gets 409 past that.
+- A write that repeats an `idempotency-key` header within a day gets the first reply. A member may use
+  2,000 keys a day. Past that a new key gets 429, but a write without one still works.
 - A form has 1 to 50 questions, with at most 200 options among them. A checklist has at most 50
   options, a question 21 bands, and a fact 500 options. `fresh_days` is 1 to 36,500.
 - A fact's id takes 40 bytes, an option 80, a label or a title 200, and a request's body 256 KiB.

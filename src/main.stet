@@ -44,9 +44,13 @@ fn main() {
   port = settings.port("PORT") else 8080
   http_config = http.Config { max_body: 262_144, staff_role, logged_params: ["id", "form"] }
 
+  // Each key keeps its reply in memory for a day, outside the quotas. This many of the largest
+  // replies take 200 MB.
+  store_options = saved_state.Options { max_idempotency_keys_per_caller: 2_000 }
+
   // Check the settings first, since opening the data may upgrade it, and that can't be undone.
   http_config.validate(host)
-  with saved_state.Store = database.open() {
+  with saved_state.Store = database.open(store_options) {
     members.add_admin_from_env("STAFF_NAME", "STAFF_PASSWORD", database)
     cores.each(config.core_count(port), _ => {
       http.serve(

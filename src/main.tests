@@ -600,8 +600,8 @@ fn apply_with_key(applicant: TestClient, form: Str, key: Int) -> Reply {
   apply(applicant.with_header("idempotency-key", "key-{key}"), form, [yes])
 }
 
-// A member who filled both of their quotas in a day would use 2,000 keys.
-test "a member can have only 5,000 replies a day stored for retries" {
+// That's enough to fill both of their quotas in one day.
+test "a member can have only 2,000 replies a day stored for retries" {
   set_time_limit(5m)
   with_facts(() => {
     (ann, bo) = (sign_up("ann"), sign_up("bo"))
@@ -609,14 +609,14 @@ test "a member can have only 5,000 replies a day stored for retries" {
     first = apply_with_key(ann, form, 0)
 
     // Ann still has just one application, but each reply is stored.
-    for key in 1..5_000 { expect apply_with_key(ann, form, key).status() == 200 }
-    expect apply_with_key(ann, form, 5_000).status() == 429
+    for key in 1..2_000 { expect apply_with_key(ann, form, key).status() == 200 }
+    expect apply_with_key(ann, form, 2_000).status() == 429
 
     // That doesn't stop her retries, her writes without a key, anyone else, or her next day.
     expect apply_with_key(ann, form, 0).body == first.body
     expect apply(ann, form, [yes]).status() == 200
-    expect apply_with_key(bo, form, 5_000).status() == 201
+    expect apply_with_key(bo, form, 2_000).status() == 201
     wait(day + 1h)
-    expect apply_with_key(ann, form, 5_000).status() == 200
+    expect apply_with_key(ann, form, 2_000).status() == 200
   })
 }
