@@ -8,3 +8,5 @@ limits src/main.stet
   may edit ($DATA or data) including $MORE_DATA
   // A change that called this would be left out of the proofs in `State.rules`.
   nobody may use saved_state.Tx.skip_proof
+  // This would open an application without a reader, and any route can search an index.
+  nobody may use private_rows.Private.read_for_index
