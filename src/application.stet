@@ -32,6 +32,7 @@ pub type Refusal =
 // change, but not each other.
 pub fn confirm(questions: [Question], answers: [Confirmed], name: Str, now: Moment) -> Application {
   claim if succeeds { result.answers == answers and result.confirmed_at == now }
+  claim if succeeds { result.applicant_name == name }
   claim if succeeds { means_the_same(result.remembered, questions, answers) }
   claim if succeeds {
     result.remembers_only_its_answers(questions) and result.is_coherent()

@@ -48,9 +48,7 @@ pub fn State.can_ask(self, question: Question) -> Bool {
 }
 
 pub fn State.has_applications_to(self, form_id: Str) -> Bool {
-  claim if not result {
-    every applicant: Text { @application(applicant, form_id) is none }
-  }
+  claim result == any applicant: Text { @application(applicant, form_id) is not none }
 
   @applications.count_by(it => it.form, form_id) > 0
 }
@@ -69,10 +67,33 @@ pub fn State.freshness_of(self, fact_ids: [Text]) -> Freshness {
 
 // Deletes a removed member's rows. The library calls it as that member.
 pub fn State.remove_member(edit self, edit tx: Tx, _member_id: Str) {
+  // All of theirs go, and nobody else's.
+  claim every key: (Text, Text) {
+    identical(
+      @applications.row(key),
+      if key.0 == tx.user_id { none } else { (old self).applications.row(key) },
+    )
+  }
+
+  claim every id: Text {
+    form = (old self).forms.row(id)
+    identical(@forms.row(id), if form?.employer == some(tx.user_id) { none } else { form })
+  }
+
   // A new table won't compile until it's listed here.
   State { facts: _, forms: _, applications: _ } = self
   _ = @applications.remove_range(:under(tx.user_id))
-  for id in @forms.all_with_key(it => it.employer, tx.user_id).keys() { @forms.remove(id) }
+  own_forms = @forms.all_with_key(it => it.employer, tx.user_id).keys()
+  for done, form_id in own_forms {
+    invariant every id: Text {
+      identical(
+        @forms.row(id),
+        if own_forms[..done].has(id) { none } else { (old self).forms.row(id) },
+      )
+    }
+
+    @forms.remove(form_id)
+  }
 }
 
 pub State is saved_state.Stored {
