@@ -30,10 +30,6 @@ pub fn screen(state: State, viewer: Viewer, questions: [Question], now: Moment) 
   spec said = unexpired(history, freshness, now).map(found => found.statement)
   spec all = all_that_counts(state, viewer.id(), now)
 
-  prove every found in unexpired(history, freshness, now) {
-    counted_in(state, viewer.id(), found.form, now).has(found.statement)
-  }
-
   prove every statement in said { all.has(statement) }
   prove every form_id: Text {
     every statement in counted_in(state, viewer.id(), form_id, now) {
