@@ -10,6 +10,17 @@ SPEC.md is a short brief. These are the readings that were chosen, for the owner
   both directions, so a longer time brings back answers that had expired.
 - **Who is an employer?** Any member may build forms, and any member may apply. Staff don't vet them.
 - **Is a checklist "tick all that apply"?** Yes. There's no "do you hold any of these?" question.
+- **Should sign-up or storage be limited further?** The quotas are for each account, and one address
+  may open 600 accounts an hour. An application of 185 bytes can store 47 KB, so 16 accounts can fill
+  a server of 1 GB, and everyone's new forms and applications then get 507. Vetted accounts or a
+  daily limit for each address would curb that, but would also turn some real applicants away.
+- **Is a checklist's answer kept whole?** Yes. A conflict shows one option, so keeping "car, and no
+  bus" over "no car" also forgets a "bus" said elsewhere, which wasn't shown. The alternatives are to
+  show every pair, or to keep one option at a time.
+- **May an employer learn when an applicant joined?** They can. Their list is in that order, and its
+  `next` holds a member's id, which has the time. Ordering and paging by name would hide it.
+- **How does someone stop being staff?** Only by deleting their own account. No route removes or
+  demotes another member, or changes a password.
 
 ## Rules that must always hold
 1. I'm only suggested an answer when my unexpired answers leave no other possibility.
@@ -27,6 +38,7 @@ SPEC.md is a short brief. These are the readings that were chosen, for the owner
   suggestions are right for a value such as 3.5 too.
 - A form can't be edited. A fact can't be deleted, change its kind or lose an option. Staff may reword
   its label, and are trusted to keep its meaning.
+- Options are compared exactly, so "car" and "Car" are two options.
 - There's no public list of forms. Any member who has a form's id can read it and apply.
 - An application may leave questions unanswered. One whose own answers contradict each other gets
   422, but one that contradicts other applications is accepted.

@@ -10,7 +10,8 @@ they have at least five years of experience is suggested "yes" when another asks
     STAFF_NAME=staff STAFF_PASSWORD='a long password' tmp/main
 
 It listens on 127.0.0.1:8080 (`HOST`, `PORT`) and keeps its data in data/ (`DATA`). Set `HOSTS` to
-the names that it's reached by. Each new `STAFF_NAME` that it's started with adds a member of staff.
+the names that it's reached by. Each new `STAFF_NAME` that it's started with adds a member of staff,
+unless a member has already taken that name, in which case it logs a warning.
 
 ## An example
 
@@ -93,16 +94,22 @@ answers mean is written out for them in src/meaning.stet.
 ### Proved of confirming, keeping and forgetting
 - Answers are accepted just when each is a choice of a different question on the form, and no two
   of them contradict each other. An application that passes may still be past a quota.
-- What's remembered from them rules out just the values that they do.
+- The application has the name, time and answers that it was given, and what's remembered from the
+  answers rules out just the values that they do.
 - Any confirmed answer can be forgotten, which forgets nothing else.
 - Any answer that still counts can be kept. That forgets all that contradicts it and nothing else,
   so it still counts afterwards, and is neither side of any conflict.
 - Neither keeping nor forgetting changes a confirmed answer, its date, or anyone else's data.
 
+### Proved of clearing up after a deleted account
+- It removes all of that member's forms and applications, and nobody else's. That it's run, just after
+  the account is deleted, is only tested.
+
 ### Proved for every route
 - An application is only opened for its applicant, or for the employer of its form. The employer's
   list is refused to everyone else, and never to them. Each of its items is the name, date and
-  confirmed answers of an application to that form.
+  confirmed answers of an application to that form. This covers what an application holds. That no
+  route reveals who has applied where is only tested.
 - Only staff change facts, only an employer adds or removes their form, and only an applicant
   changes their application.
 - A form is never edited, its questions suit their facts, and a fact never loses its kind or an option.
@@ -110,7 +117,8 @@ answers mean is written out for them in src/meaning.stet.
   deleted. It never contradicts itself, and remembers only what its own answers imply.
 
 That last rule holds of an empty store, and every change keeps it, but nothing checks it of data
-that's loaded from disk. The proofs of what can be kept and forgotten, and with what result, rely on it.
+that's loaded from disk, beyond the store's own check for damage. The proofs of what can be kept and
+forgotten, and with what result, rely on it. It doesn't say which route may make which of those changes.
 
 ### Checked at run time
 - The quotas of 1,000 forms and 1,000 applications, on every change.
@@ -118,14 +126,15 @@ that's loaded from disk. The proofs of what can be kept and forgotten, and with 
 - That a new form's id has no applications left from a deleted form, each time that one is built.
 
 ### Only tested
-- That the routes pass on the right caller, form, answers and time, and write the results out as JSON
-  faithfully, and how questions and errors are worded.
+- That the routes pass on the right caller, name, form, answers and time, and write the results out
+  as JSON faithfully, and how questions and errors are worded.
 - That paging through a list gives all of it, once.
 - That the whole server agrees with a slow model which tries every applicant, including those with
   half years, through confirming, keeping, forgetting, withdrawing, expiry and crashes.
 - That no reply tells an employer what an applicant said elsewhere, was suggested, kept, forgot or
-  withdrew. Nothing checks how long a reply takes.
-- Retries, simultaneous requests, deleting an account, and the largest applicant that the limits
+  withdrew. Nor does that change how much memory the employer's list allocates, which stands in for
+  its time. Nothing checks the time itself, and other members' requests can slow any reply.
+- Retries and the limit on their keys, simultaneous requests, and the largest applicant that the limits
   allow, whose screening takes about 0.2 s.
 
 The test "each route keeps members apart" prints two "not tested" notes, about requests that it makes
