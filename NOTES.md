@@ -2,25 +2,9 @@
 
 ## Open questions
 SPEC.md is a short brief. These are the readings that were chosen, for the owner to overrule.
-- **Which of two contradicting answers is right?** People gain experience and lose licenses, so the
-  newer one often is, but it may be a slip. Neither wins until the applicant picks, or one expires.
-- **Does confirming a suggestion make it fresh again?** Yes, since the applicant has said it anew.
-  Only what the confirmed answer says is renewed: confirming "at least 3" doesn't renew "at least 5".
-- **Does a change to how long answers stay fresh apply to those already given?** Yes, at once and in
-  both directions, so a longer time brings back answers that had expired.
-- **Who is an employer?** Any member may build forms, and any member may apply. Staff don't vet them.
-- **Is a checklist "tick all that apply"?** Yes. There's no "do you hold any of these?" question.
-- **Should sign-up or storage be limited further?** The quotas are for each account, and one address
-  may open 600 accounts an hour. An application of 185 bytes can store 47 KB, so 16 accounts can fill
-  a server of 1 GB, and everyone's new forms and applications then get 507. Vetted accounts or a
-  daily limit for each address would curb that, but would also turn some real applicants away.
 - **Is a checklist's answer kept whole?** Yes. A conflict shows one option, so keeping "car, and no
   bus" over "no car" also forgets a "bus" said elsewhere, which wasn't shown. The alternatives are to
   show every pair, or to keep one option at a time.
-- **May an employer learn when an applicant joined?** They can. Their list is in that order, and its
-  `next` holds a member's id, which has the time. Ordering and paging by name would hide it.
-- **How does someone stop being staff?** Only by deleting their own account. No route removes or
-  demotes another member, or changes a password.
 
 ## Rules that must always hold
 1. I'm only suggested an answer when my unexpired answers leave no other possibility.
@@ -29,9 +13,23 @@ SPEC.md is a short brief. These are the readings that were chosen, for the owner
 4. When my answers contradict each other, I'm shown which, and nothing is guessed from them.
 5. An employer sees only the answers that I confirmed for their own form.
 6. My answer never changes its meaning after I've given it.
-7. Only staff define facts, and only I can change my answers.
+7. Only staff and admins define facts, and only I can change my answers. Anyone else can remove them
+   only by removing my account, which shows them none.
+8. My account is removed only by me or by someone who outranks me, and that changes nobody else's answers.
+9. While a join key is set, nobody joins without it. The key is never in a reply or a log.
 
 ## Other rules
+- Any member may be an employer, and any member may apply.
+- A checklist is "tick all that apply". There's no "do you hold any of these?" question.
+- Neither of two contradicting answers wins by itself. They conflict until the applicant picks, or
+  one expires.
+- Confirming renews only what the confirmed answer says: "at least 3" doesn't renew "at least 5".
+- A change of freshness applies at once, in both directions, so a longer time brings back answers
+  that had expired.
+- An employer may learn when an applicant joined.
+- An admin outranks staff, and staff outrank ordinary members. A removed member's tokens stop working
+  at once, and their forms and applications go as if they had deleted the account themselves.
+- Changing a password needs the old one, and stops all of that member's earlier tokens.
 - A question is worded from its fact's label. Employers can't reword it, or it might stop meaning
   what other forms take it to mean.
 - Thresholds and the edges of bands are whole numbers from 1 to 10^12. There's no "at most", so
@@ -50,7 +48,7 @@ SPEC.md is a short brief. These are the readings that were chosen, for the owner
 - An answer expires the moment that it's `fresh_days` × 24 hours old. An expired or forgotten answer
   can't be kept (404).
 - An employer sees the applicant's account name, and keeps seeing answers that have expired or been
-  forgotten. They lose them when the applicant withdraws or deletes their account.
+  forgotten. They lose them when the applicant withdraws, or their account is deleted or removed.
 - When a form or its employer is deleted, applicants keep their own applications, which go on
   settling questions.
 - A member has at most 1,000 forms and 1,000 applications, and gets 409 past that.
