@@ -412,6 +412,47 @@ test "keeping a checklist's answer forgets only the options that contradict it" 
   })
 }
 
+fn keep_option(applicant: TestClient, form: Str, option: Str) -> Reply {
+  applicant.post("/applications/{form}/remembered/0/keep?option={option.percent_encode()}", "")
+}
+
+// Returns three forms. The applicant says "car, and no bus" on the first, "no car" on the second,
+// and "bus" on the third.
+fn dispute_car_and_bus(employer: TestClient, applicant: TestClient) -> (Text, Text, Text) {
+  both = new_form(employer, [checklist(["car", "bus"])])
+  car = new_form(employer, [checklist(["car"])])
+  bus = new_form(employer, [checklist(["bus"])])
+  expect apply(applicant, both, [`{"ticked":["car"]}`]).status() == 201
+  expect apply(applicant, car, [`{"ticked":[]}`]).status() == 201
+  expect apply(applicant, bus, [`{"ticked":["bus"]}`]).status() == 201
+  (both, car, bus)
+}
+
+// The option that's shown as in conflict, for a form that has one question.
+fn disputed_option(applicant: TestClient, form: Str) -> Text {
+  screening_of(applicant, form).text_at("conflicts.0.between.0.option")
+}
+
+test "settling a conflict about one option leaves the next one to the applicant" {
+  with_facts(() => {
+    (acme, ann) = (sign_up("acme"), sign_up("ann"))
+    (both, car, bus) = dispute_car_and_bus(acme, ann)
+    expect disputed_option(ann, car) == "car"
+    expect keep_option(ann, both, "car").status() == 204
+    expect verdict(ann, car) == `{"ticked":["car"]}`
+    expect verdict(ann, bus) == "conflict"
+    expect disputed_option(ann, both) == "bus" and disputed_option(ann, bus) == "bus"
+
+    expect keep_option(ann, bus, "bus").status() == 204
+    expect verdict(ann, both) == `{"ticked":["car","bus"]}`
+    expect acme.get("/forms/{both}/applications").json_at("items.0.answers.0.answer")
+      == `{"ticked":["car"]}`
+
+    expect keep_option(ann, both, "bus").status() == 404
+    expect keep_option(ann, both, "car").status() == 204
+  })
+}
+
 test "a conflict ends when one side expires, and that side can't then be kept" {
   with_facts(() => {
     (acme, ann) = (sign_up("acme"), sign_up("ann"))
