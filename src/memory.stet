@@ -5,7 +5,7 @@ part memory_terms, memory_lemmas
 import error
 import server/private_rows { Private }
 import ./access { Viewer }
-import ./answer { Statement }
+import ./answer { Statement, Subject }
 import ./application { Application, Remembered }
 import ./evidence { Evidence, is_fresh, unexpired, unexpired_in }
 import ./knowledge { Knowledge }
@@ -40,7 +40,7 @@ pub fn screen(state: State, viewer: Viewer, questions: [Question], now: Moment) 
   }
 
   prove every question in questions {
-    every subject: answer.Subject {
+    every subject: Subject {
       every value: Size {
         if asks_about(question, subject) {
           is_possible(said, subject, value) == is_possible(all, subject, value)
@@ -116,6 +116,9 @@ pub fn keep(edit state: State, viewer: Viewer, form_id: Str, question: Int, now:
 
   // So the answer still counts, and can't be one side of a conflict.
   claim if succeeds and (old state).is_valid() { is_unopposed(state, viewer.id(), now, kept_ones) }
+
+  // A conflict shows one number or one option, so that's all that the applicant has chosen about.
+  claim if (old state).is_valid() { forgets_about_one_subject(state, old state, viewer.id()) }
 
   statements = still_counted(state, viewer, form_id, now)
     .filter(found => found.question == question)

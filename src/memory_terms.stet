@@ -77,6 +77,29 @@ spec fn has_only_forgotten(state: State, before: State, applicant: Str) -> Bool 
     }
 }
 
+// Whether any of the applicant's applications has forgotten something about the subject.
+spec fn has_forgotten_about(state: State, before: State, applicant: Str, subject: Subject) -> Bool {
+  any form_id: Text {
+    any each: Remembered {
+      each.statement.subject == subject
+        and remembers(before, applicant, form_id, each)
+        and not remembers(state, applicant, form_id, each)
+    }
+  }
+}
+
+// Whether all that's been forgotten is about the same number, or the same option of the same fact.
+spec fn forgets_about_one_subject(state: State, before: State, applicant: Str) -> Bool {
+  every one: Subject {
+    every other: Subject {
+      if has_forgotten_about(state, before, applicant, one)
+          and has_forgotten_about(state, before, applicant, other) {
+        one == other
+      }
+    }
+  }
+}
+
 spec fn agrees_with_all(statement: Statement, kept: [Frozen<Statement>]) -> Bool {
   every other in kept { not exclude_each_other(other, statement) }
 }
