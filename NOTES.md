@@ -2,9 +2,8 @@
 
 ## Open questions
 SPEC.md is a short brief. These are the readings that were chosen, for the owner to overrule.
-- **Is a checklist's answer kept whole?** Yes. A conflict shows one option, so keeping "car, and no
-  bus" over "no car" also forgets a "bus" said elsewhere, which wasn't shown. The alternatives are to
-  show every pair, or to keep one option at a time.
+- **Should forgetting name one option too?** Forgetting a checklist's answer drops all of its options,
+  even if it's done to end a conflict about one. So rule 10 is read as being about keeping.
 
 ## Rules that must always hold
 1. I'm only suggested an answer when my unexpired answers leave no other possibility.
@@ -17,6 +16,7 @@ SPEC.md is a short brief. These are the readings that were chosen, for the owner
    only by removing my account, which shows them none.
 8. My account is removed only by me or by someone who outranks me, and that changes nobody else's answers.
 9. While a join key is set, nobody joins without it. The key is never in a reply or a log.
+10. Settling a conflict about one option never changes what's remembered about another.
 
 ## Other rules
 - Any member may be an employer, and any member may apply.
@@ -43,8 +43,9 @@ SPEC.md is a short brief. These are the readings that were chosen, for the owner
 - Sending an application again confirms all of it anew, including answers that had been forgotten.
 - A contradiction about a number puts every question on that number in conflict. One about an option
   affects only the checklists that have that option.
-- Keeping an answer forgets all that contradicts it, even what has expired. Two other answers that
-  contradict only each other stay in conflict.
+- Keeping forgets all that contradicts the number's answer, or the one option, even what has expired.
+  Two other answers that contradict only each other stay in conflict.
+- An empty `option=` counts as an option, so it gets 404 for a checklist's answer and 422 for a number's.
 - An answer expires the moment that it's `fresh_days` × 24 hours old. An expired or forgotten answer
   can't be kept (404).
 - An employer sees the applicant's account name, and keeps seeing answers that have expired or been

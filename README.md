@@ -53,6 +53,13 @@ A screening has three lists. Each of `settled` has the suggested `answer`, and t
 that it's `because` of. `open` is the questions that remain. Each of `conflicts` is `between` two
 earlier answers that can't both be true. The applicant resolves that by keeping one or forgetting one.
 
+A checklist's answer is kept one option at a time, ticked or not, as in `…/keep?option=car`. The next
+screening shows the next disputed option, if there is one. Forgetting drops the whole answer. Keeping
+is refused with the first of these that fits:
+- 404 if nothing of the answer still counts.
+- 422 `bad_option` for a checklist's answer without `option`, or a number's answer with it.
+- 404 if the answer never covered the option, or what it said of it has been forgotten.
+
 ## Routes
 
 All but `/join`, `/login` and `/healthz` need a bearer token. Lists take `limit`, and `from`, which
@@ -73,7 +80,7 @@ is the `next` of the page before. An error is `{"error": code, "message": text}`
 | `DELETE /applications/:form` | the applicant | Withdraws it from the employer, and forgets it |
 | `GET /applications/:form/remembered` | the applicant | Shows what it still implies, and until when |
 | `DELETE /applications/:form/remembered/:question` | the applicant | Stops suggesting from an answer |
-| `POST /applications/:form/remembered/:question/keep` | the applicant | Forgets all that contradicts an answer |
+| `POST /applications/:form/remembered/:question/keep` | the applicant | Forgets all that contradicts a number's answer, or one `option` of a checklist's |
 
 ## What's proved, and what's tested
 
@@ -97,8 +104,10 @@ answers mean is written out for them in src/meaning.stet.
 - The application has the name, time and answers that it was given, and what's remembered from the
   answers rules out just the values that they do.
 - Any confirmed answer can be forgotten, which forgets nothing else.
-- Any answer that still counts can be kept. That forgets all that contradicts it and nothing else,
-  so it still counts afterwards, and is neither side of any conflict.
+- What an answer says of a number, or of one option, can be kept just while it still counts. That
+  forgets all that contradicts it and nothing else, so it still counts afterwards, and is neither side
+  of any conflict. What's remembered about any other option or number stays as it was.
+- A refusal to keep changes nothing. Whether it's a 404 or a 422 is only tested.
 - Neither keeping nor forgetting changes a confirmed answer, its date, or anyone else's data.
 
 ### Proved of clearing up after a deleted account

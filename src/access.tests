@@ -3,7 +3,7 @@
 import sim
 import ./fact { Fact }
 import ./memory
-import ./model { PersonNumber, Shape, everyone }
+import ./model { PersonNumber, Shape, everyone, picked_option }
 import ./question { Question }
 
 fn viewer_named(id: Str) -> Viewer { writer_for(saved_state.fake_tx(id, Moment.epoch())) }
@@ -58,7 +58,7 @@ type PrivateStep =
   | withdraw_from_bolt
   | forget(Employer, Position)
   | forget_all(Employer)
-  | keep(Employer, Position)
+  | keep(Employer, Position, part: u8)
 
 fn PrivateStep.take_as(self, applicant: Str, edit state: State, questions: [Question]) {
   viewer = viewer_named(applicant)
@@ -69,7 +69,10 @@ fn PrivateStep.take_as(self, applicant: Str, edit state: State, questions: [Ques
     :forget_all(employer) => for at in 0..questions.size {
       memory.forget(edit state, viewer, employer.name, at)
     }
-    :keep(employer, at) => memory.keep(edit state, viewer, employer.name, at, Moment.epoch())
+    :keep(employer, at, part) => {
+      option = picked_option(questions[at], part)
+      memory.keep(edit state, viewer, employer.name, at, option, Moment.epoch())
+    }
   }
 }
 

@@ -1,7 +1,6 @@
 // What an applicant confirmed for one form, and what the service remembers from it.
 import json { Json }
 import ./answer { Answer, Statement, Subject, accepts, implications }
-import ./knowledge { Knowledge }
 import ./meaning {
   asks_about, exclude_each_other, is_choice, is_implied, is_satisfiable, is_true_when, is_within,
 }
@@ -92,19 +91,16 @@ pub fn Application.forget(edit self, question: Int) {
   @remembered.retain(each => each.question != question)
 }
 
-// Of a checklist's answer, this forgets only the options that are contradicted.
-pub fn Application.forget_contradictions(edit self, kept: Knowledge) {
+// Of a checklist's answer, this forgets only the option that's contradicted.
+pub fn Application.forget_contradictions(edit self, kept: Statement) {
   claim @is_left_of(old self)
   claim every each in old @remembered {
-    @remembered.has(each)
-      or any statement in kept.statements { exclude_each_other(statement, each.statement) }
+    @remembered.has(each) or exclude_each_other(kept, each.statement)
   }
 
   claim every each in @remembered {
-    every statement in kept.statements {
-      if is_satisfiable(statement) and is_satisfiable(each.statement) {
-        not exclude_each_other(statement, each.statement)
-      }
+    if is_satisfiable(kept) and is_satisfiable(each.statement) {
+      not exclude_each_other(kept, each.statement)
     }
   }
 

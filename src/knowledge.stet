@@ -188,20 +188,3 @@ spec fn Knowledge.confines(self, positions: [Size], needed: Statement) -> Bool {
     }
   }
 }
-
-pub fn Knowledge.contradicts(self, other: Statement) -> Bool {
-  claim if result {
-    any statement in @statements { exclude_each_other(statement, other) }
-  }
-
-  claim every statement in @statements {
-    if is_satisfiable(statement)
-        and is_satisfiable(other)
-        and exclude_each_other(statement, other) {
-      result
-    }
-  }
-
-  Bounds { floor, ceiling } = @bounds.get(other.subject) else return false
-  @statements[floor].contradicts(other) or @statements[ceiling].contradicts(other)
-}

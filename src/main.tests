@@ -400,6 +400,10 @@ test "keeping an answer that agrees with both sides leaves them in conflict" {
   })
 }
 
+fn keep_option(applicant: TestClient, form: Str, option: Str) -> Reply {
+  applicant.post("/applications/{form}/remembered/0/keep?option={option.percent_encode()}", "")
+}
+
 test "keeping a checklist's answer forgets only the options that contradict it" {
   with_facts(() => {
     (acme, ann) = (sign_up("acme"), sign_up("ann"))
@@ -407,13 +411,9 @@ test "keeping a checklist's answer forgets only the options that contradict it" 
       (new_form(acme, [checklist(["car", "bus"])]), new_form(acme, [checklist(["bus"])]))
     expect apply(ann, both, [`{"ticked":["car"]}`]).status() == 201
     expect apply(ann, bus, [`{"ticked":["bus"]}`]).status() == 201
-    expect keep(ann, bus) == 204
+    expect keep_option(ann, bus, "bus").status() == 204
     expect verdict(ann, both) == `{"ticked":["car","bus"]}`
   })
-}
-
-fn keep_option(applicant: TestClient, form: Str, option: Str) -> Reply {
-  applicant.post("/applications/{form}/remembered/0/keep?option={option.percent_encode()}", "")
 }
 
 // Returns three forms. The applicant says "car, and no bus" on the first, "no car" on the second,
@@ -450,6 +450,71 @@ test "settling a conflict about one option leaves the next one to the applicant"
 
     expect keep_option(ann, both, "bus").status() == 404
     expect keep_option(ann, both, "car").status() == 204
+  })
+}
+
+test "an option that wasn't ticked can be kept" {
+  with_facts(() => {
+    ann = sign_up("ann")
+    (both, car, bus) = dispute_car_and_bus(sign_up("acme"), ann)
+    expect keep_option(ann, both, "bus").status() == 204
+    expect verdict(ann, bus) == `{"ticked":[]}`
+    expect disputed_option(ann, both) == "car" and disputed_option(ann, car) == "car"
+  })
+}
+
+test "keeping a checklist's answer needs an option that it covers" {
+  with_facts(() => {
+    ann = sign_up("ann")
+    (both, car, bus) = dispute_car_and_bus(sign_up("acme"), ann)
+    refusal = ann.post("/applications/{both}/remembered/0/keep", "")
+    expect refusal.status() == 422 and refusal.text_at("error") == "bad_option"
+    for option in ["van", "Car", "truck", "car ", "", "x".repeat(81)] {
+      expect keep_option(ann, both, option).status() == 404
+    }
+
+    expect [both, car, bus].all(form => verdict(ann, form) == "conflict")
+
+    // Once an answer is forgotten or has expired, that's the first refusal.
+    expect ann.delete("/applications/{both}/remembered/0").status() == 204
+    expect keep(ann, both) == 404 and keep(ann, bus) == 422
+    wait(day * 10)
+    expect keep(ann, bus) == 404 and keep_option(ann, bus, "bus").status() == 404
+  })
+}
+
+test "keeping a number's answer takes no option" {
+  with_facts(() => {
+    (acme, ann) = (sign_up("acme"), sign_up("ann"))
+    (five, three) = (new_form(acme, [at_least(5)]), new_form(acme, [at_least(3)]))
+    expect apply(ann, five, [yes]).status() == 201 and apply(ann, three, [no]).status() == 201
+    for option in ["car", ""] {
+      refusal = keep_option(ann, five, option)
+      expect refusal.status() == 422 and refusal.text_at("error") == "bad_option"
+    }
+
+    expect verdict(ann, three) == "conflict"
+    expect keep(ann, five) == 204 and verdict(ann, three) == yes
+    expect keep_option(ann, three, "car").status() == 404
+  })
+}
+
+test "an option can be kept however it's spelled, and once its form has been deleted" {
+  options: List<Text> = ["C++", "C  ", " C", "a&option=b", "50%", "a/b?c#d", "é", "a\r\nb", "a\nb"]
+  with_server(() => {
+    (acme, ann) = (sign_up("acme"), sign_up("ann"))
+    expect log_in("staff").put("/facts/licenses", fact_with(options)).status() == 201
+    (ticked, unticked) =
+      (new_form(acme, [checklist(options)]), new_form(acme, [checklist(options)]))
+    expect apply(ann, ticked, [json.object().put("ticked", options).finish()]).status() == 201
+    expect apply(ann, unticked, [`{"ticked":[]}`]).status() == 201
+    expect acme.delete("/forms/{ticked}").status() == 204
+    for option in options {
+      expect disputed_option(ann, unticked) == option
+      expect keep_option(ann, ticked, option).status() == 204
+    }
+
+    expect verdict(ann, unticked) == json.object().put("ticked", options).finish()
   })
 }
 
@@ -492,7 +557,9 @@ fn answered_questions() -> List<(Text, Str)> {
 fn set_up_customer(name: Str) -> Customer {
   (member, spare) = (sign_up(name), log_in(name))
   for (question, answer) in answered_questions() {
-    expect apply(member, new_form(member, [question]), [answer]).status() == 201
+    form = new_form(member, [question])
+    expect apply(member, form, [answer]).status() == 201
+    if answer.contains("ticked") { expect keep_option(member, form, "car").status() == 204 }
   }
 
   Customer {

@@ -8,7 +8,6 @@ import ./access { Viewer }
 import ./answer { Statement, Subject }
 import ./application { Application, Remembered }
 import ./evidence { Evidence, is_fresh, unexpired, unexpired_in }
-import ./knowledge { Knowledge }
 import ./meaning { asks_about, exclude_each_other, is_possible, is_satisfiable }
 import ./question { Question }
 import ./screening { Screening }
@@ -100,61 +99,91 @@ pub fn forget(edit state: State, viewer: Viewer, form_id: Str, question: Int) {
   save_remainder(edit state, viewer, form_id, sent)
 }
 
-// The applicant says that this answer is the right one, so whatever contradicts it is forgotten.
-pub fn keep(edit state: State, viewer: Viewer, form_id: Str, question: Int, now: Moment) {
-  spec kept_ones = counted_from(old state, viewer.id(), form_id, question, now)
+// The applicant says that this answer is right about one option, or about its number if `option` is
+// none. So whatever contradicts that is forgotten.
+pub fn keep(
+  edit state: State,
+  viewer: Viewer,
+  form_id: Str,
+  question: Int,
+  option: Text?,
+  now: Moment,
+) {
+  spec said = counted_from(old state, viewer.id(), form_id, question, now)
 
   claim has_only_forgotten(state, old state, viewer.id())
-  claim if (old state).is_valid() { succeeds == (kept_ones.size > 0) }
+  claim if (old state).is_valid() {
+    succeeds == any statement in said { statement.subject.option == option }
+  }
 
-  // It forgets all that contradicts the answer, and nothing else.
+  claim if fails and (old state).is_valid() { identical(state, old state) }
+
+  // It forgets all that contradicts what's kept, and nothing else. So that still counts, and can't
+  // be one side of a conflict.
   claim if succeeds and (old state).is_valid() {
-    every other_form: Text {
-      is_cleared(state, old state, viewer.id(), other_form, kept_ones)
+    any kept in said {
+      kept.subject.option == option
+        and is_cleared(state, old state, viewer.id(), kept)
+        and is_unopposed(state, viewer.id(), now, kept)
     }
   }
 
-  // So the answer still counts, and can't be one side of a conflict.
-  claim if succeeds and (old state).is_valid() { is_unopposed(state, viewer.id(), now, kept_ones) }
-
   // A conflict shows one number or one option, so that's all that the applicant has chosen about.
-  claim if (old state).is_valid() { forgets_about_one_subject(state, old state, viewer.id()) }
+  claim forgets_about_one_subject(state, old state, viewer.id())
+
+  kept = statement_to_keep(state, viewer, form_id, question, option, now)
+  forget_contradictions(edit state, viewer, kept)
+  prove if (old state).is_valid() { is_unopposed(state, viewer.id(), now, kept) } by {
+    clearing_ends_the_conflict(state, old state, viewer.id(), form_id, kept, now)
+  }
+}
+
+fn statement_to_keep(
+  state: State,
+  viewer: Viewer,
+  form_id: Str,
+  question: Int,
+  option: Text?,
+  now: Moment,
+) -> Frozen<Statement> {
+  spec said = counted_from(state, viewer.id(), form_id, question, now)
+
+  claim if succeeds { said.has(result) and result.subject.option == option }
+  claim if fails and state.is_valid() {
+    every statement in said { statement.subject.option != option }
+  }
 
   statements = still_counted(state, viewer, form_id, now)
     .filter(found => found.question == question)
     .map(found => found.statement)
 
+  prove every statement in statements { said.has(statement) }
+  prove every statement in said { statements.has(statement) }
   if statements.is_empty() { fail error.not_found() }
-  kept = Knowledge(statements)
-  prove every statement in kept.statements { kept_ones.has(statement) }
-  prove every statement in kept_ones { kept.statements.has(statement) }
-  prove if state.is_valid() {
-    every statement in kept_ones { is_satisfiable(statement) }
+  if statements.all(statement => (statement.subject.option is none) != (option is none)) {
+    fail error.new(
+      422,
+      "name an option to keep a checklist's answer, and none to keep a number's",
+      code: "bad_option",
+    )
   }
 
-  forget_contradictions(edit state, viewer, kept)
-  prove if (old state).is_valid() { is_unopposed(state, viewer.id(), now, kept_ones) } by {
-    clearing_ends_the_conflict(state, old state, viewer.id(), form_id, question, now)
-  }
+  error.found(statements.first_where(statement => statement.subject.option == option))
 }
 
-fn forget_contradictions(edit state: State, viewer: Viewer, kept: Knowledge) {
+fn forget_contradictions(edit state: State, viewer: Viewer, kept: Statement) {
   claim has_only_forgotten(state, old state, viewer.id())
   claim if (old state).is_valid() { succeeds }
-  claim spares_what_agrees(state, old state, viewer.id(), kept.statements)
+  claim spares_what_agrees(state, old state, viewer.id(), kept)
   claim if succeeds {
-    every form_id: Text {
-      has_no_contradiction(state, viewer.id(), form_id, kept.statements)
-    }
+    every form_id: Text { has_no_contradiction(state, viewer.id(), form_id, kept) }
   }
 
   keys = state.applications.all().under(viewer.id()).keys()
   for done, (_, form_id) in keys {
     invariant has_only_forgotten(state, old state, viewer.id())
-    invariant spares_what_agrees(state, old state, viewer.id(), kept.statements)
-    invariant every i in 0..done {
-      has_no_contradiction(state, viewer.id(), keys[i].1, kept.statements)
-    }
+    invariant spares_what_agrees(state, old state, viewer.id(), kept)
+    invariant every i in 0..done { has_no_contradiction(state, viewer.id(), keys[i].1, kept) }
 
     var sent = access.own_application(state, viewer, form_id)
     count_before = sent.remembered.size

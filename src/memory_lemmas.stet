@@ -6,37 +6,31 @@ proof fn clearing_ends_the_conflict(
   before: State,
   applicant: Str,
   form_id: Str,
-  question: Int,
+  kept: Frozen<Statement>,
   now: Moment,
 ) {
-  spec kept = counted_from(before, applicant, form_id, question, now)
-
   require before.is_valid() and has_only_forgotten(state, before, applicant)
-  require every id: Text { is_cleared(state, before, applicant, id, kept) }
+  require counted_in(before, applicant, form_id, now).has(kept)
+  require is_cleared(state, before, applicant, kept)
 
   claim is_unopposed(state, applicant, now, kept)
 
   if before.application(applicant, form_id) is some(earlier) {
     prove earlier.is_coherent()
-    prove every statement in kept {
-      any each in earlier.remembered { each.statement == statement }
-    }
-
-    prove is_cleared(state, before, applicant, form_id, kept)
-    prove every each in earlier.remembered { agrees_with_all(each.statement, kept) }
+    prove any each in earlier.remembered { each.statement == kept }
+    prove every each in earlier.remembered { not exclude_each_other(kept, each.statement) }
     prove every each in earlier.remembered { remembers(state, applicant, form_id, each) }
     prove state.application(applicant, form_id) is some(sent)
       and sent.confirmed_at == earlier.confirmed_at
-    prove every statement in kept { counted_in(state, applicant, form_id, now).has(statement) }
+    prove counted_in(state, applicant, form_id, now).has(kept)
   }
 
   prove every id: Text {
-    every other in counted_in(state, applicant, id, now) { agrees_with_all(other, kept) }
+    every other in counted_in(state, applicant, id, now) { not exclude_each_other(kept, other) }
   } by {
-    prove is_cleared(state, before, applicant, id, kept)
     if state.application(applicant, id) is some(sent) {
       prove every each in sent.remembered { remembers(state, applicant, id, each) }
-      prove every each in sent.remembered { agrees_with_all(each.statement, kept) }
+      prove every each in sent.remembered { not exclude_each_other(kept, each.statement) }
     }
   }
 }

@@ -100,41 +100,29 @@ spec fn forgets_about_one_subject(state: State, before: State, applicant: Str) -
   }
 }
 
-spec fn agrees_with_all(statement: Statement, kept: [Frozen<Statement>]) -> Bool {
-  every other in kept { not exclude_each_other(other, statement) }
-}
-
-// Whether the application remembers just what it did before, less what contradicts `kept`.
-spec fn is_cleared(
-  state: State,
-  before: State,
-  applicant: Str,
-  form_id: Str,
-  kept: [Frozen<Statement>],
-) -> Bool {
-  every each: Remembered {
-    remembers(state, applicant, form_id, each)
-      == (remembers(before, applicant, form_id, each) and agrees_with_all(each.statement, kept))
+// Whether each application remembers just what it did before, less what contradicts `kept`.
+spec fn is_cleared(state: State, before: State, applicant: Str, kept: Statement) -> Bool {
+  every form_id: Text {
+    every each: Remembered {
+      remembers(state, applicant, form_id, each)
+        == (remembers(before, applicant, form_id, each)
+          and not exclude_each_other(kept, each.statement))
+    }
   }
 }
 
-// Whether each of `kept` counts, and nothing that counts contradicts it.
-spec fn is_unopposed(state: State, applicant: Str, now: Moment, kept: [Frozen<Statement>]) -> Bool {
+// Whether `kept` counts, and nothing that counts contradicts it.
+spec fn is_unopposed(state: State, applicant: Str, now: Moment, kept: Frozen<Statement>) -> Bool {
   counted = all_that_counts(state, applicant, now)
-  every statement in kept { counted.has(statement) }
-    and every other in counted { agrees_with_all(other, kept) }
+  counted.has(kept) and every other in counted { not exclude_each_other(kept, other) }
 }
 
 // Whether nothing has been forgotten unless it contradicts `kept`.
-spec fn spares_what_agrees(
-  state: State,
-  before: State,
-  applicant: Str,
-  kept: [Frozen<Statement>],
-) -> Bool {
+spec fn spares_what_agrees(state: State, before: State, applicant: Str, kept: Statement) -> Bool {
   every form_id: Text {
     every each: Remembered {
-      if remembers(before, applicant, form_id, each) and agrees_with_all(each.statement, kept) {
+      if remembers(before, applicant, form_id, each)
+          and not exclude_each_other(kept, each.statement) {
         remembers(state, applicant, form_id, each)
       }
     }
@@ -143,17 +131,10 @@ spec fn spares_what_agrees(
 
 // Whether the application remembers nothing that contradicts `kept`. This leaves out statements
 // that are impossible by themselves, which a valid state doesn't have.
-spec fn has_no_contradiction(
-  state: State,
-  applicant: Str,
-  form_id: Str,
-  kept: [Frozen<Statement>],
-) -> Bool {
+spec fn has_no_contradiction(state: State, applicant: Str, form_id: Str, kept: Statement) -> Bool {
   every each: Remembered {
     if remembers(state, applicant, form_id, each) and is_satisfiable(each.statement) {
-      every statement in kept {
-        if is_satisfiable(statement) { not exclude_each_other(statement, each.statement) }
-      }
+      if is_satisfiable(kept) { not exclude_each_other(kept, each.statement) }
     }
   }
 }

@@ -50,6 +50,15 @@ pub fn parts(asked: Question) -> List<Question> {
   options.map(option => Question { fact: asked.fact, ask: :checklist([option]) })
 }
 
+fn option_of(part: Question) -> Text? {
+  if part.ask is :checklist(options) { options[0] } else { none }
+}
+
+// One of a checklist's options, or none for a question about a number.
+pub fn picked_option(asked: Question, pick: u8) -> Text? {
+  option_of(parts(asked)[Int(pick) % parts(asked).size])
+}
+
 fn is_about_same_thing(one: Question, other: Question) -> Bool {
   one.fact == other.fact and (one.fact == "experience" or one == other)
 }
@@ -87,6 +96,11 @@ pub fn Memory.forget(edit self, form: Str, question: Int) {
   @said.retain(each => not (each.form == form and each.question == question))
 }
 
-pub fn Memory.keep(edit self, kept: [Said]) {
-  @said.retain(each => kept.all(part => can_both_be_true(part, each)))
+// `counted` is what still counts of one answer. Returns the status of the reply.
+pub fn Memory.keep(edit self, counted: [Said], option: Text?) -> Int {
+  if counted.is_empty() { return 404 }
+  if (counted[0].part.ask is :checklist(_)) == (option is none) { return 422 }
+  kept = counted.first_where(said => option_of(said.part) == option) else return 404
+  @said.retain(each => can_both_be_true(kept, each))
+  204
 }

@@ -96,9 +96,19 @@ fn forget(caller: SignedIn<Text>, request: Request, form: Str, question: Int) ->
   })
 }
 
-fn keep(caller: SignedIn<Text>, request: Request, form: Str, question: Int) -> Response {
+// An empty `option` counts as given, so it's refused like any other that the answer doesn't cover.
+data Choice { option: Text? }
+Choice is http.Query { null_is_none = false }
+
+fn keep(
+  caller: SignedIn<Text>,
+  request: Request,
+  form: Str,
+  question: Int,
+  choice: Choice,
+) -> Response {
   database.write(request, caller, (state, tx) => {
-    memory.keep(edit state, access.writer_for(tx), form, question, tx.now)
+    memory.keep(edit state, access.writer_for(tx), form, question, choice.option, tx.now)
     http.empty(204)
   })
 }

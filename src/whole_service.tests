@@ -4,7 +4,9 @@ import server/scenarios { TestClient, day, kill, start, wait }
 import ./answer { Answer }
 import ./application { Confirmed }
 import ./main { experience, licenses, log_in, new_form, screening_of, sign_up, with_facts }
-import ./model { Memory, Person, PersonNumber, Said, Shape, everyone, parts, possible_answers }
+import ./model {
+  Memory, Person, PersonNumber, Said, Shape, everyone, parts, picked_option, possible_answers,
+}
 import ./question { Question }
 
 with scenarios
@@ -12,11 +14,14 @@ with scenarios
 type Who = ann | bo
 type FormNumber = Int where 0 <= it < 3
 type Days = Int where 1 <= it <= 3
+type License = car | bus | truck
 
-// `keep` and `forget` pick one of the answers ever given, even if it no longer counts.
+// Keeping and forgetting pick one of the answers ever given, even if it no longer counts. `keep`
+// names something that the answer covered, and `keep_naming` may not.
 type Action =
   | apply(Who, FormNumber, as_if: PersonNumber, skips_first: Bool)
-  | keep(u8)
+  | keep(u8, part: u8)
+  | keep_naming(u8, License?)
   | forget(u8)
   | withdraw(Who, FormNumber)
   | next_day
@@ -74,18 +79,25 @@ fn World.picked(self, pick: u8) -> (Who, Text, Int) {
   @ever_answered[Int(pick) % @ever_answered.size]
 }
 
+fn World.keep(edit self, pick: u8, option: Text?) {
+  (who, form, question) = @picked(pick)
+  counted = @counted(who).filter(said => said.form == form and said.question == question)
+  query = if option is some(name) { "?option={name}" } else { "" }
+  edit applicant = @applicants[Int(who)]
+  reply = applicant.client.post("/applications/{form}/remembered/{question}/keep{query}", "")
+  expect reply.status() == applicant.memory.keep(counted, option)
+}
+
 fn World.act(edit self, action: Action) {
   match action {
     :apply(who, form, as_if, skips_first) =>
       @apply(who, @jobs[form], everyone()[as_if], skips_first)
-    :keep(pick) => {
-      (who, form, question) = @picked(pick)
-      kept = @counted(who).filter(said => said.form == form and said.question == question)
-      edit applicant = @applicants[Int(who)]
-      reply = applicant.client.post("/applications/{form}/remembered/{question}/keep", "")
-      expect reply.status() == if kept.is_empty() { 404 } else { 204 }
-      applicant.memory.keep(kept)
+    :keep(pick, part) => {
+      (_, form, question) = @picked(pick)
+      job = @jobs.first_where(job => job.id == form) else panic("no form is deleted")
+      @keep(pick, picked_option(job.questions[question], part))
     }
+    :keep_naming(pick, license) => @keep(pick, license.map(named => "{named.name}"))
     :forget(pick) => {
       (who, form, question) = @picked(pick)
       edit applicant = @applicants[Int(who)]

@@ -120,7 +120,7 @@ fn main() {
   _ = call(ann, "PUT", "/applications/{last}", answers(missing: 1))
   expect_screening(ann, last, settled: question_count - checklist_count, conflicts: checklist_count)
   started = Clock.monotonic()
-  _ = call(ann, "POST", "/applications/{last}/remembered/0/keep")
+  _ = call(ann, "POST", "/applications/{last}/remembered/0/keep?option={checklist_options(0)[0]}")
   Log.line("keeping an answer took {Clock.monotonic() - started}")
 
   // All of that is really on the disk.
