@@ -27,6 +27,7 @@ SPEC.md is a short brief. These are the readings that were chosen, for the owner
 - A change of freshness applies at once, in both directions, so a longer time brings back answers
   that had expired.
 - An employer may learn when an applicant joined.
+- The server doesn't start with a join key that no header could carry, such as one that ends with a space.
 - An admin outranks staff, and staff outrank ordinary members. A removed member's tokens stop working
   at once, and their forms and applications go as if they had deleted the account themselves.
 - Changing a password needs the old one, and stops all of that member's earlier tokens.

@@ -13,6 +13,11 @@ It listens on 127.0.0.1:8080 (`HOST`, `PORT`) and keeps its data in data/ (`DATA
 the names that it's reached by. Each new `STAFF_NAME` that it's started with adds a member of staff,
 unless a member has already taken that name, in which case it logs a warning.
 
+**A public board should set `JOIN_KEY`.** `POST /join` then needs exactly that value in a `join-key`
+header, and otherwise gets 403 `join_key`. Logging in needs no key. Make it long and random, since
+guesses at it aren't limited. If it's unset or empty, anyone may join. Members who were let in can
+still fill the server: 16 accounts within their quotas fill 1 GB, and then nobody can apply (507).
+
 ## An example
 
 ```sh
@@ -115,6 +120,9 @@ answers mean is written out for them in src/meaning.stet.
   the account is deleted, is only tested.
 
 ### Proved for every route
+- An account is only made for a request that has passed the check of the join key. Given a key, that
+  check passes only a request that has it. That it's given `JOIN_KEY`, that the right key gets in, and
+  that the key is in no reply or log, are only tested.
 - An application is only opened for its applicant, or for the employer of its form. The employer's
   list is refused to everyone else, and never to them. Each of its items is the name, date and
   confirmed answers of an application to that form. This covers what an application holds. That no

@@ -10,3 +10,7 @@ limits src/main.stet
   nobody may use saved_state.Tx.skip_proof
   // This would open an application without a reader, and any route can search an index.
   nobody may use private_rows.Private.read_for_index
+  // These would make an account without the join key.
+  nobody may use members.sign_up, members.sign_up_and_log_in, members.add_account
+  nobody may use members.sign_up_with_identity, members.sign_up_as_guest, server/password_reset
+  only src/main may use members.add_admin_from_env, members.add_admin_from_env_with

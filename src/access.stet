@@ -2,6 +2,9 @@
 //
 // Any member may read a form whose id they know, since that's how they apply.
 import error
+import settings
+import sha256
+import server/config
 import server/http
 import server/private_rows { Private, Reader }
 import server/saved_state { Tx }
@@ -10,6 +13,29 @@ import ./evidence { History }
 import ./form { Form }
 import ./paging { Page, Wanted }
 import ./state { State }
+
+// Who may join.
+pub type Admission = anyone | with_key(hash: [u8; 32])
+
+// Fails if the key is one that no header could carry, such as one that ends with a space.
+pub fn admission_from_env() -> Admission {
+  if settings.secret("JOIN_KEY") is none { return :anyone }
+  :with_key(config.secret_hash("JOIN_KEY"))
+}
+
+pub fn may_join(request: http.Request) -> Bool { settings.Given<Admission>.get().admits(request) }
+
+fn Admission.admits(self, request: http.Request) -> Bool {
+  claim if result and self is :with_key(hash) {
+    any sent in request.headers_to_forward(["join-key"]) { sha256.sha256(sent.1) == hash }
+  }
+
+  :with_key(hash) = self else return true
+
+  // Unlike `header`, this doesn't turn a repeated or garbled key into a 400.
+  [(_, key)] = request.headers_to_forward(["join-key"]) else return false
+  sha256.constant_time_eq(sha256.sha256(key), hash)
+}
 
 // Who is asking. The field is private, so that handlers can't read a row themselves.
 pub check Viewer { reader: Reader }

@@ -25,6 +25,11 @@ claim never uses private_rows.read_as except [
   access.read_received,
 ]
 
+// No route makes an account unless its request has passed the check of the join key.
+claim before members.sign_up_by_name(request, _) inside accounts.join {
+  access.may_join(request) returned true
+}
+
 fn add_routes(edit router: http.Router<Text>) {
   accounts.add_routes(edit router)
   fact_routes.add_routes(edit router)
@@ -50,7 +55,8 @@ fn main() {
 
   // Check the settings first, since opening the data may upgrade it, and that can't be undone.
   http_config.validate(host)
-  with saved_state.Store = database.open(store_options) {
+  admission = access.admission_from_env()
+  with settings.Given = settings.give(admission), saved_state.Store = database.open(store_options) {
     members.add_admin_from_env("STAFF_NAME", "STAFF_PASSWORD", database)
     cores.each(config.core_count(port), _ => {
       http.serve(

@@ -8,7 +8,7 @@ import server/two_worlds
 
 with scenarios
 
-fn with_server(scene: fn()) {
+pub fn with_server(scene: fn()) {
   scenarios.run(main, settings: ["STAFF_NAME=staff", "STAFF_PASSWORD=staff password"], scene)
 }
 
