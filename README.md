@@ -11,7 +11,9 @@ they have at least five years of experience is suggested "yes" when another asks
 
 It listens on 127.0.0.1:8080 (`HOST`, `PORT`) and keeps its data in data/ (`DATA`). Set `HOSTS` to
 the names that it's reached by. Each new `STAFF_NAME` that it's started with adds a member of staff,
-unless a member has already taken that name, in which case it logs a warning.
+unless a member has already taken that name, in which case it logs a warning. `ADMIN_NAME` and
+`ADMIN_PASSWORD` add an admin in the same way, who has the rights of staff and may also remove staff.
+A name is only added once, so a restart doesn't bring back someone who was removed.
 
 **A public board should set `JOIN_KEY`.** `POST /join` then needs exactly that value in a `join-key`
 header, and otherwise gets 403 `join_key`. Logging in needs no key. Make it long and random, since
@@ -73,6 +75,7 @@ is the `next` of the page before. An error is `{"error": code, "message": text}`
 | Route | For | Does |
 |-|-|-|
 | `POST /join`, `/login`, `/logout`, `DELETE /me` | anyone | Accounts, by `name` and `password` |
+| `DELETE /members/:name` | staff | Removes a member of lower rank, with their forms and applications |
 | `PUT /facts/:id` | staff | Defines or revises a fact |
 | `GET /facts` | any member | Lists the facts |
 | `POST /forms`, `GET /forms` | any member | Builds a form, or lists their own |
@@ -115,9 +118,9 @@ answers mean is written out for them in src/meaning.stet.
 - A refusal to keep changes nothing. Whether it's a 404 or a 422 is only tested.
 - Neither keeping nor forgetting changes a confirmed answer, its date, or anyone else's data.
 
-### Proved of clearing up after a deleted account
+### Proved of clearing up after a deleted or removed account
 - It removes all of that member's forms and applications, and nobody else's. That it's run, just after
-  the account is deleted, is only tested.
+  the account goes, is only tested.
 
 ### Proved for every route
 - An account is only made for a request that has passed the check of the join key. Given a key, that
@@ -138,6 +141,8 @@ that's loaded from disk, beyond the store's own check for damage. The proofs of 
 forgotten, and with what result, rely on it. It doesn't say which route may make which of those changes.
 
 ### Checked at run time
+- That whoever removes another member outranks them. The library checks that on every call, and
+  package.stet forbids its ways round the check.
 - The quotas of 1,000 forms and 1,000 applications, on every change.
 - The sizes in NOTES.md, when a request is read.
 - That a new form's id has no applications left from a deleted form, each time that one is built.

@@ -14,3 +14,6 @@ limits src/main.stet
   nobody may use members.sign_up, members.sign_up_and_log_in, members.add_account
   nobody may use members.sign_up_with_identity, members.sign_up_as_guest, server/password_reset
   only src/main may use members.add_admin_from_env, members.add_admin_from_env_with
+  // These would let someone act on an account that they don't outrank, or take one over.
+  nobody may use members.allowed_by_app, members.set_role, members.set_password
+  nobody may use saved_state.Tx.act_for

@@ -1,7 +1,7 @@
 // Signing up, logging in and leaving.
 import error
 import server/account
-import server/http { Anyone, NoLimit, Request, Response, SignedIn }
+import server/http { Anyone, NoLimit, Request, Response, SignedIn, Staff }
 import server/members
 import server/verbs { Verbs }
 import ./access
@@ -9,6 +9,7 @@ import ./state { database, State }
 
 pub fn add_routes(edit router: http.Router<Text>) {
   router.write("POST /logout", log_out)
+  router.write("DELETE /members/:name", remove)
 
   // These hash a password, so they get a longer time limit.
   router.with(members.slow, group => {
@@ -43,4 +44,13 @@ fn log_out(caller: SignedIn<Text>, request: Request) -> Response {
 fn leave(caller: SignedIn<Text>, request: Request) -> Response {
   password = account.password_if_sent(request)
   members.delete_account(request, caller, password, database, password_grace: 600s)
+}
+
+// `as_staff` refuses with 403 unless the caller outranks the member.
+fn remove(caller: Staff<Text>, request: Request, name: Str) -> Response {
+  database.write(request, caller, (_, tx) => {
+    member = error.found(tx.members.by_name(name))
+    members.remove_account(edit tx, member.id, members.as_staff(caller), database)
+    http.empty(204)
+  })
 }

@@ -1,5 +1,9 @@
-import server/scenarios { Reply, TestClient, anonymous, checkpoint, start }
-import ./main { sign_up, with_server }
+import json
+import tasks
+import server/scenarios { Reply, TestClient, anonymous, checkpoint, kill, start, wait }
+import ./main {
+  apply, at_least, experience, new_form, sign_up, verdict, with_facts, with_server, yes,
+}
 
 with scenarios
 
@@ -66,5 +70,124 @@ test "the server doesn't start with a join key that nobody could send" {
     start(["JOIN_KEY={join_key} "])
     expect since.exit_codes() == [0, 2]  // The first is that of the server that it replaces.
     expect since.was_logged("JOIN_KEY") and not since.was_logged(join_key)
+  })
+}
+
+fn remove_as(caller: TestClient, name: Str) -> Int {
+  caller.delete("/members/{name.percent_encode()}").status()
+}
+
+fn token_status(member: TestClient) -> Int { member.get("/applications").status() }
+
+type Rank = member | staff | admin
+
+// Staff and admins are added by restarting the server.
+fn add_member(name: Str, rank: Rank) -> TestClient {
+  if rank is :member { return sign_up(name) }
+  prefix = rank.name.upper_ascii()
+  start(["{prefix}_NAME={name}", "{prefix}_PASSWORD={name} password"])
+  main.log_in(name)
+}
+
+test "removing a member takes their forms and applications, and nobody else's" {
+  with_facts(() => {
+    (staff, acme, ann, ben) =
+      (main.log_in("staff"), sign_up("acme"), sign_up("ann"), sign_up("ben"))
+    (five, three) = (new_form(acme, [at_least(5)]), new_form(staff, [at_least(3)]))
+    for applicant in [ann, ben] { expect apply(applicant, five, [yes]).status() == 201 }
+    expect apply(staff, three, [yes]).status() == 201
+    bens = ben.get("/applications").body
+
+    expect remove_as(acme, "ann") == 403 and remove_as(acme, "nobody") == 403
+    expect remove_as(anonymous(), "ann") == 401 and remove_as(staff, "nobody") == 404
+    expect remove_as(staff, "ann") == 204
+    expect token_status(ann) == 401 and login_status("ann", "ann password") == 401
+    wait(1m)
+    received = acme.get("/forms/{five}/applications")
+    expect received.int_at("items.size") == 1 and received.text_at("items.0.applicant") == "ben"
+
+    expect remove_as(staff, "acme") == 204
+    wait(1m)
+    expect ben.get("/forms/{five}").status() == 404 and ben.get("/applications").body == bens
+    expect verdict(ben, three) == yes and verdict(staff, three) == yes
+  })
+}
+
+test "removing a member needs a higher rank than theirs" {
+  (callers_rank, targets_rank) = (each(Rank.all), each(Rank.all))
+  with_server(() => {
+    (caller, target) = (add_member("caller", callers_rank), add_member("target", targets_rank))
+    outranks = Int(callers_rank) > Int(targets_rank)
+    expect remove_as(caller, "caller") == 403
+    expect remove_as(caller, "nobody") == if callers_rank is :member { 403 } else { 404 }
+    expect remove_as(caller, "target") == if outranks { 204 } else { 403 }
+    expect token_status(target) == if outranks { 401 } else { 200 }
+    expect token_status(caller) == 200
+  })
+}
+
+test "an admin has the rights of staff, and removing one of them lasts" {
+  with_facts(() => {
+    admin = add_member("admin", :admin)
+    form = new_form(sign_up("acme"), [at_least(5)])
+    expect admin.put("/facts/age", experience).status() == 201
+    expect admin.get("/forms/{form}/applications").status() == 403
+    facts = admin.get("/facts").body
+    expect remove_as(admin, "staff") == 204
+    wait(1m)
+    start(["STAFF_NAME=staff"])
+    expect login_status("staff", "staff password") == 401 and admin.get("/facts").body == facts
+
+    // Whoever takes the name next doesn't become staff by it.
+    namesake = sign_up("staff")
+    start(["STAFF_NAME=staff"])
+    expect namesake.put("/facts/age", experience).status() == 403
+  })
+}
+
+test "removing a member and taking their name shows none of their answers" {
+  with_facts(() => {
+    form = new_form(sign_up("acme"), [at_least(5)])
+    expect apply(sign_up("ann"), form, [yes]).status() == 201
+    expect remove_as(main.log_in("staff"), "ann") == 204
+    namesake = sign_up("ann")
+    expect namesake.get("/applications").json_at("items") == "[]"
+    expect verdict(namesake, form) == "open"
+  })
+}
+
+fn join_status(name: Str, password: Str = "a long password") -> Int {
+  login = json.object().put("name", name).put("password", password).finish()
+  anonymous().post("/join", login).status()
+}
+
+test "no choice of name stops staff removing a member" {
+  with_server(() => {
+    // These would be ambiguous in a path.
+    for name in [".", "..", "..;", "a/b"] { expect join_status(name) == 400 }
+
+    staff = main.log_in("staff")
+    for name in ["...", "a\\b", "a b", "a%2Fb", "%2e%2e", "a?b#c+d;e", "*", "É", "x".repeat(64)] {
+      expect join_status(name) == 200 and remove_as(staff, name) == 204
+    }
+  })
+}
+
+test "whatever fails, removing a member while they apply leaves only others' applications" {
+  with_facts(() => {
+    (staff, acme, ann) = (main.log_in("staff"), sign_up("acme"), sign_up("ann"))
+    form = new_form(acme, [at_least(5)])
+    expect apply(sign_up("ben"), form, [yes]).status() == 201
+    replies = simulate(() => tasks.map_index(2, i => {
+      if i == 0 { staff.delete("/members/ann") } else { apply(ann, form, [yes]) }
+    }))
+
+    kill()
+    start([])
+    if replies[0].end is not :status(204) { expect remove_as(staff, "ann") is 204 | 404 }
+    expect token_status(ann) == 401
+    wait(1m)
+    received = acme.get("/forms/{form}/applications")
+    expect received.int_at("items.size") == 1 and received.text_at("items.0.applicant") == "ben"
   })
 }

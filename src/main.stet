@@ -16,7 +16,7 @@ import ./application_routes
 import ./fact_routes
 import ./form_routes
 import ./screening_routes
-import ./state { database, staff_role }
+import ./state { admin_role, database, staff_role }
 
 // A saved application can only be read through these, each of which claims who it reads for.
 claim never uses private_rows.read_as except [
@@ -58,6 +58,7 @@ fn main() {
   admission = access.admission_from_env()
   with settings.Given = settings.give(admission), saved_state.Store = database.open(store_options) {
     members.add_admin_from_env("STAFF_NAME", "STAFF_PASSWORD", database)
+    members.add_admin_from_env("ADMIN_NAME", "ADMIN_PASSWORD", database, role: admin_role)
     cores.each(config.core_count(port), _ => {
       http.serve(
         host,

@@ -81,7 +81,7 @@ pub fn with_facts(scene: fn()) {
 
 fn years(ask: Str) -> Text { `{"fact":"experience","ask":` + ask + "}" }
 
-fn at_least(cut: Int) -> Text { years(json.object().put("at_least", cut).finish()) }
+pub fn at_least(cut: Int) -> Text { years(json.object().put("at_least", cut).finish()) }
 
 fn checklist(options: List<Text>) -> Text {
   `{"fact":"licenses","ask":{"checklist":` + json.encode(options) + "}}"
@@ -175,7 +175,7 @@ test "a form is accepted at each of its limits, and refused just past it" {
   })
 }
 
-const yes = `"yes"`
+pub const yes = `"yes"`
 const no = `"no"`
 
 // Answers the form's first questions, in order. Each answer is JSON.
@@ -268,7 +268,7 @@ pub fn screening_of(applicant: TestClient, form: Str) -> Reply {
 }
 
 // The suggested answer as JSON, "open" or "conflict", for a form that has one question.
-fn verdict(applicant: TestClient, form: Str) -> Text {
+pub fn verdict(applicant: TestClient, form: Str) -> Text {
   reply = screening_of(applicant, form)
   match (reply.int_at("settled.size"), reply.int_at("open.size"), reply.int_at("conflicts.size")) {
     (1, 0, 0) => reply.json_at("settled.0.answer")
@@ -565,7 +565,7 @@ fn set_up_customer(name: Str) -> Customer {
   Customer {
     people: [member],
     staff: [log_in("staff")],
-    staff_only: ["PUT /facts/:id"],
+    staff_only: ["PUT /facts/:id", "DELETE /members/:name"],
     leavers: [(spare, spare.new_request("POST", "/logout", ""))],
   }
 }

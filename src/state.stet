@@ -9,6 +9,7 @@ import ./form { Form }
 import ./question { Question }
 
 pub const staff_role = 1
+pub const admin_role = 2
 
 pub data FormIndexes { employer: store.Index<Text> }
 

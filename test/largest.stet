@@ -3,6 +3,7 @@
 import exec
 import json { Json }
 import settings
+import tasks
 import web
 
 const application_count = 1_000
@@ -101,9 +102,25 @@ fn expect_screening(ann: web.Client, form: Str, settled: Int, conflicts: Int) {
   if sizes != [settled, 0, conflicts] { panic("the screening is wrong") }
 }
 
+// Her applications are deleted in the background, so this waits for that.
+fn remove_applicant(staff: web.Client, acme: web.Client, form: Str) {
+  started = Clock.monotonic()
+  _ = call(staff, "DELETE", "/members/ann")
+  while call(acme, "GET", "/forms/{form}/applications").at("items").items().count() > 0 {
+    if Clock.monotonic() - started > 30s {
+      panic("a removed member's applications are still there")
+    }
+
+    _ = tasks.sleep(20ms)
+  }
+
+  Log.line("removing the applicant took {Clock.monotonic() - started}")
+}
+
 fn main() {
   var server = start()
-  define_facts(signed_in("/login", "staff"))
+  staff = signed_in("/login", "staff")
+  define_facts(staff)
   (acme, ann) = (signed_in("/join", "acme"), signed_in("/join", "ann"))
   (form, with_licenses) = (largest_form(), answers(missing: 0))
   var last = ""
@@ -132,5 +149,7 @@ fn main() {
     settled: question_count - checklist_count + 1,
     conflicts: checklist_count - 1,
   )
+
+  remove_applicant(staff, acme, last)
   if exec.stop(server, :term, 10s) is not :exited(0) { panic("the server didn't stop cleanly") }
 }
