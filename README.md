@@ -75,6 +75,7 @@ is the `next` of the page before. An error is `{"error": code, "message": text}`
 | Route | For | Does |
 |-|-|-|
 | `POST /join`, `/login`, `/logout`, `DELETE /me` | anyone | Accounts, by `name` and `password` |
+| `POST /me/password` | any member | Takes `old_password` and `new_password` as JSON, ends all their tokens, and gives a new `token` |
 | `DELETE /members/:name` | staff | Removes a member of lower rank, with their forms and applications |
 | `PUT /facts/:id` | staff | Defines or revises a fact |
 | `GET /facts` | any member | Lists the facts |
@@ -150,6 +151,8 @@ forgotten, and with what result, rely on it. It doesn't say which route may make
 ### Only tested
 - That the routes pass on the right caller, name, form, answers and time, and write the results out
   as JSON faithfully, and how questions and errors are worded.
+- That removal and a change of password end a member's tokens, and outlast a restart, and which rank
+  each setting gives.
 - That paging through a list gives all of it, once.
 - That the whole server agrees with a slow model which tries every applicant, including those with
   half years, through confirming, keeping, forgetting, withdrawing, expiry and crashes.

@@ -1,5 +1,6 @@
 // Signing up, logging in and leaving.
 import error
+import json { Json }
 import server/account
 import server/http { Anyone, NoLimit, Request, Response, SignedIn, Staff }
 import server/members
@@ -16,6 +17,7 @@ pub fn add_routes(edit router: http.Router<Text>) {
     group.write("POST /join", join)
     group.write("POST /login", log_in)
     group.write("DELETE /me", leave)
+    group.write("POST /me/password", change_password)
   })
 
   members.on_removed(edit router, database, State.remove_member)
@@ -38,6 +40,20 @@ fn log_in(_: Anyone<NoLimit>, request: Request) -> Response {
 
 fn log_out(caller: SignedIn<Text>, request: Request) -> Response {
   members.log_out(request, caller, database)
+}
+
+data PasswordChange is Json { old_password: account.Password, new_password: account.Password }
+
+// The library ends all of the caller's sessions, and adds a new one's `token` to the reply.
+fn change_password(caller: SignedIn<Text>, request: Request, body: PasswordChange) -> Response {
+  members.new_password(
+    request,
+    caller,
+    body.old_password,
+    body.new_password,
+    database,
+    (_, member) => { member.to_response() },
+  )
 }
 
 // Ten minutes after logging in, a member has to send their password to do this.

@@ -1,8 +1,9 @@
 import json
 import tasks
-import server/scenarios { Reply, TestClient, anonymous, checkpoint, kill, start, wait }
+import server/scenarios { Reply, TestClient, anonymous, as_user, checkpoint, kill, start, wait }
 import ./main {
-  apply, at_least, experience, new_form, sign_up, verdict, with_facts, with_server, yes,
+  apply, at_least, experience, new_form, post_password, sign_up, verdict, with_facts, with_server,
+  yes,
 }
 
 with scenarios
@@ -189,5 +190,67 @@ test "whatever fails, removing a member while they apply leaves only others' app
     wait(1m)
     received = acme.get("/forms/{form}/applications")
     expect received.int_at("items.size") == 1 and received.text_at("items.0.applicant") == "ben"
+  })
+}
+
+test "a new password ends every earlier token, and only it logs in" {
+  with_facts(() => {
+    tokens = [sign_up("ann"), main.log_in("ann")]
+    expect apply(tokens[0], new_form(sign_up("acme"), [at_least(5)]), [yes]).status() == 201
+    changed = post_password(tokens[0], "ann password", "a newer password")
+    expect changed.status() == 200
+    ann = as_user("ann").with_header("authorization", "Bearer {changed.text_at("token")}")
+    for restarts in [false, true] {
+      if restarts {
+        kill()
+        start([])
+      }
+
+      expect tokens.map(token_status) == [401, 401]
+      expect ann.get("/applications").int_at("items.size") == 1
+      expect login_status("ann", "ann password") == 401
+      expect login_status("ann", "a newer password") == 200
+    }
+  })
+}
+
+test "a wrong old password, or a new one that joining would refuse, changes nothing" {
+  with_server(() => {
+    tokens = [sign_up("ann"), main.log_in("ann")]
+    expect post_password(tokens[0], "a wrong password", "a newer password").status() == 403
+    expect tokens[0].post("/me/password", `{"new_password":"a newer password"}`).status() == 400
+    for unfit in ["", "7 chars", "password", "long".repeat(1_025)] {
+      expect join_status("ben", unfit) == 400
+      expect post_password(tokens[0], "ann password", unfit).status() == 400
+    }
+
+    expect tokens.map(token_status) == [200, 200]
+    expect login_status("ann", "a newer password") == 401
+    expect login_status("ann", "ann password") == 200
+  })
+}
+
+test "a restart doesn't bring back the password that staff or an admin were added with" {
+  rank = each(Rank.staff, Rank.admin)
+  with_server(() => {
+    expect post_password(add_member("sam", rank), "sam password", "a newer password").status()
+      == 200
+    start([])
+    expect login_status("sam", "sam password") == 401
+    expect login_status("sam", "a newer password") == 200
+  })
+}
+
+test "when two sessions change the password at once, just one of them does" {
+  with_server(() => {
+    tokens = [sign_up("ann"), main.log_in("ann")]
+    statuses = simulate(only: [], () => tasks.map_index(2, i => {
+      post_password(tokens[i], "ann password", "newer password {i}").status()
+    }))
+
+    expect statuses.count(status => status == 200) == 1
+    for i, status in statuses {
+      expect login_status("ann", "newer password {i}") == if status == 200 { 200 } else { 401 }
+    }
   })
 }

@@ -21,6 +21,11 @@ pub fn log_in(name: Str) -> TestClient {
     .with_login(anonymous().post("/login", "name={name}&password={name}+password", :form))
 }
 
+pub fn post_password(member: TestClient, old_password: Str, new_password: Str) -> Reply {
+  body = json.object().put("old_password", old_password).put("new_password", new_password)
+  member.post("/me/password", body.finish())
+}
+
 pub const experience = `{"label":"Years of experience","kind":"number","fresh_days":20}`
 pub const licenses = `{"label":"Licenses","kind":{"options":["car","truck","bus"]},"fresh_days":10}`
 
@@ -555,7 +560,8 @@ fn answered_questions() -> List<(Text, Str)> {
 // A member who has built a form of each kind and applied to it, so that every route has something
 // to work on.
 fn set_up_customer(name: Str) -> Customer {
-  (member, spare) = (sign_up(name), log_in(name))
+  expect post_password(sign_up(name), "{name} password", "{name} password").status() == 200
+  (member, spare) = (log_in(name), log_in(name))
   for (question, answer) in answered_questions() {
     form = new_form(member, [question])
     expect apply(member, form, [answer]).status() == 201
