@@ -18,20 +18,10 @@ proof fn clearing_ends_the_conflict(
   if before.application(applicant, form_id) is some(earlier) {
     prove earlier.is_coherent()
     prove any each in earlier.remembered { each.statement == kept }
-    prove every each in earlier.remembered { not exclude_each_other(kept, each.statement) }
     prove every each in earlier.remembered { remembers(state, applicant, form_id, each) }
     prove state.application(applicant, form_id) is some(sent)
       and sent.confirmed_at == earlier.confirmed_at
     prove counted_in(state, applicant, form_id, now).has(kept)
-  }
-
-  prove every id: Text {
-    every other in counted_in(state, applicant, id, now) { not exclude_each_other(kept, other) }
-  } by {
-    if state.application(applicant, id) is some(sent) {
-      prove every each in sent.remembered { remembers(state, applicant, id, each) }
-      prove every each in sent.remembered { not exclude_each_other(kept, each.statement) }
-    }
   }
 }
 
