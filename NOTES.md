@@ -4,6 +4,9 @@
 SPEC.md is a short brief. These are the readings that were chosen, for the owner to overrule.
 - **Should forgetting name one option too?** Forgetting a checklist's answer drops all of its options,
   even if it's done to end a conflict about one. So rule 10 is read as being about keeping.
+- **What if an admin's account is stolen?** Nobody outranks an admin, so a thief who changes the
+  password first can't be removed, even by a new admin.
+- **Should guesses at the join key be limited?** They aren't, so it has to be long and random.
 
 ## Rules that must always hold
 1. I'm only suggested an answer when my unexpired answers leave no other possibility.
@@ -30,6 +33,7 @@ SPEC.md is a short brief. These are the readings that were chosen, for the owner
 - The server doesn't start with a join key that no header could carry, such as one that ends with a space.
 - An admin outranks staff, and staff outrank ordinary members. A removed member's tokens stop working
   at once, and their forms and applications go as if they had deleted the account themselves.
+- Removal frees the name, and isn't a ban: someone who knows the join key can join again.
 - Changing a password needs the old one, and stops all of that member's earlier tokens.
 - A question is worded from its fact's label. Employers can't reword it, or it might stop meaning
   what other forms take it to mean.

@@ -91,6 +91,9 @@ is the `next` of the page before. An error is `{"error": code, "message": text}`
 | `DELETE /applications/:form/remembered/:question` | the applicant | Stops suggesting from an answer |
 | `POST /applications/:form/remembered/:question/keep` | the applicant | Forgets all that contradicts a number's answer, or one `option` of a checklist's |
 
+An employer may learn when an applicant joined. Their list is in that order, and its `next` holds a
+member's id, which has the time.
+
 ## What's proved, and what's tested
 
 The proofs are about calls that return, and they trust sign-in and the store. What questions and
@@ -124,15 +127,15 @@ answers mean is written out for them in src/meaning.stet.
   the account goes, is only tested.
 
 ### Proved for every route
-- An account is only made for a request that has passed the check of the join key. Given a key, that
-  check passes only a request that has it. That it's given `JOIN_KEY`, that the right key gets in, and
-  that the key is in no reply or log, are only tested.
+- A route only makes an account for a request that has passed the check of the join key. Given a key,
+  that check passes only a request that has it. That it's given `JOIN_KEY`, that the right key gets
+  in, and that the key is in no reply or log, are only tested.
 - An application is only opened for its applicant, or for the employer of its form. The employer's
   list is refused to everyone else, and never to them. Each of its items is the name, date and
   confirmed answers of an application to that form. This covers what an application holds. That no
   route reveals who has applied where is only tested.
-- Only staff change facts, only an employer adds or removes their form, and only an applicant
-  changes their application.
+- Only staff and admins change facts, only an employer adds or removes their form, and only an applicant
+  changes their application. Clearing up after a removed account counts as that member's own change.
 - A form is never edited, its questions suit their facts, and a fact never loses its kind or an option.
 - An application changes only by being confirmed whole at that moment, by forgetting, or by being
   deleted. It never contradicts itself, and remembers only what its own answers imply.
