@@ -1,16 +1,11 @@
 # Notes
 
 ## Open questions
-SPEC.md is a short brief. These are the readings that were chosen, for the owner to overrule.
-- **Should forgetting name one option too?** Forgetting a checklist's answer drops all of its options,
-  even if it's done to end a conflict about one. So rule 10 is read as being about keeping.
-- **What if an admin's account is stolen?** Nobody outranks an admin, so a thief who changes the
-  password first can't be removed, even by a new admin.
-- **Should guesses at the join key be limited?** They aren't, so it has to be long and random.
+None.
 
 ## Rules that must always hold
-1. I'm only suggested an answer when my unexpired answers leave no other possibility.
-2. I'm never asked a question that my unexpired answers already settle.
+1. I'm only suggested an answer when my unexpired answers and covering leave no other possibility.
+2. Unless it's in conflict, a question is settled whenever they leave just one.
 3. Every question on a form is listed exactly once, as settled, open or in conflict.
 4. When my answers contradict each other, I'm shown which, and nothing is guessed from them.
 5. An employer sees only the answers that I confirmed for their own form.
@@ -19,11 +14,20 @@ SPEC.md is a short brief. These are the readings that were chosen, for the owner
    only by removing my account, which shows them none.
 8. My account is removed only by me or by someone who outranks me, and that changes nobody else's answers.
 9. While a join key is set, nobody joins without it. The key is never in a reply or a log.
-10. Settling a conflict about one option never changes what's remembered about another.
+10. Keeping forgets only what contradicts my choice.
+11. Confirming exactly what I'm suggested is never refused as contradictory.
+12. An employer who asks "any of these?" sees my yes or no, and never which I hold.
 
 ## Other rules
 - Any member may be an employer, and any member may apply.
-- A checklist is "tick all that apply". There's no "do you hold any of these?" question.
+- A checklist is "tick all that apply". An `any_of` has a checklist's limits and refusals. Its "no" is
+  remembered as a checklist with nothing ticked, and its "yes" as one statement, even of one option.
+- Whoever holds an option holds all that it covers, through any chain. Nothing that's derived is
+  stored or shown as a reason, so it never outlasts the answers behind it.
+- `covers` gets 422 `bad_covers` for an unknown option, a loop, over 1,000 pairs, or being on a number.
+  That comes before 409 `fact_narrowed`, and 409 `covers_changed` comes last.
+- A pair that `covers` repeats counts once, and an option that covers nothing is left out of it. An
+  empty `covers` is the same as none, even on a number.
 - Neither of two contradicting answers wins by itself. They conflict until the applicant picks, or
   one expires.
 - Confirming renews only what the confirmed answer says: "at least 3" doesn't renew "at least 5".
@@ -31,6 +35,8 @@ SPEC.md is a short brief. These are the readings that were chosen, for the owner
   that had expired.
 - An employer may learn when an applicant joined.
 - The server doesn't start with a join key that no header could carry, such as one that ends with a space.
+- Guesses at the join key aren't limited, so it has to be long and random.
+- Nobody outranks an admin, so a thief who changes an admin's password can't be removed.
 - An admin outranks staff, and staff outrank ordinary members. A removed member's tokens stop working
   at once, and their forms and applications go as if they had deleted the account themselves.
 - Removal frees the name, and isn't a ban: someone who knows the join key can join again.
@@ -39,17 +45,22 @@ SPEC.md is a short brief. These are the readings that were chosen, for the owner
   what other forms take it to mean.
 - Thresholds and the edges of bands are whole numbers from 1 to 10^12. There's no "at most", so
   suggestions are right for a value such as 3.5 too.
-- A form can't be edited. A fact can't be deleted, change its kind or lose an option. Staff may reword
-  its label, and are trusted to keep its meaning.
+- A form can't be edited. A fact can't be deleted, change its kind, lose an option, or change which of
+  its earlier options cover which. Staff may reword its label, and are trusted to keep its meaning.
 - Options are compared exactly, so "car" and "Car" are two options.
 - There's no public list of forms. Any member who has a form's id can read it and apply.
-- An application may leave questions unanswered. One whose own answers contradict each other gets
-  422, but one that contradicts other applications is accepted.
+- An application may leave questions unanswered. One whose own answers can't all be true gets 422,
+  whose message names one contradiction. One that contradicts other applications is accepted.
 - Sending an application again confirms all of it anew, including answers that had been forgotten.
-- A contradiction about a number puts every question on that number in conflict. One about an option
-  affects only the checklists that have that option.
-- Keeping forgets all that contradicts the number's answer, or the one option, even what has expired.
-  Two other answers that contradict only each other stay in conflict.
+- A contradiction about a number puts every question on that number in conflict. One about options
+  affects just the questions that name one of them, or a linked one. Two options are linked if one
+  covers the other, or an unexpired, remembered "yes" names both, or a chain of such links joins them.
+- A conflict is `between` two or more statements that can't all be true, none of which could be left out.
+- Keeping forgets each statement that contradicts the number's answer, or what's said of the one option,
+  by itself and given covering, even one that has expired. Any other conflict stays.
+- Keeping a "yes" to an `any_of` names the option that's held, and forgets all that rules it out, even
+  in the same application. It doesn't remember that the option is held.
+- Forgetting drops a whole answer, with all of its options, even if it's done to end a conflict about one.
 - An empty `option=` counts as an option, so it gets 404 for a checklist's answer and 422 for a number's.
 - An answer expires the moment that it's `fresh_days` × 24 hours old. An expired or forgotten answer
   can't be kept (404).
@@ -60,6 +71,6 @@ SPEC.md is a short brief. These are the readings that were chosen, for the owner
 - A member has at most 1,000 forms and 1,000 applications, and gets 409 past that.
 - A write that repeats an `idempotency-key` header within a day gets the first reply. A member may use
   2,000 keys a day. Past that a new key gets 429, but a write without one still works.
-- A form has 1 to 50 questions, with at most 200 options among them. A checklist has at most 50
-  options, a question 21 bands, and a fact 500 options. `fresh_days` is 1 to 36,500.
+- A form has 1 to 50 questions, with at most 200 options among them. A checklist or an `any_of`
+  has at most 50 options, a question 21 bands, and a fact 500 options. `fresh_days` is 1 to 36,500.
 - A fact's id takes 40 bytes, an option 80, a label or a title 200, and a request's body 256 KiB.
