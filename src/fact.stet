@@ -1,5 +1,7 @@
 // A fact is something about an applicant that staff have defined, and that any form may ask about.
 import json { Json }
+import ./covering { Covers, has_loop, held_with, tidied }
+import ./meaning { implies }
 
 const id_characters = ascii_set("abcdefghijklmnopqrstuvwxyz0123456789_-")
 
@@ -21,10 +23,20 @@ pub type Options = List<OptionName>
   where 1 <= it.size <= 500 and Set.of(it).size == it.size, "must be 1 to 500 different options"
 
 // A number is 0 or more, such as years of experience. Each of a list of options, such as licenses,
-// is held or not, whatever the others are.
+// is held or not.
 pub type Kind = number | options(Options)
 
-pub data Fact is Json { label: Label, kind: Kind, fresh_days: FreshDays }
+pub data Fact is Json { label: Label, kind: Kind, fresh_days: FreshDays, covers: Covers = Map() }
+
+const max_pairs = 1_000
+
+pub fn Fact.has_valid_covers(self) -> Bool {
+  :options(options) = @kind else return @covers.is_empty()
+  (known, pairs) = (Set.of(options), tidied(@covers))
+  @covers.all((option, covered) => known.has(option) and covered.all(each => known.has(each)))
+    and pairs.values().sum(covered => covered.size) <= max_pairs
+    and not has_loop(pairs)
+}
 
 // Forms and answers refer to a fact's kind and options, so those can only be added to.
 pub fn Fact.may_become(self, revised: Fact) -> Bool {
@@ -38,6 +50,24 @@ pub fn Fact.may_become(self, revised: Fact) -> Bool {
     (:options(before), :options(after)) => before.all(option => after.has(option))
     (:number, :options(_)) | (:options(_), :number) => false
   }
+}
+
+// Whether the same of this fact's options cover the same others, directly or through a chain. If
+// not, an old answer would say more or less than it did.
+pub fn Fact.covers_alike(self, revised: Fact) -> Bool {
+  claim result == every option: OptionName {
+    every other: OptionName {
+      if @offers(option) and @offers(other) {
+        implies(@covers, option, other) == implies(revised.covers, option, other)
+      }
+    }
+  }
+
+  :options(options) = @kind else return true
+  options.all(option => {
+    (before, after) = (held_with(@covers, option), held_with(revised.covers, option))
+    options.all(other => before.has(other) == after.has(other))
+  })
 }
 
 pub spec fn Fact.offers(self, option: Str) -> Bool {

@@ -132,9 +132,9 @@ test "a form is refused unless it has questions that suit their facts" {
   })
 }
 
-fn numbered(count: Int) -> List<Text> { List.filled_by(count, i => "{i}") }
+pub fn numbered(count: Int) -> List<Text> { List.filled_by(count, i => "{i}") }
 
-fn fact_with(options: List<Text>, label: Str = "Skills", fresh_days: Int = 1) -> Text {
+pub fn fact_with(options: List<Text>, label: Str = "Skills", fresh_days: Int = 1) -> Text {
   kind = json.object().put("options", options)
   json.object().put("label", label).object("kind", kind).put("fresh_days", fresh_days).finish()
 }

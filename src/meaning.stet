@@ -1,7 +1,31 @@
 // What questions and answers mean, in the terms that the claims use. None of this runs, and it
 // shares no function with the code that it judges.
 import ./answer { Answer, Range, Statement, Subject }
+import ./covering { Covers }
 import ./question { Ask, Question }
+
+// How someone might stand on one fact. They hold every option that they don't lack.
+pub spec data Person { number: Size, lacks: SpecSet<Text> }
+
+pub spec fn Person.holds(self, option: Text) -> Bool { not @lacks.has(option) }
+
+// Whether they hold all that's covered by what they hold.
+pub spec fn Person.respects(self, covers: Covers) -> Bool {
+  every option: Text {
+    every covered: Text {
+      if covers.get(option) is some(listed) and listed.has(covered) and @holds(option) {
+        @holds(covered)
+      }
+    }
+  }
+}
+
+// Whether everyone who holds `option` holds `other`.
+pub spec fn implies(covers: Covers, option: Text, other: Text) -> Bool {
+  every person: Person {
+    if person.respects(covers) and person.holds(option) { person.holds(other) }
+  }
+}
 
 pub spec fn asks_about(question: Question, subject: Subject) -> Bool {
   subject.fact == question.fact and match question.ask {

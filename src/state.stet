@@ -116,6 +116,14 @@ pub State is saved_state.Stored {
     kept_facts_only_grow = tx.keeps_rule("a fact keeps its kind and its options", facts_only_grow)
     proved require kept_facts_only_grow
 
+    covers_stay = facts.all_changes(before.facts, (_, old_fact, new_fact) => {
+      earlier = old_fact else return true
+      new_fact is some(revised) and earlier.covers_alike(revised)
+    })
+
+    kept_covers_stay = tx.keeps_rule("a fact's earlier options cover the same", covers_stay)
+    proved require kept_covers_stay
+
     only_own_forms = forms.all_old_rows(before.forms, form => form.employer == tx.user_id)
       and forms.all_new_values(before.forms, form => form.employer, id => id == tx.user_id)
 

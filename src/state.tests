@@ -48,6 +48,19 @@ test "a fact keeps its kind and its options" {
   expect not is_allowed("admin", state => state.facts.remove("licenses"))
 }
 
+test "a fact's earlier options cover the same" {
+  both = licenses(["car", "bus"])
+  covering = Fact { ..both, covers: Map.of_pairs([("bus", ["car"])]) }
+  expect is_allowed("admin", state => state.facts.put("licenses", covering))
+
+  var before = State {}, after = State {}
+  var tx = saved_state.fake_tx("admin", Moment.epoch(), staff_role)
+  before.facts.put("licenses", both)
+  after.facts.put("licenses", covering)
+  saved_state.run_rules(before, after, edit tx)
+  expect tx.broken_rule is not none
+}
+
 test "only its employer can add or remove a form" {
   expect is_allowed("acme", state => state.forms.put("other", form_by("acme")))
   expect is_allowed("acme", state => state.forms.remove("driver"))
