@@ -1,23 +1,42 @@
-// Answers, and what they imply. Every kind of answer comes down to the same thing: that a number
-// is in some range.
+// Answers, and what they imply.
+import server/store
 import ./fact { OptionName }
-import ./meaning {
-  asks_about, exclude_each_other, is_choice, is_satisfiable, is_true_when, is_within,
-}
-import ./question { Ask, Question }
+import ./meaning { Person, exclude_each_other, is_choice, is_implied, is_within }
+import ./question { Ask }
 
 pub type Ticks = List<OptionName> where Set.of(it).size == it.size, "can't repeat an option"
 
 // Bands count from 0. An option that isn't ticked is one that the applicant doesn't have.
 pub type Answer = yes | no | band(Int) | ticked(Ticks)
 
-// One number about an applicant. It's either a fact that's a number, or one option of a fact, which
-// is 0 if they don't have it.
-pub data Subject { fact: Text, option: Text? = none }
-
 pub data Range { at_least: Size = 0, under: Size? = none }
+  where if under is some(end) { at_least < end } else { true }
 
-pub data Statement { subject: Subject, range: Range }
+// One thing that an answer says about its fact.
+pub type Finding = within(Range) | holds(Text) | lacks(Text)
+
+pub data Statement { fact: Text, says: Finding }
+
+pub Statement is store.Row {
+  version = 2
+
+  fn upgrade(take old: StatementV1) -> Statement {
+    says: Finding = match old.subject.option {
+      none => :within(Range { at_least: old.range.at_least, under: old.range.under })
+      some(option) => if old.range.at_least > 0 { :holds(option) } else { :lacks(option) }
+    }
+
+    Statement { fact: old.subject.fact, says }
+  }
+}
+
+// Older data has an option as a number, which is 0 if it isn't held. No answer left an empty range.
+data StatementV1 { subject: Subject, range: RangeV1 }
+  where if range.under is some(end) { range.at_least < end } else { true }
+
+data Subject { fact: Text, option: Text? = none }
+data RangeV1 { at_least: Size = 0, under: Size? = none }
+pub StatementV1 is store.Row
 
 pub fn accepts(ask: Ask, answer: Answer) -> Bool {
   claim result == is_choice(ask, answer)
@@ -29,38 +48,21 @@ pub fn accepts(ask: Ask, answer: Answer) -> Bool {
   }
 }
 
-pub fn subjects(question: Question) -> List<Subject> {
-  claim every subject: Subject { result.has(subject) == asks_about(question, subject) }
+// What an answer says: all that it means, and nothing more.
+pub fn implications(ask: Ask, answer: Answer) -> List<Finding> {
+  require accepts(ask, answer)
+  claim every finding in result { is_implied(finding, ask, answer) }
+  claim every person: Person { person.fits(result) == person.would_give(ask, answer) }
 
-  match question.ask {
-    :at_least(_) | :under(_) | :bands(_) => [Subject { fact: question.fact }]
-    :checklist(options) => options.map(option => Subject { fact: question.fact, option })
+  match (ask, answer) {
+    (:checklist(options), :ticked(ticks)) => options.map(option => {
+      if ticks.has(option) { Finding.holds(option) } else { Finding.lacks(option) }
+    })
+    else => [:within(implied_range(ask, answer))]
   }
 }
 
-// What an answer says about each subject of its question: all that it means, and nothing more.
-pub fn implications(question: Question, answer: Answer) -> List<Statement> {
-  require accepts(question.ask, answer)
-  claim every statement in result { asks_about(question, statement.subject) }
-  claim every statement in result { is_satisfiable(statement) }
-  claim every subject: Subject {
-    if asks_about(question, subject) {
-      any statement in result { statement.subject == subject }
-    }
-  }
-
-  claim every statement in result {
-    every value: Size {
-      is_within(value, statement.range)
-        == is_true_when(question.ask, answer, statement.subject, value)
-    }
-  }
-
-  subjects(question)
-    .map(subject => Statement { subject, range: implied_range(question.ask, answer, subject) })
-}
-
-fn implied_range(ask: Ask, answer: Answer, subject: Subject) -> Range {
+pub fn implied_range(ask: Ask, answer: Answer) -> Range {
   match (ask, answer) {
     (:at_least(cut), :yes) | (:under(cut), :no) => Range { at_least: cut }
     (:at_least(cut), :no) | (:under(cut), :yes) => Range { under: cut }
@@ -68,26 +70,21 @@ fn implied_range(ask: Ask, answer: Answer, subject: Subject) -> Range {
       at_least: if band == 0 { 0 } else { cuts[band - 1] },
       under: cuts.get(band),
     }
-    (:checklist(_), :ticked(ticks)) => {
-      is_held = ticks.any(tick => subject.option == some(tick))
-      if is_held { Range { at_least: 1 } } else { Range { under: 1 } }
-    }
-    else => panic("the answer was accepted for this question")
+    else => panic("the answer was accepted for a question about a number")
   }
 }
 
 pub fn Statement.contradicts(self, other: Statement) -> Bool {
-  claim if result { exclude_each_other(self, other) }
-  claim if is_satisfiable(self) and is_satisfiable(other) and exclude_each_other(self, other) {
-    result
-  }
+  claim result == exclude_each_other(self, other)
 
-  @subject == other.subject and (@range.is_below(other.range) or other.range.is_below(@range))
+  @fact == other.fact and match (@says, other.says) {
+    (:within(one), :within(another)) => one.is_below(another) or another.is_below(one)
+    (:holds(held), :lacks(lacked)) | (:lacks(lacked), :holds(held)) => held == lacked
+    else => false
+  }
 }
 
-fn Range.is_below(self, other: Range) -> Bool { @under is some(end) and end <= other.at_least }
-
-pub fn Range.is_empty(self) -> Bool { @is_below(self) }
+pub fn Range.is_below(self, other: Range) -> Bool { @under is some(end) and end <= other.at_least }
 
 pub fn Range.ends_before(self, other: Range) -> Bool {
   end = @under else return false

@@ -1,6 +1,6 @@
-fn range_of(take ask: Ask, answer: Answer) -> Range {
-  [statement] = implications(Question { fact: "years", ask }, answer) else panic("one statement")
-  statement.range
+fn range_of(ask: Ask, answer: Answer) -> Range {
+  [:within(range)] = implications(ask, answer) else panic("one range")
+  range
 }
 
 test "a threshold's answer puts the number on one side of it" {
@@ -17,14 +17,8 @@ test "a band includes its start and not its end" {
 }
 
 test "a checklist's answer also says what isn't held" {
-  question = Question { fact: "licenses", ask: :checklist(["car", "bus"]) }
-  expect implications(question, :ticked(["bus"])) == [
-    Statement { subject: Subject { fact: "licenses", option: "car" }, range: Range { under: 1 } },
-    Statement {
-      subject: Subject { fact: "licenses", option: "bus" },
-      range: Range { at_least: 1 },
-    },
-  ]
+  expect implications(:checklist(["car", "bus"]), :ticked(["bus"]))
+    == [:lacks("car"), :holds("bus")]
 }
 
 test "an answer has to be one of its question's choices" {
@@ -35,11 +29,23 @@ test "an answer has to be one of its question's choices" {
     and not accepts(:checklist(["car"]), :ticked(["bus"]))
 }
 
-test "statements contradict each other when they leave no value for the same subject" {
-  years = Subject { fact: "years" }
-  under_five = Statement { subject: years, range: Range { under: 5 } }
-  five = Statement { subject: years, range: Range { at_least: 5 } }
+fn years(range: Range) -> Statement { Statement { fact: "years", says: :within(range) } }
+
+test "statements contradict each other when they leave no value for the same fact" {
+  (under_five, five) = (years(Range { under: 5 }), years(Range { at_least: 5 }))
   expect five.contradicts(under_five) and under_five.contradicts(five)
-  expect not under_five.contradicts(Statement { subject: years, range: Range { at_least: 4 } })
-  expect not under_five.contradicts(Statement { ..five, subject: Subject { fact: "age" } })
+  expect not under_five.contradicts(years(Range { at_least: 4 }))
+  expect not under_five.contradicts(Statement { ..five, fact: "age" })
+}
+
+test "a statement that was stored as a range means what it did" {
+  (option, range, says): (Text?, RangeV1, Finding) = each(
+    (none, RangeV1 { at_least: 1 }, :within(Range { at_least: 1 })),
+    (none, RangeV1 { under: 1 }, :within(Range { under: 1 })),
+    ("car", RangeV1 { at_least: 1 }, :holds("car")),
+    ("car", RangeV1 { under: 1 }, :lacks("car")),
+  )
+
+  stored = StatementV1 { subject: Subject { fact: "a", option }, range }
+  expect Statement.upgrade(stored) == Statement { fact: "a", says }
 }

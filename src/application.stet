@@ -1,9 +1,7 @@
 // What an applicant confirmed for one form, and what the service remembers from it.
 import json { Json }
-import ./answer { Answer, Statement, Subject, accepts, implications }
-import ./meaning {
-  asks_about, exclude_each_other, is_choice, is_implied, is_satisfiable, is_true_when, is_within,
-}
+import ./answer { Answer, Statement, accepts, implications }
+import ./meaning { Person, exclude_each_other, is_choice, is_implied, is_true_of }
 import ./question { Question }
 
 // `question` is a position on the form.
@@ -71,14 +69,13 @@ fn implied_by(questions: [Question], answers: [Confirmed]) -> List<Remembered> {
   }
 
   claim means_the_same(result, questions, answers)
-  claim every each in result {
-    each.is_from(questions, answers) and is_satisfiable(each.statement)
-  }
+  claim every each in result { each.is_from(questions, answers) }
 
   answers.flat_map(confirmed => {
-    implications(questions[confirmed.question], confirmed.answer).map(statement => Remembered {
+    Question { fact, ask } = questions[confirmed.question]
+    implications(ask, confirmed.answer).map(says => Remembered {
       question: confirmed.question,
-      statement: Frozen.of(statement),
+      statement: Frozen.of(Statement { fact, says }),
     })
   })
 }
@@ -95,13 +92,7 @@ pub fn Application.forget(edit self, question: Int) {
 pub fn Application.forget_contradictions(edit self, kept: Statement) {
   claim @is_left_of(old self)
   claim every each in old @remembered {
-    @remembered.has(each) or exclude_each_other(kept, each.statement)
-  }
-
-  claim every each in @remembered {
-    if is_satisfiable(kept) and is_satisfiable(each.statement) {
-      not exclude_each_other(kept, each.statement)
-    }
+    @remembered.has(each) == not exclude_each_other(kept, each.statement)
   }
 
   claim @remembered.size < old @remembered.size or self == old self
@@ -109,21 +100,21 @@ pub fn Application.forget_contradictions(edit self, kept: Statement) {
   @remembered.retain(each => not kept.contradicts(each.statement))
 }
 
-// Whether what's remembered rules out just the values that the answers do.
+// Whether what's remembered rules out just the people that the answers do.
 pub spec fn means_the_same(
   remembered: [Remembered],
   questions: [Question],
   answers: [Confirmed],
 ) -> Bool {
-  every subject: Subject {
-    every value: Size {
+  every fact: Text {
+    every person: Person {
       fits_memory = every each in remembered {
-        if each.statement.subject == subject { is_within(value, each.statement.range) }
+        if each.statement.fact == fact { is_true_of(each.statement.says, person) }
       }
 
       fits_answers = every confirmed in answers {
-        if questions.get(confirmed.question) is some(question) and asks_about(question, subject) {
-          is_true_when(question.ask, confirmed.answer, subject, value)
+        if questions.get(confirmed.question) is some(question) and question.fact == fact {
+          person.would_give(question.ask, confirmed.answer)
         }
       }
 
@@ -159,8 +150,10 @@ spec fn Refusal.is_deserved(self, questions: [Question], answers: [Confirmed]) -
 
 // Whether this is implied by the answer to the question that it names.
 spec fn Remembered.is_from(self, questions: [Question], answers: [Confirmed]) -> Bool {
-  questions.get(@question) is some(question) and any confirmed in answers {
-    confirmed.question == @question and is_implied(@statement, question, confirmed.answer)
+  questions.get(@question) is some(Question { fact, ask }) and any confirmed in answers {
+    confirmed.question == @question
+      and @statement.fact == fact
+      and is_implied(@statement.says, ask, confirmed.answer)
   }
 }
 
@@ -168,11 +161,10 @@ pub spec fn Application.remembers_only_its_answers(self, questions: [Question]) 
   every each in @remembered { each.is_from(questions, @answers) }
 }
 
-// Whether everything that's remembered could be true, and no two parts of it contradict each other.
+// Whether no two parts of what's remembered contradict each other.
 pub spec fn Application.is_coherent(self) -> Bool {
   every one in @remembered {
-    is_satisfiable(one.statement)
-      and every other in @remembered { not exclude_each_other(one.statement, other.statement) }
+    every other in @remembered { not exclude_each_other(one.statement, other.statement) }
   }
 }
 

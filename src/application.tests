@@ -11,11 +11,7 @@ fn confirming(answers: [(Int, Answer)]) -> Application {
 }
 
 test "only what was answered is remembered" {
-  statement = Statement {
-    subject: Subject { fact: "years" },
-    range: Range { at_least: 2, under: 5 },
-  }
-
+  statement = Statement { fact: "years", says: :within(Range { at_least: 2, under: 5 }) }
   expect confirming([(1, :band(1))]).remembered
     == [Remembered { question: 1, statement: Frozen.of(statement) }]
   expect confirming([]).remembered.is_empty()

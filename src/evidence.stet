@@ -38,7 +38,7 @@ pub fn unexpired_in(
 ) -> List<Evidence> {
   claim every found in result { found.form == form and found.is_from(sent, freshness, now) }
   claim every each in sent.remembered {
-    if freshness.get(each.statement.subject.fact) is some(days) and is_fresh(sent, days, now) {
+    if freshness.get(each.statement.fact) is some(days) and is_fresh(sent, days, now) {
       any found in result {
         found.question == each.question and found.statement == each.statement
       }
@@ -47,7 +47,7 @@ pub fn unexpired_in(
 
   sent.remembered.filter_map(remembered => {
     Remembered { question, statement } = remembered
-    lifetime = 24h * try freshness.get(statement.subject.fact)
+    lifetime = 24h * try freshness.get(statement.fact)
     if now - sent.confirmed_at >= lifetime { return none }
     Evidence { form, question, statement, expires_at: sent.confirmed_at + lifetime }
   })
@@ -60,7 +60,7 @@ pub spec fn is_unexpired(
   now: Moment,
   statement: Statement,
 ) -> Bool {
-  freshness.get(statement.subject.fact) is some(days) and any entry in history {
+  freshness.get(statement.fact) is some(days) and any entry in history {
     is_fresh(entry.1, days, now)
       and any remembered in entry.1.remembered { remembered.statement == statement }
   }
@@ -72,7 +72,7 @@ pub spec fn is_fresh(sent: Application, days: Int, now: Moment) -> Bool {
 
 // Whether the application remembers this from that question, it's fresh, and it says until when.
 pub spec fn Evidence.is_from(self, sent: Application, freshness: Freshness, now: Moment) -> Bool {
-  freshness.get(@statement.subject.fact) is some(days)
+  freshness.get(@statement.fact) is some(days)
     and is_fresh(sent, days, now)
     and @expires_at == sent.confirmed_at + 24h * days
     and any each in sent.remembered { each.question == @question and each.statement == @statement }

@@ -1,8 +1,8 @@
 // What questions and answers mean, in the terms that the claims use. None of this runs, and it
 // shares no function with the code that it judges.
-import ./answer { Answer, Range, Statement, Subject }
+import ./answer { Answer, Finding, Range, Statement }
 import ./covering { Covers }
-import ./question { Ask, Question }
+import ./question { Ask }
 
 // How someone might stand on one fact. They hold every option that they don't lack.
 pub spec data Person { number: Size, lacks: SpecSet<Text> }
@@ -27,33 +27,25 @@ pub spec fn implies(covers: Covers, option: Text, other: Text) -> Bool {
   }
 }
 
-pub spec fn asks_about(question: Question, subject: Subject) -> Bool {
-  subject.fact == question.fact and match question.ask {
-    :at_least(_) | :under(_) | :bands(_) => subject.option is none
-    :checklist(options) => any option in options { subject.option == some(option) }
-  }
-}
-
-// Whether the answer tells the truth about `subject`, for an applicant whose value of it is
-// `value`.
-pub spec fn is_true_when(ask: Ask, answer: Answer, subject: Subject, value: Int) -> Bool {
+// Whether the answer tells the truth about them.
+pub spec fn Person.would_give(self, ask: Ask, answer: Answer) -> Bool {
   match ask {
-    :at_least(cut) => if value >= cut { answer is :yes } else { answer is :no }
-    :under(cut) => if value < cut { answer is :yes } else { answer is :no }
+    :at_least(cut) => if @number >= cut { answer is :yes } else { answer is :no }
+    :under(cut) => if @number < cut { answer is :yes } else { answer is :no }
     :bands(cuts) => answer is :band(band)
       and 0 <= band <= cuts.size
-      and every i in 0..cuts.size { (value >= cuts[i]) == (i < band) }
-    :checklist(_) => answer is :ticked(ticks)
-      and (value > 0) == any tick in ticks { subject.option == some(tick) }
+      and every i in 0..cuts.size { (@number >= cuts[i]) == (i < band) }
+    :checklist(options) => answer is :ticked(ticks)
+      and every option in options { @holds(option) == ticks.has(option) }
   }
 }
 
-// Whether applicants with these two values would give the same answer.
+// Whether applicants with these two numbers, and the same options, would give the same answer.
 pub spec fn answers_alike(ask: Ask, one: Int, other: Int) -> Bool {
   match ask {
     :at_least(cut) | :under(cut) => (one >= cut) == (other >= cut)
     :bands(cuts) => every cut in cuts { (one >= cut) == (other >= cut) }
-    :checklist(_) => (one > 0) == (other > 0)
+    :checklist(_) => true
   }
 }
 
@@ -61,49 +53,102 @@ pub spec fn is_within(value: Int, range: Range) -> Bool {
   value >= range.at_least and if range.under is some(end) { value < end }
 }
 
-// Whether every one of the statements could be true of an applicant with this value.
-pub spec fn is_possible(statements: [Frozen<Statement>], subject: Subject, value: Int) -> Bool {
-  every statement in statements {
-    if statement.subject == subject { is_within(value, statement.range) }
+pub spec fn is_true_of(finding: Finding, person: Person) -> Bool {
+  match finding {
+    :within(range) => is_within(person.number, range)
+    :holds(option) => person.holds(option)
+    :lacks(option) => not person.holds(option)
   }
 }
 
-// Whether the statements leave no possibility in which the answer is untrue.
-pub spec fn is_forced(statements: [Frozen<Statement>], question: Question, answer: Answer) -> Bool {
-  every subject: Subject {
-    every value: Size {
-      if asks_about(question, subject) and is_possible(statements, subject, value) {
-        is_true_when(question.ask, answer, subject, value)
-      }
-    }
+pub spec fn names(finding: Finding, option: Text) -> Bool {
+  match finding {
+    :within(_) => false
+    :holds(named) | :lacks(named) => named == option
   }
 }
 
-// Whether the statements leave some possibility for each thing that the question asks about.
-pub spec fn is_consistent(statements: [Frozen<Statement>], question: Question) -> Bool {
-  every subject: Subject {
-    if asks_about(question, subject) {
-      any value: Size { is_possible(statements, subject, value) }
-    }
+pub spec fn asks_about(ask: Ask, option: Text) -> Bool {
+  ask is :checklist(options) and any asked in options { asked == option }
+}
+
+pub spec fn asks_for_number(ask: Ask) -> Bool { ask is :at_least(_) | :under(_) | :bands(_) }
+
+// What the statements say about one fact.
+pub spec fn said_about(statements: [Frozen<Statement>], fact: Text) -> [Finding] {
+  statements.filter(statement => statement.fact == fact).map(statement => statement.says)
+}
+
+pub spec fn Person.fits(self, said: [Finding]) -> Bool {
+  every finding in said { is_true_of(finding, self) }
+}
+
+pub spec fn can_all_be_true(said: [Finding]) -> Bool {
+  any person: Person { person.fits(said) }
+}
+
+// Whether what's said leaves no possibility in which the answer is untrue.
+pub spec fn is_forced(said: [Finding], ask: Ask, answer: Answer) -> Bool {
+  every person: Person {
+    if person.fits(said) { person.would_give(ask, answer) }
   }
+}
+
+// Whether these can't all be true, though they could if any one were left out.
+pub spec fn is_contradiction(between: [Finding]) -> Bool {
+  between.size >= 2
+    and not can_all_be_true(between)
+    and every left_out in between { can_all_be_true(between.filter(each => each != left_out)) }
+}
+
+// The part of what's said that a question depends on. A contradiction elsewhere doesn't affect it.
+pub spec fn bearing_on(said: [Finding], ask: Ask) -> [Finding] {
+  said.filter(finding => if finding is :within(_) {
+    asks_for_number(ask)
+  } else {
+    any option: Text { names(finding, option) and asks_about(ask, option) }
+  })
+}
+
+// Whether just one answer is possible, and `because` is enough of what's said to show that.
+pub spec fn is_settled(said: [Finding], ask: Ask, answer: Answer, because: [Finding]) -> Bool {
+  relevant = bearing_on(said, ask)
+  can_all_be_true(relevant)
+    and is_choice(ask, answer)
+    and is_forced(relevant, ask, answer)
+    and every finding in because { relevant.has(finding) }
+    and is_forced(because, ask, answer)
+}
+
+// Whether more than one answer is possible.
+pub spec fn is_open(said: [Finding], ask: Ask) -> Bool {
+  relevant = bearing_on(said, ask)
+  can_all_be_true(relevant) and every answer: Answer { not is_forced(relevant, ask, answer) }
+}
+
+// Whether no answer is possible, and `between` is just enough of what's said to show that.
+pub spec fn is_in_conflict(said: [Finding], ask: Ask, between: [Finding]) -> Bool {
+  relevant = bearing_on(said, ask)
+  not can_all_be_true(relevant)
+    and every finding in between { relevant.has(finding) }
+    and is_contradiction(between)
 }
 
 pub spec fn exclude_each_other(one: Statement, other: Statement) -> Bool {
-  one.subject == other.subject and every value: Size {
-    not (is_within(value, one.range) and is_within(value, other.range))
+  one.fact == other.fact and every person: Person {
+    not (is_true_of(one.says, person) and is_true_of(other.says, person))
   }
 }
 
-// Whether some applicant could say this.
-pub spec fn is_satisfiable(statement: Statement) -> Bool {
-  is_within(statement.range.at_least, statement.range)
-}
-
-// Whether the statement is just what the answer says about one of the things that were asked.
-pub spec fn is_implied(statement: Statement, question: Question, answer: Answer) -> Bool {
-  asks_about(question, statement.subject) and every value: Size {
-    is_within(value, statement.range)
-      == is_true_when(question.ask, answer, statement.subject, value)
+// Whether the finding is just what the answer says about one of the things that were asked.
+pub spec fn is_implied(finding: Finding, ask: Ask, answer: Answer) -> Bool {
+  match finding {
+    :within(_) => asks_for_number(ask) and every person: Person {
+      is_true_of(finding, person) == person.would_give(ask, answer)
+    }
+    :holds(option) | :lacks(option) => asks_about(ask, option) and every person: Person {
+      if person.would_give(ask, answer) { is_true_of(finding, person) }
+    }
   }
 }
 

@@ -5,10 +5,10 @@ part memory_terms, memory_lemmas
 import error
 import server/private_rows { Private }
 import ./access { Viewer }
-import ./answer { Statement, Subject }
+import ./answer { Finding, Statement }
 import ./application { Application, Remembered }
 import ./evidence { Evidence, is_fresh, unexpired, unexpired_in }
-import ./meaning { asks_about, exclude_each_other, is_possible, is_satisfiable }
+import ./meaning { exclude_each_other, names, said_about }
 import ./question { Question }
 import ./screening { Screening }
 import ./state { State }
@@ -16,7 +16,6 @@ import ./state { State }
 pub fn screen(state: State, viewer: Viewer, questions: [Question], now: Moment) -> Screening {
   claim result.lists_each_once(questions.size)
   claim result.is_right(questions, all_that_counts(state, viewer.id(), now))
-  claim result.has_good_reasons(questions)
   claim every found: Evidence {
     if result.cites(found) { counts(state, viewer.id(), now, found) }
   }
@@ -32,19 +31,13 @@ pub fn screen(state: State, viewer: Viewer, questions: [Question], now: Moment) 
   prove every statement in said { all.has(statement) }
   prove every form_id: Text {
     every statement in counted_in(state, viewer.id(), form_id, now) {
-      if freshness.has(statement.subject.fact) {
-        evidence.is_unexpired(history, freshness, now, statement)
-      }
+      if freshness.has(statement.fact) { evidence.is_unexpired(history, freshness, now, statement) }
     }
   }
 
   prove every question in questions {
-    every subject: Subject {
-      every value: Size {
-        if asks_about(question, subject) {
-          is_possible(said, subject, value) == is_possible(all, subject, value)
-        }
-      }
+    every finding: Finding {
+      said_about(said, question.fact).has(finding) == said_about(all, question.fact).has(finding)
     }
   }
 
@@ -70,7 +63,7 @@ pub fn still_counted(state: State, viewer: Viewer, form_id: Str, now: Moment) ->
   }
 
   sent = access.own_application(state, viewer, form_id)
-  freshness = state.freshness_of(sent.remembered.map(each => each.statement.subject.fact))
+  freshness = state.freshness_of(sent.remembered.map(each => each.statement.fact))
   unexpired_in(form_id, sent, freshness, now)
 }
 
@@ -113,7 +106,7 @@ pub fn keep(
 
   claim has_only_forgotten(state, old state, viewer.id())
   claim if (old state).is_valid() {
-    succeeds == any statement in said { statement.subject.option == option }
+    succeeds == any statement in said { is_about(statement.says, option) }
   }
 
   claim if fails and (old state).is_valid() { identical(state, old state) }
@@ -122,14 +115,14 @@ pub fn keep(
   // be one side of a conflict.
   claim if succeeds and (old state).is_valid() {
     any kept in said {
-      kept.subject.option == option
+      is_about(kept.says, option)
         and is_cleared(state, old state, viewer.id(), kept)
         and is_unopposed(state, viewer.id(), now, kept)
     }
   }
 
   // A conflict shows one number or one option, so that's all that the applicant has chosen about.
-  claim forgets_about_one_subject(state, old state, viewer.id())
+  claim forgets_only_about(state, old state, viewer.id(), option)
 
   kept = statement_to_keep(state, viewer, form_id, question, option, now)
   forget_contradictions(edit state, viewer, kept)
@@ -148,9 +141,9 @@ fn statement_to_keep(
 ) -> Frozen<Statement> {
   spec said = counted_from(state, viewer.id(), form_id, question, now)
 
-  claim if succeeds { said.has(result) and result.subject.option == option }
+  claim if succeeds { said.has(result) and is_about(result.says, option) }
   claim if fails and state.is_valid() {
-    every statement in said { statement.subject.option != option }
+    every statement in said { not is_about(statement.says, option) }
   }
 
   statements = still_counted(state, viewer, form_id, now)
@@ -160,7 +153,7 @@ fn statement_to_keep(
   prove every statement in statements { said.has(statement) }
   prove every statement in said { statements.has(statement) }
   if statements.is_empty() { fail error.not_found() }
-  if statements.all(statement => (statement.subject.option is none) != (option is none)) {
+  if statements.all(statement => (statement.says is :within(_)) != (option is none)) {
     fail error.new(
       422,
       "name an option to keep a checklist's answer, and none to keep a number's",
@@ -168,7 +161,10 @@ fn statement_to_keep(
     )
   }
 
-  error.found(statements.first_where(statement => statement.subject.option == option))
+  error.found(statements.first_where(statement => match statement.says {
+    :within(_) => option is none
+    :holds(named) | :lacks(named) => option == some(named)
+  }))
 }
 
 fn forget_contradictions(edit state: State, viewer: Viewer, kept: Statement) {

@@ -7,14 +7,14 @@ spec fn remembers(state: State, applicant: Str, form_id: Str, each: Remembered) 
 
 // Whether the application is younger than the statement's fact allows.
 spec fn is_fresh_by(state: State, sent: Application, statement: Statement, now: Moment) -> Bool {
-  state.facts.row(statement.subject.fact) is some(fact) and is_fresh(sent, fact.fresh_days, now)
+  state.facts.row(statement.fact) is some(fact) and is_fresh(sent, fact.fresh_days, now)
 }
 
 // Whether the applicant's application to the form that's named remembers this from the question
 // that's named, and it expires when it says, which isn't yet.
 spec fn counts(state: State, applicant: Str, now: Moment, found: Evidence) -> Bool {
   state.application(applicant, found.form) is some(sent)
-    and state.facts.row(found.statement.subject.fact) is some(fact)
+    and state.facts.row(found.statement.fact) is some(fact)
     and is_fresh(sent, fact.fresh_days, now)
     and found.expires_at == sent.confirmed_at + 24h * fact.fresh_days
     and any each in sent.remembered {
@@ -77,24 +77,20 @@ spec fn has_only_forgotten(state: State, before: State, applicant: Str) -> Bool 
     }
 }
 
-// Whether any of the applicant's applications has forgotten something about the subject.
-spec fn has_forgotten_about(state: State, before: State, applicant: Str, subject: Subject) -> Bool {
-  any form_id: Text {
-    any each: Remembered {
-      each.statement.subject == subject
-        and remembers(before, applicant, form_id, each)
-        and not remembers(state, applicant, form_id, each)
-    }
-  }
+// Whether the finding is about that option, or about a number if there's none.
+spec fn is_about(finding: Finding, option: Text?) -> Bool {
+  if option is some(named) { names(finding, named) } else { finding is :within(_) }
 }
 
-// Whether all that's been forgotten is about the same number, or the same option of the same fact.
-spec fn forgets_about_one_subject(state: State, before: State, applicant: Str) -> Bool {
-  every one: Subject {
-    every other: Subject {
-      if has_forgotten_about(state, before, applicant, one)
-          and has_forgotten_about(state, before, applicant, other) {
-        one == other
+// Whether all that's been forgotten is about one fact, and about that option of it or its number.
+spec fn forgets_only_about(state: State, before: State, applicant: Str, option: Text?) -> Bool {
+  any fact: Text {
+    every form_id: Text {
+      every each: Remembered {
+        if remembers(before, applicant, form_id, each)
+            and not remembers(state, applicant, form_id, each) {
+          each.statement.fact == fact and is_about(each.statement.says, option)
+        }
       }
     }
   }
@@ -129,12 +125,9 @@ spec fn spares_what_agrees(state: State, before: State, applicant: Str, kept: St
   }
 }
 
-// Whether the application remembers nothing that contradicts `kept`. This leaves out statements
-// that are impossible by themselves, which a valid state doesn't have.
+// Whether the application remembers nothing that contradicts `kept`.
 spec fn has_no_contradiction(state: State, applicant: Str, form_id: Str, kept: Statement) -> Bool {
   every each: Remembered {
-    if remembers(state, applicant, form_id, each) and is_satisfiable(each.statement) {
-      if is_satisfiable(kept) { not exclude_each_other(kept, each.statement) }
-    }
+    if remembers(state, applicant, form_id, each) { not exclude_each_other(kept, each.statement) }
   }
 }

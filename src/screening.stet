@@ -1,15 +1,15 @@
 // Sorts a form's questions for one applicant.
-import ./answer { Answer, Statement, accepts }
+import ./answer { Answer, Finding, Statement }
 import ./evidence { Evidence, Freshness, History, unexpired }
 import ./knowledge { Knowledge }
-import ./meaning { asks_about, exclude_each_other, is_consistent, is_forced }
+import ./meaning { is_in_conflict, is_open, is_settled, said_about }
 import ./question { Question }
 
 // Each `question` is a position on the form.
 pub data Settled { question: Int, answer: Answer, because: List<Evidence> }
 
-// `between` is two statements that can't both be true. There may be other such pairs.
-pub data Conflict { question: Int, between: [Evidence; 2] }
+// `between` is statements that can't all be true. There may be other such groups.
+pub data Conflict { question: Int, between: List<Evidence> }
 
 pub data Screening {
   settled: List<Settled> = [],
@@ -32,31 +32,61 @@ pub fn screen(
   claim unexpired(history, freshness, now) returns _  // So that a caller's proof can name it.
   claim result.lists_each_once(questions.size)
   claim result.is_right(questions, said)
-  claim result.has_good_reasons(questions)
   claim every found: Evidence {
     if result.cites(found) { unexpired(history, freshness, now).has(found) }
   }
 
-  evidence = unexpired(history, freshness, now)
-  known = Knowledge(evidence.map(found => found.statement))
+  sources = first_sources(unexpired(history, freshness, now))
+  known = knowledge_by_fact(questions, sources)
   var screening = Screening {}
   for at, question in questions {
     invariant screening.lists_each_once(at)
 
-    match known.verdict(question) {
-      :settled(answer) => {
-        because = known.reasons(question, answer).map(position => evidence[position])
+    match known[question.fact].verdict(question.ask) {
+      :settled(answer, findings) => {
+        because = cited(sources, question.fact, findings)
         screening.settled.push(Settled { question: at, answer, because })
       }
       :open => screening.open.push(at)
-      :conflict(pair) => {
-        between = [evidence[pair.floor], evidence[pair.ceiling]]
+      :conflict(findings) => {
+        between = cited(sources, question.fact, findings)
         screening.conflicts.push(Conflict { question: at, between })
       }
     }
   }
 
   screening
+}
+
+// Each different statement, with the first answer that it came from.
+type Sources = Map<Statement, Evidence>
+
+fn first_sources(evidence: [Evidence]) -> Sources {
+  var sources: Sources = Map()
+  for found in evidence {
+    if not sources.has(found.statement) { sources[found.statement] = found }
+  }
+
+  sources
+}
+
+fn knowledge_by_fact(questions: [Question], sources: Sources) -> Map<Text, Knowledge> {
+  var known = Map<Text, Knowledge>()
+  for Question { fact, .. } in questions {
+    if known.has(fact) { continue }
+    var said = List<Finding>()
+    for statement, _ in sources {
+      if statement.fact == fact { said.push(statement.says) }
+    }
+
+    known[fact] = Knowledge(said)
+  }
+
+  known
+}
+
+fn cited(sources: Sources, fact: Str, findings: [Finding]) -> List<Evidence> {
+  findings.map(says => sources[Statement { fact, says }])
 }
 
 // Whether each of the first `count` questions is listed exactly once, and nothing else is.
@@ -70,44 +100,34 @@ pub spec fn Screening.lists_each_once(self, count: Int) -> Bool {
   }
 }
 
-// Whether each question that's listed is in the list where it belongs.
+// Whether each question that's listed is in the list where it belongs, for the reasons that it
+// gives.
 pub spec fn Screening.is_right(self, questions: [Question], said: [Frozen<Statement>]) -> Bool {
   are_suggestions_forced = every item in @settled {
-    questions.get(item.question) is some(question)
-      and is_consistent(said, question)
-      and accepts(question.ask, item.answer)
-      and is_forced(said, question, item.answer)
+    questions.get(item.question) is some(Question { fact, ask })
+      and every found in item.because { found.statement.fact == fact }
+      and is_settled(said_about(said, fact), ask, item.answer, findings_of(item.because))
   }
 
   are_open_ones_unsettled = every at in @open {
-    questions.get(at) is some(question)
-      and is_consistent(said, question)
-      and every answer: Answer { not is_forced(said, question, answer) }
+    questions.get(at) is some(Question { fact, ask }) and is_open(said_about(said, fact), ask)
   }
 
   are_conflicts_real = every item in @conflicts {
-    questions.get(item.question) is some(question)
-      and not is_consistent(said, question)
-      and said.has(item.between[0].statement)
-      and said.has(item.between[1].statement)
-      and asks_about(question, item.between[0].statement.subject)
-      and exclude_each_other(item.between[0].statement, item.between[1].statement)
+    questions.get(item.question) is some(Question { fact, ask })
+      and every found in item.between { found.statement.fact == fact }
+      and is_in_conflict(said_about(said, fact), ask, findings_of(item.between))
   }
 
   are_suggestions_forced and are_open_ones_unsettled and are_conflicts_real
 }
 
-// Whether each suggestion's reasons are about its question, and would settle it by themselves.
-pub spec fn Screening.has_good_reasons(self, questions: [Question]) -> Bool {
-  every item in @settled {
-    questions.get(item.question) is some(question)
-      and every found in item.because { asks_about(question, found.statement.subject) }
-      and is_forced(item.because.map(found => found.statement), question, item.answer)
-  }
+pub spec fn findings_of(evidence: [Evidence]) -> [Finding] {
+  evidence.map(found => found.statement.says)
 }
 
 // Whether this is shown as a reason for a suggestion, or as one side of a conflict.
 pub spec fn Screening.cites(self, found: Evidence) -> Bool {
   any item in @settled { item.because.has(found) }
-    or any item in @conflicts { item.between[0] == found or item.between[1] == found }
+    or any item in @conflicts { item.between.has(found) }
 }

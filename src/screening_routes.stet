@@ -5,7 +5,7 @@ import json { Json }
 import server/http { Request, Response, SignedIn }
 import server/verbs { Verbs }
 import ./access
-import ./answer { Answer, Statement }
+import ./answer { Answer }
 import ./evidence { Evidence }
 import ./form_routes { QuestionView, question_view }
 import ./memory
@@ -27,25 +27,24 @@ data EvidenceView is Json {
   form: Text,
   question: Int,
   fact: Text,
-  at_least: Int?,
-  under: Int?,
-  option: Text?,
-  held: Bool?,
+  at_least: Int? = none,
+  under: Int? = none,
+  option: Text? = none,
+  held: Bool? = none,
   expires_at: Moment,
 }
 
 fn evidence_view(evidence: Evidence) -> EvidenceView {
-  Statement { subject, range } = evidence.statement
-  is_number = subject.option is none
-  EvidenceView {
-    form: evidence.form,
-    question: evidence.question,
-    fact: subject.fact,
-    at_least: if is_number and range.at_least > 0 { range.at_least } else { none },
-    under: if is_number { range.under } else { none },
-    option: subject.option,
-    held: if is_number { none } else { range.at_least > 0 },
-    expires_at: evidence.expires_at,
+  Evidence { form, question, statement, expires_at } = evidence
+  view = EvidenceView { form, question, fact: statement.fact, expires_at }
+  match statement.says {
+    :within(range) => EvidenceView {
+      ..view,
+      at_least: if range.at_least > 0 { range.at_least } else { none },
+      under: range.under,
+    }
+    :holds(option) => EvidenceView { ..view, option, held: true }
+    :lacks(option) => EvidenceView { ..view, option, held: false }
   }
 }
 
