@@ -23,7 +23,8 @@ fn state_with_forms(questions: List<Question>) -> State {
 
 fn apply(edit state: State, applicant: Str, form_id: Str, answers: [Confirmed]) {
   form = state.forms.get(form_id) else panic("there's such a form")
-  sent = application.confirm(form.questions, answers, applicant, Moment.epoch())
+  coverings = state.coverings_for(form.questions)
+  sent = application.confirm(form.questions, coverings, answers, applicant, Moment.epoch())
   state.applications.put((applicant, form_id), Private(applicant, sent))
 }
 

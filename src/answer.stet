@@ -1,7 +1,7 @@
 // Answers, and what they imply.
 import server/store
 import ./fact { OptionName }
-import ./meaning { Person, exclude_each_other, is_choice, is_implied, is_within }
+import ./meaning { Person, exclude_each_other, is_choice, is_implied, is_true_of }
 import ./question { Ask }
 
 pub type Ticks = List<OptionName> where Set.of(it).size == it.size, "can't repeat an option"
@@ -52,7 +52,9 @@ pub fn accepts(ask: Ask, answer: Answer) -> Bool {
 pub fn implications(ask: Ask, answer: Answer) -> List<Finding> {
   require accepts(ask, answer)
   claim every finding in result { is_implied(finding, ask, answer) }
-  claim every person: Person { person.fits(result) == person.would_give(ask, answer) }
+  claim every person: Person {
+    person.would_give(ask, answer) == every finding in result { is_true_of(finding, person) }
+  }
 
   match (ask, answer) {
     (:checklist(options), :ticked(ticks)) => options.map(option => {

@@ -1,7 +1,9 @@
 // What an applicant confirmed for one form, and what the service remembers from it.
 import json { Json }
 import ./answer { Answer, Statement, accepts, implications }
-import ./meaning { Person, exclude_each_other, is_choice, is_implied, is_true_of }
+import ./covering { Coverings }
+import ./knowledge { Knowledge }
+import ./meaning { Person, can_all_be_true, exclude_each_other, is_choice, is_implied, is_true_of }
 import ./question { Question }
 
 // `question` is a position on the form.
@@ -23,11 +25,18 @@ pub type Refusal =
   | no_such_question(Int)
   | answered_twice(Int)
   | not_a_choice(Int)
-  | contradictory(Int, Int)
+  | contradictory(List<Remembered>)
 
 // Questions may be left unanswered. The answers may contradict those on other forms, since people
 // change, but not each other.
-pub fn confirm(questions: [Question], answers: [Confirmed], name: Str, now: Moment) -> Application {
+pub fn confirm(
+  questions: [Question],
+  coverings: Coverings,
+  answers: [Confirmed],
+  name: Str,
+  now: Moment,
+) -> Application {
+  proved require every question in questions { coverings.has(question.fact) }
   claim if succeeds { result.answers == answers and result.confirmed_at == now }
   claim if succeeds { result.applicant_name == name }
   claim if succeeds { means_the_same(result.remembered, questions, answers) }
@@ -36,14 +45,26 @@ pub fn confirm(questions: [Question], answers: [Confirmed], name: Str, now: Mome
   }
 
   // It's refused only for the reason that's given, so any answers that someone could give pass.
-  claim if fails refusal { refusal.is_deserved(questions, answers) }
+  claim if fails refusal { refusal.is_deserved(questions, coverings, answers) }
   claim if succeeds { are_choices(questions, answers) }
+  claim if succeeds { are_possible(questions, coverings, answers) }
 
   check_answers(questions, answers)
   remembered = implied_by(questions, answers)
+
+  // A direct clash is the plainest to report, so it comes first.
   for at, later in remembered {
     clash = remembered[..at].first_where(earlier => earlier.statement.contradicts(later.statement))
-    if clash is some(earlier) { fail Refusal.contradictory(earlier.question, later.question) }
+    if clash is some(earlier) { fail Refusal.contradictory([earlier, later]) }
+  }
+
+  for fact, covers in coverings {
+    about_fact = remembered.filter(each => each.statement.fact == fact)
+    known = Knowledge(about_fact.map(each => each.statement.says), covers)
+    between = known.contradiction() else continue
+    fail Refusal.contradictory(between.map(finding => {
+      about_fact.first_where(each => each.statement.says == finding) else panic("it was said")
+    }))
   }
 
   Application { applicant_name: name, confirmed_at: now, answers, remembered }
@@ -51,7 +72,9 @@ pub fn confirm(questions: [Question], answers: [Confirmed], name: Str, now: Mome
 
 fn check_answers(questions: [Question], answers: [Confirmed]) {
   claim if succeeds { are_choices(questions, answers) }
-  claim if fails refusal { refusal.is_deserved(questions, answers) }
+  claim if fails refusal {
+    refusal is not :contradictory(_) and not are_choices(questions, answers)
+  }
 
   for at, confirmed in answers {
     position = confirmed.question
@@ -112,13 +135,7 @@ pub spec fn means_the_same(
         if each.statement.fact == fact { is_true_of(each.statement.says, person) }
       }
 
-      fits_answers = every confirmed in answers {
-        if questions.get(confirmed.question) is some(question) and question.fact == fact {
-          person.would_give(question.ask, confirmed.answer)
-        }
-      }
-
-      fits_memory == fits_answers
+      fits_memory == would_confirm(person, fact, questions, answers)
     }
   }
 }
@@ -132,19 +149,47 @@ pub spec fn are_choices(questions: [Question], answers: [Confirmed]) -> Bool {
   }
 }
 
-spec fn Refusal.is_deserved(self, questions: [Question], answers: [Confirmed]) -> Bool {
+// Whether, for each fact, there's someone who would give all of these answers.
+pub spec fn are_possible(
+  questions: [Question],
+  coverings: Coverings,
+  answers: [Confirmed],
+) -> Bool {
+  every fact, covers in coverings {
+    any person: Person {
+      person.respects(covers) and would_confirm(person, fact, questions, answers)
+    }
+  }
+}
+
+spec fn would_confirm(
+  person: Person,
+  fact: Text,
+  questions: [Question],
+  answers: [Confirmed],
+) -> Bool {
+  every confirmed in answers {
+    if questions.get(confirmed.question) is some(question) and question.fact == fact {
+      person.would_give(question.ask, confirmed.answer)
+    }
+  }
+}
+
+spec fn Refusal.is_deserved(
+  self,
+  questions: [Question],
+  coverings: Coverings,
+  answers: [Confirmed],
+) -> Bool {
   match self {
     :no_such_question(_) | :answered_twice(_) | :not_a_choice(_) =>
       not are_choices(questions, answers)
-    :contradictory(one, other) => any first: Remembered {
-      any second: Remembered {
-        first.question == one
-          and second.question == other
-          and first.is_from(questions, answers)
-          and second.is_from(questions, answers)
-          and exclude_each_other(first.statement, second.statement)
+    :contradictory(between) => not are_possible(questions, coverings, answers)
+      and every each in between { each.is_from(questions, answers) }
+      and any fact, covers in coverings {
+        every each in between { each.statement.fact == fact }
+          and not can_all_be_true(between.map(each => each.statement.says), covers)
       }
-    }
   }
 }
 

@@ -7,7 +7,7 @@ const questions: List<Question> = [
 
 fn confirming(answers: [(Int, Answer)]) -> Application {
   confirmed = answers.map(((question, answer)) => Confirmed { question, answer })
-  confirm(questions, confirmed, "ann", Moment.epoch())
+  confirm(questions, Map.of_pairs([("years", Map())]), confirmed, "ann", Moment.epoch())
 }
 
 test "only what was answered is remembered" {
@@ -26,5 +26,8 @@ test "each answer has to be a choice of a different question on the form" {
 
 test "an application can't contradict itself" {
   expect confirming([(0, :yes), (1, :band(2))]).answers.size == 2
-  expect confirming([(0, :yes), (1, :band(1))]) fails :contradictory(0, 1)
+  expect confirming([(0, :yes), (1, :band(1))]) fails :contradictory([
+    Remembered { question: 0, .. },
+    Remembered { question: 1, .. },
+  ])
 }

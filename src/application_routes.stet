@@ -6,7 +6,7 @@ import server/http { Request, Response, SignedIn }
 import server/private_rows { Private }
 import server/verbs { Verbs }
 import ./access { Received }
-import ./application { Application, Confirmed, Refusal }
+import ./application { Application, Confirmed, Refusal, Remembered }
 import ./paging { Page, Wanted }
 import ./state { database }
 
@@ -31,8 +31,9 @@ fn confirm(caller: SignedIn<Text>, request: Request, form: Str, body: Confirmati
   database.write(request, caller, (state, tx) => {
     questions = error.found(state.forms.get(form)).questions
     name = access.writer_name(tx)
-    sent = application.confirm(questions, body.answers, name, tx.now) catch refusal {
-      fail refusal_error(refusal)
+    coverings = state.coverings_for(questions)
+    sent = application.confirm(questions, coverings, body.answers, name, tx.now) catch refusal {
+      return refusal_reply(refusal)
     }
 
     key = access.writer_for(tx).key(form)
@@ -42,16 +43,33 @@ fn confirm(caller: SignedIn<Text>, request: Request, form: Str, body: Confirmati
   })
 }
 
-fn refusal_error(refusal: Refusal) -> error.Error {
+data Problem is Json { error: Text, message: Text }
+
+fn refusal_reply(refusal: Refusal) -> Response {
   match refusal {
-    :no_such_question(at) => error.new(422, "the form has no question {at}", code: "bad_answer")
-    :answered_twice(at) => error.new(422, "question {at} is answered twice", code: "bad_answer")
-    :not_a_choice(at) => error.new(422, "question {at} has no such choice", code: "bad_answer")
-    :contradictory(one, other) => error.new(
-      422,
-      "the answers to questions {one} and {other} can't both be true",
-      code: "contradictory",
-    )
+    :no_such_question(at) =>
+      fail error.new(422, "the form has no question {at}", code: "bad_answer")
+    :answered_twice(at) =>
+      fail error.new(422, "question {at} is answered twice", code: "bad_answer")
+    :not_a_choice(at) => fail error.new(422, "question {at} has no such choice", code: "bad_answer")
+
+    // An `error.Error` may be logged, so its message can't name an option.
+    :contradictory(between) =>
+      http.json(422, json.encode(Problem { error: "contradictory", message: explained(between) }))
+  }
+}
+
+fn explained(between: [Remembered]) -> Text {
+  positions = Set.of(between.map(each => each.question)).keys().sorted().map(at => "{at}")
+  clash = match positions {
+    [only] => "the answer to question {only} can't be true"
+    [one, other] => "the answers to questions {one} and {other} can't both be true"
+    else => "the answers to questions {positions.join(", ")} can't all be true"
+  }
+
+  match between.map(each => each.statement.says) {
+    [:holds(held), :lacks(lacked)] if held != lacked => "{held} covers {lacked}, so {clash}"
+    else => clash
   }
 }
 

@@ -1,5 +1,6 @@
 // What's known about a number.
 import ./answer { Answer, Finding, Range, accepts, implied_range }
+import ./covering { Covers }
 import ./knowledge { Verdict }
 import ./meaning { Person, answers_alike, asks_for_number, is_within }
 import ./question { Ask, Cut }
@@ -32,13 +33,20 @@ pub fn Bounds.of(said: [Finding]) -> Bounds {
   tightest
 }
 
+pub fn Bounds.contradiction(self) -> List<Finding>? {
+  if not @ceiling.is_below(@floor) { return none }
+  [:within(@floor), :within(@ceiling)]
+}
+
 pub fn Bounds.verdict(self, ask: Ask) -> Verdict {
   proved require asks_for_number(ask)
   claim every said: List<Finding> {
-    if @are_tightest_of(said) { result.is_right(said, ask) }
+    every covers: Covers {
+      if @are_tightest_of(said) { result.is_right(said, covers, ask) }
+    }
   }
 
-  if @ceiling.is_below(@floor) { return :conflict([:within(@floor), :within(@ceiling)]) }
+  if @contradiction() is some(between) { return :conflict(between) }
   range = Range { at_least: @floor.at_least, under: @ceiling.under }
   if dividing_cut(range, ask) is not none { return :open }
 

@@ -1,4 +1,5 @@
 import ./application { Confirmed, confirm }
+import ./covering { Coverings }
 import ./question { Question }
 
 const questions: List<Question> = [
@@ -10,7 +11,8 @@ const questions: List<Question> = [
 fn counted_after(age: Duration, freshness: [(Text, FreshDays)]) -> List<Int> {
   answers = [Confirmed { question: 0, answer: :yes }, Confirmed { question: 1, answer: :no }]
   given_at = Moment.from_seconds(1_800_000_000)
-  sent = confirm(questions, answers, "ann", given_at)
+  coverings: Coverings = Map.of_pairs([("years", Map()), ("notice", Map())])
+  sent = confirm(questions, coverings, answers, "ann", given_at)
   unexpired([("form", sent)], Map.of_pairs(freshness), given_at + age).map(found => found.question)
 }
 

@@ -3,6 +3,30 @@
 // The options that each option leads to in one step.
 pub type Graph = Map<Text, List<Text>>
 
+pub fn add_step(edit graph: Graph, from: Text, to: Text) {
+  claim every one: Text {
+    every other: Text {
+      has_step(graph, one, other)
+        == (has_step(old graph, one, other) or (one == from and other == to))
+    }
+  }
+
+  graph.get_or_insert(from, []).push(to)
+}
+
+// Adds each step of `other`, turned round.
+pub fn add_reversed(edit graph: Graph, other: Graph) {
+  claim every from: Text {
+    every to: Text {
+      has_step(graph, from, to) == (has_step(old graph, from, to) or has_step(other, to, from))
+    }
+  }
+
+  for from, targets in other {
+    for to in targets { add_step(edit graph, to, from) }
+  }
+}
+
 // Each option that a start leads to, with that start's position. A start is reached from itself.
 pub fn spread(graph: Graph, starts: [Text]) -> Map<Text, Size> {
   claim every start in starts { result.has(start) }

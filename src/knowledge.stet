@@ -1,34 +1,48 @@
 // What an applicant's statements about one fact add up to, and what that settles.
 import ./answer { Answer, Finding }
 import ./bounds { Bounds }
+import ./covering { Covers }
 import ./holdings { Holdings }
-import ./meaning { is_in_conflict, is_open, is_settled }
+import ./meaning { can_all_be_true, is_in_conflict, is_open, is_settled }
 import ./question { Ask }
 
 pub type Verdict = settled(Answer, because: List<Finding>) | open | conflict(List<Finding>)
 
-pub spec fn Verdict.is_right(self, said: [Finding], ask: Ask) -> Bool {
+pub spec fn Verdict.is_right(self, said: [Finding], covers: Covers, ask: Ask) -> Bool {
   match self {
-    :settled(answer, because) => is_settled(said, ask, answer, because)
-    :open => is_open(said, ask)
-    :conflict(between) => is_in_conflict(said, ask, between)
+    :settled(answer, because) => is_settled(said, covers, ask, answer, because)
+    :open => is_open(said, covers, ask)
+    :conflict(between) => is_in_conflict(said, covers, ask, between)
   }
 }
 
-pub type Knowledge { bounds: Bounds, pub readonly holdings: Holdings }
+pub type Knowledge { bounds: Bounds, holdings: Holdings }
   claim @bounds.are_tightest_of(@holdings.said)
 
-pub fn Knowledge.new(take said: List<Finding>) -> Knowledge {
-  claim result.holdings.said == said
+pub spec fn Knowledge.said(self) -> [Finding] { @holdings.said }
+pub spec fn Knowledge.covers(self) -> Covers { @holdings.covering.covers }
 
-  Knowledge { bounds: Bounds.of(said), holdings: Holdings(said) }
+pub fn Knowledge.new(take said: List<Finding>, covers: Covers) -> Knowledge {
+  claim result.said() == said and identical(result.covers(), covers)
+
+  Knowledge { bounds: Bounds.of(said), holdings: Holdings(said, covers) }
 }
 
 pub fn Knowledge.verdict(self, ask: Ask) -> Verdict {
-  claim result.is_right(@holdings.said, ask)
+  claim result.is_right(@said(), @covers(), ask)
 
   match ask {
     :at_least(_) | :under(_) | :bands(_) => @bounds.verdict(ask)
     :checklist(options) => @holdings.checklist_verdict(options)
   }
+}
+
+// Some of what's said that can't all be true, if there's any.
+pub fn Knowledge.contradiction(self) -> List<Finding>? {
+  claim if result is none { can_all_be_true(@said(), @covers()) }
+  claim if result is some(between) {
+    not can_all_be_true(between, @covers()) and every finding in between { @said().has(finding) }
+  }
+
+  @bounds.contradiction() else @holdings.contradiction()
 }

@@ -1,7 +1,7 @@
 import ./answer { Range, implications }
 
 fn knowing(answers: [(Ask, Answer)]) -> Knowledge {
-  Knowledge(answers.flat_map(((asked, given)) => implications(asked, given)))
+  Knowledge(answers.flat_map(((asked, given)) => implications(asked, given)), Map())
 }
 
 fn Knowledge.suggests(self, ask: Ask) -> Answer? {

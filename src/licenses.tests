@@ -1,7 +1,10 @@
 // Scenes about licenses that cover each other.
-import json
-import server/scenarios { Reply }
-import ./main { experience, fact_with, log_in, numbered, sign_up, with_server }
+import json { Json }
+import server/scenarios { Reply, TestClient }
+import ./main {
+  apply, checklist, experience, fact_with, log_in, new_form, numbered, screening_of, sign_up,
+  verdict, with_server,
+}
 
 with scenarios
 
@@ -85,5 +88,99 @@ test "a revision can't change which of the earlier options cover which" {
     expect define(licenses(classes.replace(`["class_b"]`, `["class_b","class_c"]`))).status() == 200
     through_new = `"class_a":["ab"],"ab":["class_b"],"class_b":["class_c"]`
     expect define(licenses(through_new, ["ab"])).status() == 200
+  })
+}
+
+// Ann answers Acme's questions, each on a form of its own.
+data Board { acme: TestClient, ann: TestClient }
+
+fn with_licenses(scene: fn(Board)) {
+  with_server(() => {
+    expect define(licenses(classes)).status() == 201
+    scene(Board { acme: sign_up("acme"), ann: sign_up("ann") })
+  })
+}
+
+fn ticked(ticks: List<Text>) -> Text { json.object().put("ticked", ticks).finish() }
+
+// Returns the form's id.
+fn Board.tell(self, question: Text, answer: Str) -> Text {
+  form = new_form(@acme, [question])
+  expect apply(@ann, form, [answer]).status() == 201
+  form
+}
+
+fn Board.verdict(self, question: Text) -> Text { verdict(@ann, new_form(@acme, [question])) }
+
+data Shown is Json { option: Text?, held: Bool? }
+
+fn in_words(statements: Str) -> List<Text> {
+  json.decode<List<Shown>>(statements).map(shown => match (shown.option, shown.held) {
+    (some(option), some(true)) => "holds {option}"
+    (some(option), some(false)) => "no {option}"
+    else => panic("that's no statement about options")
+  })
+}
+
+fn Board.because(self, question: Text) -> List<Text> {
+  in_words(screening_of(@ann, new_form(@acme, [question])).json_at("settled.0.because"))
+}
+
+fn Board.between(self, question: Text) -> List<Text> {
+  in_words(screening_of(@ann, new_form(@acme, [question])).json_at("conflicts.0.between"))
+}
+
+fn Board.forget(self, form: Str) {
+  expect @ann.delete("/applications/{form}/remembered/0").status() == 204
+}
+
+test "a license settles all that it covers, until it's forgotten" {
+  with_licenses(board => {
+    first = board.tell(checklist(["class_a"]), ticked(["class_a"]))
+    lower = checklist(["class_c", "class_b"])
+    expect board.verdict(lower) == ticked(["class_c", "class_b"])
+    expect board.because(lower) == ["holds class_a"]
+    expect board.verdict(checklist(["class_c", "forklift"])) == "open"
+    board.forget(first)
+    expect board.verdict(lower) == "open"
+  })
+}
+
+test "lacking a license rules out all that cover it, and says nothing of those that it covers" {
+  with_licenses(board => {
+    _ = board.tell(checklist(["class_b"]), ticked([]))
+    expect board.verdict(checklist(["class_a"])) == ticked([])
+    expect board.because(checklist(["class_a", "class_b"])) == ["no class_b"]
+    expect board.verdict(checklist(["class_c"])) == "open"
+  })
+}
+
+test "a contradiction puts the linked options in conflict, and no others" {
+  with_licenses(board => {
+    _ = board.tell(checklist(["class_a", "forklift"]), ticked(["class_a", "forklift"]))
+    _ = board.tell(checklist(["class_b", "crane"]), ticked([]))
+    expect board.between(checklist(["class_c"])) == ["holds class_a", "no class_b"]
+    expect board.verdict(checklist(["forklift", "crane"])) == ticked(["forklift"])
+  })
+}
+
+test "an application can't tick a license and deny one that it covers" {
+  with_licenses(board => {
+    form = new_form(board.acme, [checklist(["class_a", "class_c"]), checklist(["class_b"])])
+    reply = apply(board.ann, form, [ticked(["class_a"])])
+    expect refusal(reply) == "422 contradictory"
+    expect reply.text_at("message")
+      == "class_a covers class_c, so the answer to question 0 can't be true"
+    expect apply(board.ann, form, [ticked([]), ticked(["class_b"])]).text_at("message")
+      == "class_b covers class_c, so the answers to questions 0 and 1 can't both be true"
+    expect board.ann.get("/applications/{form}").status() == 404
+  })
+}
+
+test "an earlier answer settles a new option that it covers" {
+  with_licenses(board => {
+    _ = board.tell(checklist(["class_a"]), ticked(["class_a"]))
+    expect define(licenses(classes + `,"class_c":["moped"]`, ["moped"])).status() == 200
+    expect board.verdict(checklist(["moped"])) == ticked(["moped"])
   })
 }

@@ -88,11 +88,11 @@ fn years(ask: Str) -> Text { `{"fact":"experience","ask":` + ask + "}" }
 
 pub fn at_least(cut: Int) -> Text { years(json.object().put("at_least", cut).finish()) }
 
-fn checklist(options: List<Text>) -> Text {
+pub fn checklist(options: List<Text>) -> Text {
   `{"fact":"licenses","ask":{"checklist":` + json.encode(options) + "}}"
 }
 
-fn post_form(employer: TestClient, questions: [Text]) -> Reply {
+pub fn post_form(employer: TestClient, questions: [Text]) -> Reply {
   title = json.quote("A job at {employer.name}")
   employer.post("/forms", `{"title":` + title + `,"questions":[` + questions.join(",") + "]}")
 }
@@ -181,7 +181,7 @@ test "a form is accepted at each of its limits, and refused just past it" {
 }
 
 pub const yes = `"yes"`
-const no = `"no"`
+pub const no = `"no"`
 
 // Answers the form's first questions, in order. Each answer is JSON.
 pub fn apply(applicant: TestClient, form: Str, answers: [Str]) -> Reply {
@@ -405,7 +405,7 @@ test "keeping an answer that agrees with both sides leaves them in conflict" {
   })
 }
 
-fn keep_option(applicant: TestClient, form: Str, option: Str) -> Reply {
+pub fn keep_option(applicant: TestClient, form: Str, option: Str) -> Reply {
   applicant.post("/applications/{form}/remembered/0/keep?option={option.percent_encode()}", "")
 }
 

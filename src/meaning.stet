@@ -9,13 +9,20 @@ pub spec data Person { number: Size, lacks: SpecSet<Text> }
 
 pub spec fn Person.holds(self, option: Text) -> Bool { not @lacks.has(option) }
 
+// Someone who holds all but the map's keys.
+pub spec fn lacking(options: Map<Text, Size>) -> Person {
+  Person { number: 0, lacks: SpecSet.of(options.keys()) }
+}
+
+pub spec fn covers_directly(covers: Covers, option: Text, covered: Text) -> Bool {
+  covers.get(option) is some(listed) and listed.has(covered)
+}
+
 // Whether they hold all that's covered by what they hold.
 pub spec fn Person.respects(self, covers: Covers) -> Bool {
   every option: Text {
     every covered: Text {
-      if covers.get(option) is some(listed) and listed.has(covered) and @holds(option) {
-        @holds(covered)
-      }
+      if covers_directly(covers, option, covered) and @holds(option) { @holds(covered) }
     }
   }
 }
@@ -79,59 +86,92 @@ pub spec fn said_about(statements: [Frozen<Statement>], fact: Text) -> [Finding]
   statements.filter(statement => statement.fact == fact).map(statement => statement.says)
 }
 
-pub spec fn Person.fits(self, said: [Finding]) -> Bool {
-  every finding in said { is_true_of(finding, self) }
+// Whether they could have said all of this.
+pub spec fn Person.fits(self, said: [Finding], covers: Covers) -> Bool {
+  @respects(covers) and every finding in said { is_true_of(finding, self) }
 }
 
-pub spec fn can_all_be_true(said: [Finding]) -> Bool {
-  any person: Person { person.fits(said) }
+pub spec fn can_all_be_true(said: [Finding], covers: Covers) -> Bool {
+  any person: Person { person.fits(said, covers) }
 }
 
 // Whether what's said leaves no possibility in which the answer is untrue.
-pub spec fn is_forced(said: [Finding], ask: Ask, answer: Answer) -> Bool {
+pub spec fn is_forced(said: [Finding], covers: Covers, ask: Ask, answer: Answer) -> Bool {
   every person: Person {
-    if person.fits(said) { person.would_give(ask, answer) }
+    if person.fits(said, covers) { person.would_give(ask, answer) }
   }
 }
 
 // Whether these can't all be true, though they could if any one were left out.
-pub spec fn is_contradiction(between: [Finding]) -> Bool {
-  between.size >= 2
-    and not can_all_be_true(between)
-    and every left_out in between { can_all_be_true(between.filter(each => each != left_out)) }
+pub spec fn is_contradiction(between: [Finding], covers: Covers) -> Bool {
+  between.size >= 2 and not can_all_be_true(between, covers) and every left_out in between {
+    can_all_be_true(between.filter(each => each != left_out), covers)
+  }
+}
+
+// Whether one of them covers the other.
+pub spec fn are_neighbors(covers: Covers, one: Text, other: Text) -> Bool {
+  covers_directly(covers, one, other) or covers_directly(covers, other, one)
+}
+
+// Whether no option in the group is the neighbor of one outside it.
+pub spec fn is_apart(group: SpecSet<Text>, covers: Covers) -> Bool {
+  every one: Text {
+    every other: Text {
+      if are_neighbors(covers, one, other) { group.has(one) == group.has(other) }
+    }
+  }
+}
+
+// Whether they're the same option, or a chain of neighbors joins them.
+pub spec fn are_linked(covers: Covers, one: Text, other: Text) -> Bool {
+  every group: SpecSet<Text> {
+    if is_apart(group, covers) { group.has(one) == group.has(other) }
+  }
 }
 
 // The part of what's said that a question depends on. A contradiction elsewhere doesn't affect it.
-pub spec fn bearing_on(said: [Finding], ask: Ask) -> [Finding] {
+pub spec fn bearing_on(said: [Finding], covers: Covers, ask: Ask) -> [Finding] {
   said.filter(finding => if finding is :within(_) {
     asks_for_number(ask)
   } else {
-    any option: Text { names(finding, option) and asks_about(ask, option) }
+    any named: Text {
+      any asked: Text {
+        names(finding, named) and asks_about(ask, asked) and are_linked(covers, named, asked)
+      }
+    }
   })
 }
 
 // Whether just one answer is possible, and `because` is enough of what's said to show that.
-pub spec fn is_settled(said: [Finding], ask: Ask, answer: Answer, because: [Finding]) -> Bool {
-  relevant = bearing_on(said, ask)
-  can_all_be_true(relevant)
+pub spec fn is_settled(
+  said: [Finding],
+  covers: Covers,
+  ask: Ask,
+  answer: Answer,
+  because: [Finding],
+) -> Bool {
+  relevant = bearing_on(said, covers, ask)
+  can_all_be_true(relevant, covers)
     and is_choice(ask, answer)
-    and is_forced(relevant, ask, answer)
+    and is_forced(relevant, covers, ask, answer)
     and every finding in because { relevant.has(finding) }
-    and is_forced(because, ask, answer)
+    and is_forced(because, covers, ask, answer)
 }
 
 // Whether more than one answer is possible.
-pub spec fn is_open(said: [Finding], ask: Ask) -> Bool {
-  relevant = bearing_on(said, ask)
-  can_all_be_true(relevant) and every answer: Answer { not is_forced(relevant, ask, answer) }
+pub spec fn is_open(said: [Finding], covers: Covers, ask: Ask) -> Bool {
+  relevant = bearing_on(said, covers, ask)
+  can_all_be_true(relevant, covers)
+    and every answer: Answer { not is_forced(relevant, covers, ask, answer) }
 }
 
 // Whether no answer is possible, and `between` is just enough of what's said to show that.
-pub spec fn is_in_conflict(said: [Finding], ask: Ask, between: [Finding]) -> Bool {
-  relevant = bearing_on(said, ask)
-  not can_all_be_true(relevant)
+pub spec fn is_in_conflict(said: [Finding], covers: Covers, ask: Ask, between: [Finding]) -> Bool {
+  relevant = bearing_on(said, covers, ask)
+  not can_all_be_true(relevant, covers)
     and every finding in between { relevant.has(finding) }
-    and is_contradiction(between)
+    and is_contradiction(between, covers)
 }
 
 pub spec fn exclude_each_other(one: Statement, other: Statement) -> Bool {

@@ -15,14 +15,18 @@ import ./state { State }
 
 pub fn screen(state: State, viewer: Viewer, questions: [Question], now: Moment) -> Screening {
   claim result.lists_each_once(questions.size)
-  claim result.is_right(questions, all_that_counts(state, viewer.id(), now))
+  claim result.is_right(
+    questions,
+    all_that_counts(state, viewer.id(), now),
+    state.coverings_for(questions),
+  )
   claim every found: Evidence {
     if result.cites(found) { counts(state, viewer.id(), now, found) }
   }
 
   history = access.history(state, viewer)
   freshness = state.freshness_of(questions.map(question => question.fact))
-  screened = screening.screen(questions, history, freshness, now)
+  screened = screening.screen(questions, history, freshness, state.coverings_for(questions), now)
 
   // What was screened leaves out only statements about facts that no question asks about.
   spec said = unexpired(history, freshness, now).map(found => found.statement)

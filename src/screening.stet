@@ -1,5 +1,6 @@
 // Sorts a form's questions for one applicant.
 import ./answer { Answer, Finding, Statement }
+import ./covering { Coverings }
 import ./evidence { Evidence, Freshness, History, unexpired }
 import ./knowledge { Knowledge }
 import ./meaning { is_in_conflict, is_open, is_settled, said_about }
@@ -21,23 +22,25 @@ pub fn screen(
   questions: [Question],
   history: History,
   freshness: Freshness,
+  coverings: Coverings,
   now: Moment,
 ) -> Screening {
   spec said = unexpired(history, freshness, now).map(found => found.statement)
 
   // An answer that's left out could turn a conflict into a suggestion.
   proved require every question in questions { freshness.has(question.fact) }
+  proved require every question in questions { coverings.has(question.fact) }
 
   claim never panics
   claim unexpired(history, freshness, now) returns _  // So that a caller's proof can name it.
   claim result.lists_each_once(questions.size)
-  claim result.is_right(questions, said)
+  claim result.is_right(questions, said, coverings)
   claim every found: Evidence {
     if result.cites(found) { unexpired(history, freshness, now).has(found) }
   }
 
   sources = first_sources(unexpired(history, freshness, now))
-  known = knowledge_by_fact(questions, sources)
+  known = knowledge_by_fact(sources, coverings)
   var screening = Screening {}
   for at, question in questions {
     invariant screening.lists_each_once(at)
@@ -70,16 +73,15 @@ fn first_sources(evidence: [Evidence]) -> Sources {
   sources
 }
 
-fn knowledge_by_fact(questions: [Question], sources: Sources) -> Map<Text, Knowledge> {
+fn knowledge_by_fact(sources: Sources, coverings: Coverings) -> Map<Text, Knowledge> {
   var known = Map<Text, Knowledge>()
-  for Question { fact, .. } in questions {
-    if known.has(fact) { continue }
+  for fact, covers in coverings {
     var said = List<Finding>()
     for statement, _ in sources {
       if statement.fact == fact { said.push(statement.says) }
     }
 
-    known[fact] = Knowledge(said)
+    known[fact] = Knowledge(said, covers)
   }
 
   known
@@ -100,23 +102,31 @@ pub spec fn Screening.lists_each_once(self, count: Int) -> Bool {
   }
 }
 
-// Whether each question that's listed is in the list where it belongs, for the reasons that it
-// gives.
-pub spec fn Screening.is_right(self, questions: [Question], said: [Frozen<Statement>]) -> Bool {
+// Whether each question that's listed is in the list where it belongs, for the reasons it gives.
+pub spec fn Screening.is_right(
+  self,
+  questions: [Question],
+  said: [Frozen<Statement>],
+  coverings: Coverings,
+) -> Bool {
   are_suggestions_forced = every item in @settled {
     questions.get(item.question) is some(Question { fact, ask })
+      and coverings.get(fact) is some(covers)
       and every found in item.because { found.statement.fact == fact }
-      and is_settled(said_about(said, fact), ask, item.answer, findings_of(item.because))
+      and is_settled(said_about(said, fact), covers, ask, item.answer, findings_of(item.because))
   }
 
   are_open_ones_unsettled = every at in @open {
-    questions.get(at) is some(Question { fact, ask }) and is_open(said_about(said, fact), ask)
+    questions.get(at) is some(Question { fact, ask })
+      and coverings.get(fact) is some(covers)
+      and is_open(said_about(said, fact), covers, ask)
   }
 
   are_conflicts_real = every item in @conflicts {
     questions.get(item.question) is some(Question { fact, ask })
+      and coverings.get(fact) is some(covers)
       and every found in item.between { found.statement.fact == fact }
-      and is_in_conflict(said_about(said, fact), ask, findings_of(item.between))
+      and is_in_conflict(said_about(said, fact), covers, ask, findings_of(item.between))
   }
 
   are_suggestions_forced and are_open_ones_unsettled and are_conflicts_real

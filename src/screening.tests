@@ -15,17 +15,18 @@ test "a screening agrees with trying every possible applicant" (
   shapes: [Shape; 3],
 ) {
   (now, people) = (Moment.from_seconds(1_800_000_000), everyone())
+  coverings: Coverings = Map.of_pairs([("experience", Map()), ("licenses", Map())])
   var history: History = [], fresh = Map<Text, (Question, Person)>()
   for i, form in earlier {
     (asked, speaker) = (form.shape.question(), people[form.as_if else applicant])
     answers = [Confirmed { question: 0, answer: speaker.answers(asked) }]
-    history.push(("{i}", confirm([asked], answers, "ann", now - 24h * form.days_ago)))
+    history.push(("{i}", confirm([asked], coverings, answers, "ann", now - 24h * form.days_ago)))
     if form.days_ago < fresh_days { fresh["{i}"] = (asked, speaker) }
   }
 
   questions = shapes.map(shape => shape.question())
   freshness: Freshness = Map.of_pairs([("experience", fresh_days), ("licenses", fresh_days)])
-  screening = screen(questions, history, freshness, now)
+  screening = screen(questions, history, freshness, coverings, now)
   expect screening.settled.size + screening.open.size + screening.conflicts.size == questions.size
   for at, asked in questions {
     match possible_answers(asked, fresh.values()) {

@@ -3,6 +3,7 @@ import server/private_rows { Private }
 import server/saved_state { Tx }
 import server/store
 import ./application { Application, are_choices, means_the_same }
+import ./covering { Coverings }
 import ./evidence { Freshness }
 import ./fact { Fact }
 import ./form { Form }
@@ -64,6 +65,16 @@ pub fn State.freshness_of(self, fact_ids: [Text]) -> Freshness {
   claim every id, days in result { @facts.row(id)?.fresh_days == some(days) }
 
   Map.of(fact_ids, id => (id, @fact_in_use(id).fresh_days))
+}
+
+// The covers of each fact that the questions ask about.
+pub fn State.coverings_for(self, questions: [Question]) -> Coverings {
+  claim every question in questions { result.has(question.fact) }
+  claim every id, covers in result {
+    @facts.row(id) is some(fact) and identical(fact.covers, covers)
+  }
+
+  Map.of(questions, question => (copy question.fact, @fact_in_use(question.fact).covers))
 }
 
 // Deletes a removed member's rows. The library calls it as that member.
