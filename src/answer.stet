@@ -1,5 +1,6 @@
 // Answers, and what they imply.
 import server/store
+import ./covering { Covers }
 import ./fact { OptionName }
 import ./meaning { Person, exclude_each_other, is_choice, is_implied, is_true_of }
 import ./question { Ask }
@@ -76,15 +77,20 @@ pub fn implied_range(ask: Ask, answer: Answer) -> Range {
   }
 }
 
+// This looks only at the same number or the same option. `Kept.contradicts` follows covers too.
 pub fn Statement.contradicts(self, other: Statement) -> Bool {
-  claim result == exclude_each_other(self, other)
+  claim if result {
+    every covers: Covers { exclude_each_other(self, other, covers) }
+  }
 
   @fact == other.fact and match (@says, other.says) {
-    (:within(one), :within(another)) => one.is_below(another) or another.is_below(one)
+    (:within(one), :within(another)) => one.is_apart_from(another)
     (:holds(held), :lacks(lacked)) | (:lacks(lacked), :holds(held)) => held == lacked
     else => false
   }
 }
+
+pub fn Range.is_apart_from(self, other: Range) -> Bool { @is_below(other) or other.is_below(self) }
 
 pub fn Range.is_below(self, other: Range) -> Bool { @under is some(end) and end <= other.at_least }
 

@@ -2,6 +2,7 @@
 import json { Json }
 import ./answer { Answer, Statement, accepts, implications }
 import ./covering { Coverings }
+import ./kept { Kept }
 import ./knowledge { Knowledge }
 import ./meaning { Person, can_all_be_true, exclude_each_other, is_choice, is_implied, is_true_of }
 import ./question { Question }
@@ -111,11 +112,11 @@ pub fn Application.forget(edit self, question: Int) {
   @remembered.retain(each => each.question != question)
 }
 
-// Of a checklist's answer, this forgets only the option that's contradicted.
-pub fn Application.forget_contradictions(edit self, kept: Statement) {
+// Of a checklist's answer, this forgets only the options that are contradicted.
+pub fn Application.forget_contradictions(edit self, kept: Kept) {
   claim @is_left_of(old self)
   claim every each in old @remembered {
-    @remembered.has(each) == not exclude_each_other(kept, each.statement)
+    @remembered.has(each) == not exclude_each_other(kept.statement, each.statement, kept.covers)
   }
 
   claim @remembered.size < old @remembered.size or self == old self
@@ -131,11 +132,7 @@ pub spec fn means_the_same(
 ) -> Bool {
   every fact: Text {
     every person: Person {
-      fits_memory = every each in remembered {
-        if each.statement.fact == fact { is_true_of(each.statement.says, person) }
-      }
-
-      fits_memory == would_confirm(person, fact, questions, answers)
+      fits_memory(person, fact, remembered) == would_confirm(person, fact, questions, answers)
     }
   }
 }
@@ -159,6 +156,12 @@ pub spec fn are_possible(
     any person: Person {
       person.respects(covers) and would_confirm(person, fact, questions, answers)
     }
+  }
+}
+
+spec fn fits_memory(person: Person, fact: Text, remembered: [Remembered]) -> Bool {
+  every each in remembered {
+    if each.statement.fact == fact { is_true_of(each.statement.says, person) }
   }
 }
 
@@ -206,10 +209,10 @@ pub spec fn Application.remembers_only_its_answers(self, questions: [Question]) 
   every each in @remembered { each.is_from(questions, @answers) }
 }
 
-// Whether no two parts of what's remembered contradict each other.
+// Whether all that's remembered could be true at once, leaving covers aside.
 pub spec fn Application.is_coherent(self) -> Bool {
-  every one in @remembered {
-    every other in @remembered { not exclude_each_other(one.statement, other.statement) }
+  every fact: Text {
+    any person: Person { fits_memory(person, fact, @remembered) }
   }
 }
 

@@ -1,9 +1,9 @@
 // Scenes about licenses that cover each other.
 import json { Json }
-import server/scenarios { Reply, TestClient }
+import server/scenarios { Reply, TestClient, day, wait }
 import ./main {
-  apply, checklist, experience, fact_with, log_in, new_form, numbered, screening_of, sign_up,
-  verdict, with_server,
+  apply, checklist, experience, fact_with, keep_option, log_in, new_form, numbered, screening_of,
+  sign_up, verdict, with_server,
 }
 
 with scenarios
@@ -182,5 +182,33 @@ test "an earlier answer settles a new option that it covers" {
     _ = board.tell(checklist(["class_a"]), ticked(["class_a"]))
     expect define(licenses(classes + `,"class_c":["moped"]`, ["moped"])).status() == 200
     expect board.verdict(checklist(["moped"])) == ticked(["moped"])
+  })
+}
+
+fn Board.remembered(self, form: Str) -> List<Text> {
+  in_words(@ann.get("/applications/{form}/remembered").json_at("remembered"))
+}
+
+test "keeping a license forgets each denial of one that it covers" {
+  with_licenses(board => {
+    held = board.tell(checklist(["class_b"]), ticked(["class_b"]))
+    denied = board.tell(checklist(["class_a", "class_b", "class_c", "crane"]), ticked([]))
+    expect keep_option(board.ann, held, "class_c").status() == 404
+    expect keep_option(board.ann, held, "class_b").status() == 204
+    expect board.remembered(denied) == ["no class_a", "no crane"]
+  })
+}
+
+test "keeping a denial forgets each license that covers it, even one that has expired" {
+  with_licenses(board => {
+    all = copy options
+    held = board.tell(checklist(all), ticked(all))
+    wait(day * 2)
+    expect define(licenses(classes).replace("30", "1")).status() == 200
+    denied = board.tell(checklist(["class_b"]), ticked([]))
+    expect board.remembered(held) == []
+    expect keep_option(board.ann, denied, "class_b").status() == 204
+    expect define(licenses(classes)).status() == 200
+    expect board.remembered(held) == ["holds class_c", "holds forklift", "holds crane"]
   })
 }

@@ -174,9 +174,11 @@ pub spec fn is_in_conflict(said: [Finding], covers: Covers, ask: Ask, between: [
     and is_contradiction(between, covers)
 }
 
-pub spec fn exclude_each_other(one: Statement, other: Statement) -> Bool {
+pub spec fn exclude_each_other(one: Statement, other: Statement, covers: Covers) -> Bool {
   one.fact == other.fact and every person: Person {
-    not (is_true_of(one.says, person) and is_true_of(other.says, person))
+    if person.respects(covers) {
+      not (is_true_of(one.says, person) and is_true_of(other.says, person))
+    }
   }
 }
 

@@ -8,6 +8,7 @@ import ./access { Viewer }
 import ./answer { Finding, Statement }
 import ./application { Application, Remembered }
 import ./evidence { Evidence, is_fresh, unexpired, unexpired_in }
+import ./kept { Kept }
 import ./meaning { exclude_each_other, names, said_about }
 import ./question { Question }
 import ./screening { Screening }
@@ -115,8 +116,8 @@ pub fn keep(
 
   claim if fails and (old state).is_valid() { identical(state, old state) }
 
-  // It forgets all that contradicts what's kept, and nothing else. So that still counts, and can't
-  // be one side of a conflict.
+  // It forgets all that contradicts what's kept, and nothing else. So that still counts, and no one
+  // statement contradicts it.
   claim if succeeds and (old state).is_valid() {
     any kept in said {
       is_about(kept.says, option)
@@ -125,13 +126,14 @@ pub fn keep(
     }
   }
 
-  // A conflict shows one number or one option, so that's all that the applicant has chosen about.
-  claim forgets_only_about(state, old state, viewer.id(), option)
-
-  kept = statement_to_keep(state, viewer, form_id, question, option, now)
-  forget_contradictions(edit state, viewer, kept)
-  prove if (old state).is_valid() { is_unopposed(state, viewer.id(), now, kept) } by {
-    clearing_ends_the_conflict(state, old state, viewer.id(), form_id, kept, now)
+  statement = statement_to_keep(state, viewer, form_id, question, option, now)
+  forget_contradictions(
+    edit state,
+    viewer,
+    Kept(statement, state.fact_in_use(statement.fact).covers),
+  )
+  prove if (old state).is_valid() { is_unopposed(state, viewer.id(), now, statement) } by {
+    clearing_ends_the_conflict(state, old state, viewer.id(), form_id, statement, now)
   }
 }
 
@@ -171,7 +173,7 @@ fn statement_to_keep(
   }))
 }
 
-fn forget_contradictions(edit state: State, viewer: Viewer, kept: Statement) {
+fn forget_contradictions(edit state: State, viewer: Viewer, kept: Kept) {
   claim has_only_forgotten(state, old state, viewer.id())
   claim if (old state).is_valid() { succeeds }
   claim spares_what_agrees(state, old state, viewer.id(), kept)

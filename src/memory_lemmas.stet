@@ -16,9 +16,11 @@ proof fn clearing_ends_the_conflict(
   claim is_unopposed(state, applicant, now, kept)
 
   if before.application(applicant, form_id) is some(earlier) {
-    prove earlier.is_coherent()
     prove any each in earlier.remembered { each.statement == kept }
-    prove every each in earlier.remembered { remembers(state, applicant, form_id, each) }
+    prove every each in earlier.remembered {
+      if each.statement == kept { remembers(state, applicant, form_id, each) }
+    }
+
     prove state.application(applicant, form_id) is some(sent)
       and sent.confirmed_at == earlier.confirmed_at
     prove counted_in(state, applicant, form_id, now).has(kept)

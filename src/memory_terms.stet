@@ -82,18 +82,9 @@ spec fn is_about(finding: Finding, option: Text?) -> Bool {
   if option is some(named) { names(finding, named) } else { finding is :within(_) }
 }
 
-// Whether all that's been forgotten is about one fact, and about that option of it or its number.
-spec fn forgets_only_about(state: State, before: State, applicant: Str, option: Text?) -> Bool {
-  any fact: Text {
-    every form_id: Text {
-      every each: Remembered {
-        if remembers(before, applicant, form_id, each)
-            and not remembers(state, applicant, form_id, each) {
-          each.statement.fact == fact and is_about(each.statement.says, option)
-        }
-      }
-    }
-  }
+// Whether nobody could say both, given the covers that are stored for their fact.
+spec fn clash(state: State, one: Statement, other: Statement) -> Bool {
+  state.facts.row(one.fact) is some(fact) and exclude_each_other(one, other, fact.covers)
 }
 
 // Whether each application remembers just what it did before, less what contradicts `kept`.
@@ -101,8 +92,7 @@ spec fn is_cleared(state: State, before: State, applicant: Str, kept: Statement)
   every form_id: Text {
     every each: Remembered {
       remembers(state, applicant, form_id, each)
-        == (remembers(before, applicant, form_id, each)
-          and not exclude_each_other(kept, each.statement))
+        == (remembers(before, applicant, form_id, each) and not clash(before, kept, each.statement))
     }
   }
 }
@@ -110,15 +100,15 @@ spec fn is_cleared(state: State, before: State, applicant: Str, kept: Statement)
 // Whether `kept` counts, and nothing that counts contradicts it.
 spec fn is_unopposed(state: State, applicant: Str, now: Moment, kept: Frozen<Statement>) -> Bool {
   counted = all_that_counts(state, applicant, now)
-  counted.has(kept) and every other in counted { not exclude_each_other(kept, other) }
+  counted.has(kept) and every other in counted { not clash(state, kept, other) }
 }
 
 // Whether nothing has been forgotten unless it contradicts `kept`.
-spec fn spares_what_agrees(state: State, before: State, applicant: Str, kept: Statement) -> Bool {
+spec fn spares_what_agrees(state: State, before: State, applicant: Str, kept: Kept) -> Bool {
   every form_id: Text {
     every each: Remembered {
       if remembers(before, applicant, form_id, each)
-          and not exclude_each_other(kept, each.statement) {
+          and not exclude_each_other(kept.statement, each.statement, kept.covers) {
         remembers(state, applicant, form_id, each)
       }
     }
@@ -126,8 +116,10 @@ spec fn spares_what_agrees(state: State, before: State, applicant: Str, kept: St
 }
 
 // Whether the application remembers nothing that contradicts `kept`.
-spec fn has_no_contradiction(state: State, applicant: Str, form_id: Str, kept: Statement) -> Bool {
+spec fn has_no_contradiction(state: State, applicant: Str, form_id: Str, kept: Kept) -> Bool {
   every each: Remembered {
-    if remembers(state, applicant, form_id, each) { not exclude_each_other(kept, each.statement) }
+    if remembers(state, applicant, form_id, each) {
+      not exclude_each_other(kept.statement, each.statement, kept.covers)
+    }
   }
 }
