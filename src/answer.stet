@@ -2,8 +2,8 @@
 import server/store
 import ./covering { Covers }
 import ./fact { OptionName }
-import ./meaning { Person, exclude_each_other, is_choice, is_implied, is_true_of }
-import ./question { Ask }
+import ./meaning { Person, exclude_each_other, is_choice, is_implied, is_true_of, names }
+import ./question { Ask, Checklist }
 
 pub type Ticks = List<OptionName> where Set.of(it).size == it.size, "can't repeat an option"
 
@@ -13,8 +13,18 @@ pub type Answer = yes | no | band(Int) | ticked(Ticks)
 pub data Range { at_least: Size = 0, under: Size? = none }
   where if under is some(end) { at_least < end } else { true }
 
-// One thing that an answer says about its fact.
-pub type Finding = within(Range) | holds(Text) | lacks(Text)
+// One thing that an answer says about its fact. `holds_any` doesn't say which is held.
+pub type Finding = within(Range) | holds(Text) | lacks(Text) | holds_any(Checklist)
+
+pub fn Finding.options(self) -> List<Text> {
+  claim every option: Text { result.has(option) == names(self, option) }
+
+  match self {
+    :within(_) => []
+    :holds(option) | :lacks(option) => [option]
+    :holds_any(options) => copy options[..]
+  }
+}
 
 pub data Statement { fact: Text, says: Finding }
 
@@ -43,7 +53,7 @@ pub fn accepts(ask: Ask, answer: Answer) -> Bool {
   claim result == is_choice(ask, answer)
 
   match ask {
-    :at_least(_) | :under(_) => answer is :yes | :no
+    :at_least(_) | :under(_) | :any_of(_) => answer is :yes | :no
     :bands(cuts) => answer is :band(band) and 0 <= band <= cuts.size
     :checklist(options) => answer is :ticked(ticks) and ticks.all(tick => options.has(tick))
   }
@@ -61,6 +71,8 @@ pub fn implications(ask: Ask, answer: Answer) -> List<Finding> {
     (:checklist(options), :ticked(ticks)) => options.map(option => {
       if ticks.has(option) { Finding.holds(option) } else { Finding.lacks(option) }
     })
+    (:any_of(options), :yes) => [:holds_any(options)]
+    (:any_of(options), :no) => options.map(option => Finding.lacks(option))
     else => [:within(implied_range(ask, answer))]
   }
 }

@@ -71,7 +71,7 @@ fn dividing_cut(range: Range, ask: Ask) -> Cut? {
   match ask {
     :at_least(cut) | :under(cut) => if range.spans(cut) { cut } else { none }
     :bands(cuts) => cuts.first_where(cut => range.spans(cut))
-    :checklist(_) => none
+    :checklist(_) | :any_of(_) => none
   }
 }
 
@@ -86,6 +86,6 @@ fn answer_for(number: Size, ask: Ask) -> Answer {
     :at_least(cut) => if number >= cut { :yes } else { :no }
     :under(cut) => if number < cut { :yes } else { :no }
     :bands(cuts) => :band(cuts.find_where(cut => number < cut) else cuts.size)
-    :checklist(_) => panic("the question is about a number")
+    :checklist(_) | :any_of(_) => panic("the question is about a number")
   }
 }

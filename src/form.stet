@@ -8,7 +8,7 @@ pub type Questions = List<Question>
     "must be 1 to 50 questions, whose checklists have at most 200 options in all"
 
 fn option_count(question: Question) -> Int {
-  if question.ask is :checklist(options) { options.size } else { 0 }
+  if question.ask is :checklist(options) | :any_of(options) { options.size } else { 0 }
 }
 
 pub data Form { employer: Text, employer_name: Text, title: Label, questions: Questions }

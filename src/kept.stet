@@ -10,19 +10,22 @@ pub type Kept {
   // All that's held if the statement's option is, or all that's lacked if that's lacked.
   settled: Set<Text>,
 }
+  claim @statement.says is not :holds_any(_)
   claim every other: Text {
     match @statement.says {
-      :within(_) => true
+      :within(_) | :holds_any(_) => true
       :holds(option) => @settled.has(other) == implies(@covers, option, other)
       :lacks(option) => @settled.has(other) == implies(@covers, other, option)
     }
   }
 
 pub fn Kept.new(take statement: Statement, take covers: Covers) -> Kept {
+  proved require statement.says is not :holds_any(_)
   claim result.statement == statement and identical(result.covers, covers)
 
   settled = match statement.says {
     :within(_) => Set<Text>()
+    :holds_any(_) => panic("the applicant names the one that's held")
     :holds(option) => held_with(covers, option)
     :lacks(option) => Set.of(Covering(covers).ruled_out_by([option]).keys())
   }
@@ -36,6 +39,7 @@ pub fn Kept.contradicts(self, other: Statement) -> Bool {
   other.fact == @statement.fact and match (@statement.says, other.says) {
     (:within(one), :within(another)) => one.is_apart_from(another)
     (:holds(_), :lacks(option)) | (:lacks(_), :holds(option)) => @settled.has(option)
+    (:lacks(_), :holds_any(options)) => options.all(option => @settled.has(option))
     else => false
   }
 }

@@ -34,6 +34,7 @@ pub fn Knowledge.verdict(self, ask: Ask) -> Verdict {
   match ask {
     :at_least(_) | :under(_) | :bands(_) => @bounds.verdict(ask)
     :checklist(options) => @holdings.checklist_verdict(options)
+    :any_of(options) => @holdings.any_of_verdict(options)
   }
 }
 

@@ -1,9 +1,9 @@
-// Scenes about licenses that cover each other.
+// Scenes about licenses that cover each other, and about asking for any of several.
 import json { Json }
-import server/scenarios { Reply, TestClient, day, wait }
+import server/scenarios { Reply, TestClient, day, kill, start, wait }
 import ./main {
-  apply, checklist, experience, fact_with, keep_option, log_in, new_form, numbered, screening_of,
-  sign_up, verdict, with_server,
+  any_of, apply, checklist, experience, fact_with, keep, keep_option, log_in, new_form, no,
+  numbered, post_form, screening_of, sign_up, verdict, with_server, yes,
 }
 
 with scenarios
@@ -112,12 +112,13 @@ fn Board.tell(self, question: Text, answer: Str) -> Text {
 
 fn Board.verdict(self, question: Text) -> Text { verdict(@ann, new_form(@acme, [question])) }
 
-data Shown is Json { option: Text?, held: Bool? }
+data Shown is Json { option: Text?, held: Bool?, any_of: List<Text>? }
 
 fn in_words(statements: Str) -> List<Text> {
-  json.decode<List<Shown>>(statements).map(shown => match (shown.option, shown.held) {
-    (some(option), some(true)) => "holds {option}"
-    (some(option), some(false)) => "no {option}"
+  json.decode<List<Shown>>(statements).map(shown => match (shown.option, shown.held, shown.any_of) {
+    (some(option), some(true), none) => "holds {option}"
+    (some(option), some(false), none) => "no {option}"
+    (none, none, some(named)) => "any of {named.join(", ")}"
     else => panic("that's no statement about options")
   })
 }
@@ -141,8 +142,15 @@ test "a license settles all that it covers, until it's forgotten" {
     expect board.verdict(lower) == ticked(["class_c", "class_b"])
     expect board.because(lower) == ["holds class_a"]
     expect board.verdict(checklist(["class_c", "forklift"])) == "open"
+
+    either = any_of(["class_b", "forklift"])
+    expect board.verdict(either) == yes
+    received = board.acme.get("/forms/{board.tell(either, yes)}/applications")
+    expect received.json_at("items.0.answers") == `[{"question":0,"answer":"yes"}]`
+    expect not received.contains("class_")
+
     board.forget(first)
-    expect board.verdict(lower) == "open"
+    expect board.verdict(lower) == "open" and board.verdict(either) == yes
   })
 }
 
@@ -210,5 +218,117 @@ test "keeping a denial forgets each license that covers it, even one that has ex
     expect keep_option(board.ann, denied, "class_b").status() == 204
     expect define(licenses(classes)).status() == 200
     expect board.remembered(held) == ["holds class_c", "holds forklift", "holds crane"]
+  })
+}
+
+test "a no to any of several is remembered as a denial of each" {
+  with_licenses(board => {
+    form = board.tell(any_of(["class_b", "crane"]), no)
+    expect board.remembered(form) == ["no class_b", "no crane"]
+    expect board.verdict(checklist(["class_a", "crane"])) == ticked([])
+    expect board.verdict(any_of(["class_a", "class_b"])) == no
+    expect board.verdict(any_of(["class_c"])) == "open"
+    expect refusal(apply(board.ann, form, [ticked([])])) == "422 bad_answer"
+    expect refusal(post_form(board.acme, [any_of(["van"])])) == "422 bad_question"
+  })
+}
+
+test "a yes settles what all of its options cover, even after a restart" {
+  with_licenses(board => {
+    form = board.tell(any_of(["class_a", "class_b"]), yes)
+    for _ in 0..2 {
+      expect board.remembered(form) == ["any of class_a, class_b"]
+      expect board.verdict(any_of(["class_b"])) == yes
+      expect board.verdict(checklist(["class_c"])) == ticked(["class_c"])
+      expect board.verdict(checklist(["class_a"])) == "open"
+      kill()
+      start([])
+    }
+  })
+}
+
+test "a yes and a denial settle the other option, until the yes expires" {
+  with_licenses(board => {
+    crane = checklist(["crane"])
+    _ = board.tell(any_of(["forklift", "crane"]), yes)
+    expect board.verdict(any_of(["crane", "forklift", "class_a"])) == yes
+    expect board.verdict(crane) == "open"
+    wait(day * 10)
+    _ = board.tell(checklist(["forklift"]), ticked([]))
+    expect board.verdict(crane) == ticked(["crane"])
+    expect board.because(crane) == ["any of forklift, crane", "no forklift"]
+    wait(day * 20)
+
+    // Their sessions have ended too.
+    later = Board { acme: log_in("acme"), ann: log_in("ann") }
+    expect later.verdict(crane) == "open" and later.verdict(checklist(["forklift"])) == ticked([])
+  })
+}
+
+test "a conflict of three statements stays until the yes is kept with the option that's held" {
+  with_licenses(board => {
+    either = board.tell(any_of(["forklift", "crane"]), yes)
+    no_forklift = board.tell(checklist(["forklift"]), ticked([]))
+    no_crane = board.tell(checklist(["crane"]), ticked([]))
+    _ = board.tell(checklist(["class_c"]), ticked(["class_c"]))
+    expect keep_option(board.ann, no_forklift, "forklift").status() == 204
+    for question in [checklist(["crane"]), any_of(["class_c", "forklift"])] {
+      expect board.between(question) == ["any of forklift, crane", "no forklift", "no crane"]
+    }
+
+    expect board.verdict(checklist(["class_c"])) == ticked(["class_c"])
+    expect refusal(board.ann.post("/applications/{either}/remembered/0/keep", ""))
+      == "422 bad_option"
+    expect keep_option(board.ann, either, "class_c").status() == 404
+    expect keep_option(board.ann, either, "crane").status() == 204
+    expect [either, no_forklift, no_crane].map(form => board.remembered(form).size) == [1, 1, 0]
+    expect board.verdict(checklist(["forklift", "crane"])) == ticked(["crane"])
+    board.forget(no_forklift)
+    expect board.verdict(checklist(["crane"])) == "open"
+  })
+}
+
+test "keeping a no forgets the license that covers it, and the employer keeps that" {
+  with_licenses(board => {
+    both = checklist(["class_a", "forklift"])
+    first = board.tell(both, ticked(["class_a", "forklift"]))
+    neither = board.tell(any_of(["class_c", "crane"]), no)
+    expect board.between(checklist(["class_b"])) == ["holds class_a", "no class_c"]
+    expect board.verdict(checklist(["forklift", "crane"])) == ticked(["forklift"])
+    expect keep(board.ann, neither) == 422
+    expect keep_option(board.ann, neither, "class_c").status() == 204
+    expect board.verdict(both) == ticked(["forklift"])
+    expect board.acme.get("/forms/{first}/applications").json_at("items.0.answers.0.answer")
+      == ticked(["class_a", "forklift"])
+  })
+}
+
+test "keeping a denial forgets a yes only if it rules out all of its options" {
+  with_licenses(board => {
+    covering = board.tell(any_of(["class_a", "class_b"]), yes)
+    wider = board.tell(any_of(["class_a", "crane"]), yes)
+    denied = board.tell(checklist(["class_b"]), ticked([]))
+    expect keep_option(board.ann, denied, "class_b").status() == 204
+    expect [covering, wider].map(form => board.remembered(form).size) == [0, 1]
+  })
+}
+
+test "a conflict shows no denial that another makes needless" {
+  with_licenses(board => {
+    _ = board.tell(any_of(["class_a", "class_b", "crane"]), yes)
+    _ = board.tell(checklist(["class_a", "class_b", "crane"]), ticked([]))
+    expect board.between(checklist(["class_c"]))
+      == ["any of class_a, class_b, crane", "no class_b", "no crane"]
+  })
+}
+
+test "an application can't say yes to any of several and deny each" {
+  with_licenses(board => {
+    questions = [any_of(["forklift", "crane"]), checklist(["forklift"]), checklist(["crane"])]
+    form = new_form(board.acme, questions)
+    reply = apply(board.ann, form, [yes, ticked([]), ticked([])])
+    expect refusal(reply) == "422 contradictory"
+    expect reply.text_at("message") == "the answers to questions 0, 1, 2 can't all be true"
+    expect apply(board.ann, form, [yes, ticked([])]).status() == 201
   })
 }

@@ -92,6 +92,8 @@ pub fn checklist(options: List<Text>) -> Text {
   `{"fact":"licenses","ask":{"checklist":` + json.encode(options) + "}}"
 }
 
+pub fn any_of(options: List<Text>) -> Text { checklist(options).replace("checklist", "any_of") }
+
 pub fn post_form(employer: TestClient, questions: [Text]) -> Reply {
   title = json.quote("A job at {employer.name}")
   employer.post("/forms", `{"title":` + title + `,"questions":[` + questions.join(",") + "]}")
@@ -172,6 +174,8 @@ test "a form is accepted at each of its limits, and refused just past it" {
       [years(json.object().put("bands", cuts).finish())],
       [checklist(numbered(50 + extra))],
       List.filled(4, checklist(numbered(50))) + List.filled(extra, checklist(["0"])),
+      [any_of(numbered(50 + extra))],
+      List.filled(4, any_of(numbered(50))) + List.filled(extra, checklist(["0"])),
     ]
 
     for questions in forms {
@@ -377,7 +381,7 @@ test "forgetting an answer stops its suggestions, and the employer keeps it" {
   })
 }
 
-fn keep(applicant: TestClient, form: Str) -> Int {
+pub fn keep(applicant: TestClient, form: Str) -> Int {
   applicant.post("/applications/{form}/remembered/0/keep", "").status()
 }
 
@@ -554,6 +558,7 @@ fn answered_questions() -> List<(Text, Str)> {
     (years(`{"under":2}`), no),
     (years(`{"bands":[2,8]}`), `{"band":1}`),
     (checklist(["car", "bus"]), `{"ticked":["car"]}`),
+    (any_of(["car", "truck"]), yes),
   ]
 }
 

@@ -9,6 +9,10 @@ pub spec data Person { number: Size, lacks: SpecSet<Text> }
 
 pub spec fn Person.holds(self, option: Text) -> Bool { not @lacks.has(option) }
 
+pub spec fn Person.holds_any(self, options: [Text]) -> Bool {
+  any option in options { @holds(option) }
+}
+
 // Someone who holds all but the map's keys.
 pub spec fn lacking(options: Map<Text, Size>) -> Person {
   Person { number: 0, lacks: SpecSet.of(options.keys()) }
@@ -44,6 +48,7 @@ pub spec fn Person.would_give(self, ask: Ask, answer: Answer) -> Bool {
       and every i in 0..cuts.size { (@number >= cuts[i]) == (i < band) }
     :checklist(options) => answer is :ticked(ticks)
       and every option in options { @holds(option) == ticks.has(option) }
+    :any_of(options) => if @holds_any(options) { answer is :yes } else { answer is :no }
   }
 }
 
@@ -52,7 +57,7 @@ pub spec fn answers_alike(ask: Ask, one: Int, other: Int) -> Bool {
   match ask {
     :at_least(cut) | :under(cut) => (one >= cut) == (other >= cut)
     :bands(cuts) => every cut in cuts { (one >= cut) == (other >= cut) }
-    :checklist(_) => true
+    :checklist(_) | :any_of(_) => true
   }
 }
 
@@ -65,6 +70,7 @@ pub spec fn is_true_of(finding: Finding, person: Person) -> Bool {
     :within(range) => is_within(person.number, range)
     :holds(option) => person.holds(option)
     :lacks(option) => not person.holds(option)
+    :holds_any(options) => person.holds_any(options)
   }
 }
 
@@ -72,11 +78,12 @@ pub spec fn names(finding: Finding, option: Text) -> Bool {
   match finding {
     :within(_) => false
     :holds(named) | :lacks(named) => named == option
+    :holds_any(options) => any named in options { named == option }
   }
 }
 
 pub spec fn asks_about(ask: Ask, option: Text) -> Bool {
-  ask is :checklist(options) and any asked in options { asked == option }
+  ask is :checklist(options) | :any_of(options) and any asked in options { asked == option }
 }
 
 pub spec fn asks_for_number(ask: Ask) -> Bool { ask is :at_least(_) | :under(_) | :bands(_) }
@@ -109,24 +116,26 @@ pub spec fn is_contradiction(between: [Finding], covers: Covers) -> Bool {
   }
 }
 
-// Whether one of them covers the other.
-pub spec fn are_neighbors(covers: Covers, one: Text, other: Text) -> Bool {
-  covers_directly(covers, one, other) or covers_directly(covers, other, one)
+// Whether one of them covers the other, or something that's said names both.
+pub spec fn are_neighbors(said: [Finding], covers: Covers, one: Text, other: Text) -> Bool {
+  covers_directly(covers, one, other)
+    or covers_directly(covers, other, one)
+    or any finding in said { names(finding, one) and names(finding, other) }
 }
 
 // Whether no option in the group is the neighbor of one outside it.
-pub spec fn is_apart(group: SpecSet<Text>, covers: Covers) -> Bool {
+pub spec fn is_apart(group: SpecSet<Text>, said: [Finding], covers: Covers) -> Bool {
   every one: Text {
     every other: Text {
-      if are_neighbors(covers, one, other) { group.has(one) == group.has(other) }
+      if are_neighbors(said, covers, one, other) { group.has(one) == group.has(other) }
     }
   }
 }
 
 // Whether they're the same option, or a chain of neighbors joins them.
-pub spec fn are_linked(covers: Covers, one: Text, other: Text) -> Bool {
+pub spec fn are_linked(said: [Finding], covers: Covers, one: Text, other: Text) -> Bool {
   every group: SpecSet<Text> {
-    if is_apart(group, covers) { group.has(one) == group.has(other) }
+    if is_apart(group, said, covers) { group.has(one) == group.has(other) }
   }
 }
 
@@ -137,7 +146,7 @@ pub spec fn bearing_on(said: [Finding], covers: Covers, ask: Ask) -> [Finding] {
   } else {
     any named: Text {
       any asked: Text {
-        names(finding, named) and asks_about(ask, asked) and are_linked(covers, named, asked)
+        names(finding, named) and asks_about(ask, asked) and are_linked(said, covers, named, asked)
       }
     }
   })
@@ -188,6 +197,7 @@ pub spec fn is_implied(finding: Finding, ask: Ask, answer: Answer) -> Bool {
     :within(_) => asks_for_number(ask) and every person: Person {
       is_true_of(finding, person) == person.would_give(ask, answer)
     }
+    :holds_any(options) => ask == :any_of(options) and answer is :yes
     :holds(option) | :lacks(option) => asks_about(ask, option) and every person: Person {
       if person.would_give(ask, answer) { is_true_of(finding, person) }
     }
@@ -197,7 +207,7 @@ pub spec fn is_implied(finding: Finding, ask: Ask, answer: Answer) -> Bool {
 // Whether the answer is one that the question offers.
 pub spec fn is_choice(ask: Ask, answer: Answer) -> Bool {
   match answer {
-    :yes | :no => ask is :at_least(_) | :under(_)
+    :yes | :no => ask is :at_least(_) | :under(_) | :any_of(_)
     :band(band) => ask is :bands(cuts) and 0 <= band <= cuts.size
     :ticked(ticks) => ask is :checklist(options) and every tick in ticks { options.has(tick) }
   }

@@ -98,7 +98,8 @@ pub fn forget(edit state: State, viewer: Viewer, form_id: Str, question: Int) {
 }
 
 // The applicant says that this answer is right about one option, or about its number if `option` is
-// none. So whatever contradicts that is forgotten.
+// none. Of a "yes" to any of several, `option` is the one that's held. Whatever contradicts that is
+// forgotten.
 pub fn keep(
   edit state: State,
   viewer: Viewer,
@@ -121,19 +122,21 @@ pub fn keep(
   claim if succeeds and (old state).is_valid() {
     any kept in said {
       is_about(kept.says, option)
-        and is_cleared(state, old state, viewer.id(), kept)
+        and is_cleared(state, old state, viewer.id(), as_chosen(kept, option))
         and is_unopposed(state, viewer.id(), now, kept)
     }
   }
 
   statement = statement_to_keep(state, viewer, form_id, question, option, now)
-  forget_contradictions(
-    edit state,
-    viewer,
-    Kept(statement, state.fact_in_use(statement.fact).covers),
-  )
+  says: Finding = match (statement.says, option) {
+    (:holds_any(_), some(held)) => :holds(held)
+    else => statement.says
+  }
+
+  kept = Kept(Statement { fact: statement.fact, says }, state.fact_in_use(statement.fact).covers)
+  forget_contradictions(edit state, viewer, kept)
   prove if (old state).is_valid() { is_unopposed(state, viewer.id(), now, statement) } by {
-    clearing_ends_the_conflict(state, old state, viewer.id(), form_id, statement, now)
+    clearing_ends_the_conflict(state, old state, viewer.id(), form_id, statement, option, now)
   }
 }
 
@@ -167,9 +170,9 @@ fn statement_to_keep(
     )
   }
 
-  error.found(statements.first_where(statement => match statement.says {
-    :within(_) => option is none
-    :holds(named) | :lacks(named) => option == some(named)
+  error.found(statements.first_where(statement => match option {
+    some(named) => statement.says.options().has(named)
+    none => statement.says is :within(_)
   }))
 }
 

@@ -7,11 +7,13 @@ proof fn clearing_ends_the_conflict(
   applicant: Str,
   form_id: Str,
   kept: Frozen<Statement>,
+  option: Text?,
   now: Moment,
 ) {
   require before.is_valid() and has_only_forgotten(state, before, applicant)
   require counted_in(before, applicant, form_id, now).has(kept)
-  require is_cleared(state, before, applicant, kept)
+  require is_about(kept.says, option)
+  require is_cleared(state, before, applicant, as_chosen(kept, option))
 
   claim is_unopposed(state, applicant, now, kept)
 

@@ -82,6 +82,15 @@ spec fn is_about(finding: Finding, option: Text?) -> Bool {
   if option is some(named) { names(finding, named) } else { finding is :within(_) }
 }
 
+// What the applicant says by keeping the statement with that option.
+spec fn as_chosen(statement: Statement, option: Text?) -> Statement {
+  if statement.says is :holds_any(_) and option is some(held) {
+    Statement { fact: statement.fact, says: :holds(held) }
+  } else {
+    statement
+  }
+}
+
 // Whether nobody could say both, given the covers that are stored for their fact.
 spec fn clash(state: State, one: Statement, other: Statement) -> Bool {
   state.facts.row(one.fact) is some(fact) and exclude_each_other(one, other, fact.covers)

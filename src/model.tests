@@ -23,6 +23,7 @@ pub fn Person.answers(self, question: Question) -> Answer {
     :under(cut) => if @half_years < 2 * cut { :yes } else { :no }
     :bands(cuts) => :band(cuts.count(cut => @half_years >= 2 * cut))
     :checklist(options) => :ticked(options.filter(option => @held.has(option)))
+    :any_of(options) => if options.any(option => @held.has(option)) { :yes } else { :no }
   }
 }
 

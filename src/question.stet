@@ -14,14 +14,15 @@ pub type Cuts = List<Cut>
 pub type Checklist = List<OptionName>
   where 1 <= it.size <= 50 and Set.of(it).size == it.size, "must be 1 to 50 different options"
 
-// `bands([2, 5])` offers three bands: under 2, from 2 to under 5, and at least 5.
-pub type Ask = at_least(Cut) | under(Cut) | bands(Cuts) | checklist(Checklist)
+// `bands([2, 5])` offers three bands: under 2, from 2 to under 5, and at least 5. `any_of`
+// takes a yes or a no, and so doesn't ask which of its options are held.
+pub type Ask = at_least(Cut) | under(Cut) | bands(Cuts) | checklist(Checklist) | any_of(Checklist)
 
 pub data Question is Json { fact: FactId, ask: Ask }
 
 pub fn Ask.suits(self, fact: Fact) -> Bool {
   claim result
-    == if self is :checklist(asked) {
+    == if self is :checklist(asked) | :any_of(asked) {
       every option in asked { fact.offers(option) }
     } else {
       fact.kind is :number
@@ -29,7 +30,8 @@ pub fn Ask.suits(self, fact: Fact) -> Bool {
 
   match self {
     :at_least(_) | :under(_) | :bands(_) => fact.kind is :number
-    :checklist(asked) => fact.kind is :options(known) and asked.all(option => known.has(option))
+    :checklist(asked) | :any_of(asked) =>
+      fact.kind is :options(known) and asked.all(option => known.has(option))
   }
 }
 
@@ -45,13 +47,14 @@ pub fn Ask.wording(self, fact: Fact) -> Text {
     :under(cut) => "{fact.label}: under {cut}?"
     :bands(_) => "{fact.label}: which band?"
     :checklist(_) => "{fact.label}: which of these do you have?"
+    :any_of(options) => "{fact.label}: do you have any of {options.join(", ")}?"
   }
 }
 
 // What to offer the applicant, in order.
 pub fn Ask.choices(self) -> List<Text> {
   match self {
-    :at_least(_) | :under(_) => ["yes", "no"]
+    :at_least(_) | :under(_) | :any_of(_) => ["yes", "no"]
     :bands(cuts) => List.filled_by(cuts.size + 1, band => band_name(cuts, band))
     :checklist(options) => options.map(option => "{option}")
   }

@@ -12,6 +12,14 @@ test "a checklist has only its fact's options" {
   expect not Ask.checklist(["bus"]).suits(experience)
 }
 
+test "an any_of has only its fact's options, and takes a yes or a no" {
+  ask: Ask = :any_of(["bus", "car"])
+  expect ask.suits(licenses) and not ask.suits(experience)
+  expect not Ask.any_of(["bus", "tram"]).suits(licenses)
+  expect ask.wording(licenses) == "Licenses: do you have any of bus, car?"
+  expect ask.choices() == ["yes", "no"]
+}
+
 test "a question is worded from its fact" {
   expect Ask.at_least(3).wording(experience) == "Years of experience: at least 3?"
   expect Ask.under(3).wording(experience) == "Years of experience: under 3?"
@@ -28,6 +36,8 @@ test "a question that has a choice that nobody could pick, or the same one twice
     `{"bands":[2,2]}`,
     `{"checklist":[]}`,
     `{"checklist":["car","car"]}`,
+    `{"any_of":[]}`,
+    `{"any_of":["car","car"]}`,
   )
 
   expect json.try_decode<Question>(`{"fact":"a","ask":` + ask + "}") is none

@@ -9,6 +9,7 @@ import ./answer { Answer }
 import ./evidence { Evidence }
 import ./form_routes { QuestionView, question_view }
 import ./memory
+import ./question { Checklist }
 import ./state { database }
 
 pub fn add_routes(edit router: http.Router<Text>) {
@@ -22,7 +23,8 @@ pub fn add_routes(edit router: http.Router<Text>) {
   })
 }
 
-// A statement about a number has `at_least`, `under` or both. One about an option has `held`.
+// A statement about a number has `at_least`, `under` or both. One about an option has `held`, and a
+// "yes" to any of several has `any_of`.
 data EvidenceView is Json {
   form: Text,
   question: Int,
@@ -31,6 +33,7 @@ data EvidenceView is Json {
   under: Int? = none,
   option: Text? = none,
   held: Bool? = none,
+  any_of: Checklist? = none,
   expires_at: Moment,
 }
 
@@ -45,6 +48,7 @@ fn evidence_view(evidence: Evidence) -> EvidenceView {
     }
     :holds(option) => EvidenceView { ..view, option, held: true }
     :lacks(option) => EvidenceView { ..view, option, held: false }
+    :holds_any(options) => EvidenceView { ..view, any_of: options }
   }
 }
 
