@@ -3,17 +3,21 @@
 import sim
 import ./fact { Fact }
 import ./memory
-import ./model { PersonNumber, Shape, everyone, picked_option }
+import ./model { PersonNumber, Ranking, Shape, picked_option }
 import ./question { Question }
 
 fn viewer_named(id: Str) -> Viewer { writer_for(saved_state.fake_tx(id, Moment.epoch())) }
+
+// A van's license covers a car's.
+const ranking = Ranking { pairs: [(3, 0), none, none] }
 
 // Each employer has one form, whose id is their name.
 fn state_with_forms(questions: List<Question>) -> State {
   var state = State {}
   state.facts.put("experience", Fact { label: "Years", kind: :number, fresh_days: 1 })
-  kind: fact.Kind = :options(["car", "bus", "truck"])
-  state.facts.put("licenses", Fact { label: "Licenses", kind, fresh_days: 1 })
+  kind: fact.Kind = :options(["car", "bus", "truck", "van"])
+  covers = ranking.covers()
+  state.facts.put("licenses", Fact { label: "Licenses", kind, fresh_days: 1, covers })
   for employer in ["acme", "bolt"] {
     state.forms.put(employer, Form { employer, employer_name: employer, title: "Job", questions })
   }
@@ -42,7 +46,7 @@ test "an employer's list costs the same once their applicant has forgotten an an
 }
 
 fn answers_of(person: PersonNumber, questions: [Question]) -> List<Confirmed> {
-  speaker = everyone()[person]
+  speaker = ranking.person(person)
   List.filled_by(questions.size, at => Confirmed {
     question: at,
     answer: speaker.answers(questions[at]),

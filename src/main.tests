@@ -582,9 +582,9 @@ fn set_up_customer(name: Str) -> Customer {
 }
 
 // This prints two "not tested" notes, which no set-up can remove. To try a case of `ask` or `kind`,
-// it takes one request that worked and changes only that field. So it asks for a checklist about
-// `experience`, or gives that fact options, and the server is right to refuse both. The two tests
-// after it send those cases instead.
+// or `covers`, it takes one request that worked and changes only that field. So it asks for a
+// checklist about `experience`, or gives that fact options or covers, and the server is right to
+// refuse those. The two tests after it send those cases instead.
 test "each route keeps members apart" {
   set_time_limit(5m)
   access_test.run(with_facts, set_up_customer, [
@@ -597,7 +597,7 @@ test "each route keeps members apart" {
 }
 
 test "only staff define or revise a fact, whatever its kind" {
-  fact = each(experience, licenses)
+  fact = each(experience, licenses, licenses.replace(`"kind"`, `"covers":{"bus":["car"]},"kind"`))
   with_server(() => {
     (staff, ann) = (log_in("staff"), sign_up("ann"))
     for (body, status) in [(fact, 201), (fact.replace(`0}`, `5}`), 200)] {
@@ -663,6 +663,40 @@ test "an employer can't tell what their form's screening suggested, or that it w
 
     // In one world she confirms a suggestion, and in the other she answers an open question.
     expect apply(ann, bolt_form, [yes]).status() == 201
+  })
+}
+
+test "an employer who asks for any of several can't tell which is held" {
+  two_worlds.run(with_facts, worlds => {
+    (acme, bolt, ann) = (sign_up("acme"), sign_up("bolt"), sign_up("ann"))
+    which = new_form(acme, [checklist(["car", "bus"])])
+    either = new_form(bolt, [any_of(["car", "bus"])])
+    _ = worlds.secretly_either(
+      owner: ann,
+      outsiders: [bolt, anonymous()],
+      () => apply(ann, which, [`{"ticked":["car"]}`]),
+      () => apply(ann, which, [`{"ticked":["bus"]}`]),
+    )
+
+    expect verdict(ann, either) == yes and apply(ann, either, [yes]).status() == 201
+  })
+}
+
+test "an employer can't tell which option their applicant named to keep a yes" {
+  two_worlds.run(with_facts, worlds => {
+    (bolt, ann) = (sign_up("bolt"), sign_up("ann"))
+    (either, which) =
+      (new_form(bolt, [any_of(["car", "bus"])]), new_form(bolt, [checklist(["car", "bus"])]))
+    expect apply(ann, either, [yes]).status() == 201
+    expect apply(ann, which, [`{"ticked":[]}`]).status() == 201
+    _ = worlds.secretly_either(
+      owner: ann,
+      outsiders: [bolt, anonymous()],
+      () => keep_option(ann, either, "car"),
+      () => keep_option(ann, either, "bus"),
+    )
+
+    expect keep_option(bolt, either, "car").status() == 404
   })
 }
 

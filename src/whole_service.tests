@@ -3,9 +3,10 @@ import json { Json }
 import server/scenarios { TestClient, day, kill, start, wait }
 import ./answer { Answer }
 import ./application { Confirmed }
-import ./main { experience, licenses, log_in, new_form, screening_of, sign_up, with_facts }
+import ./main { experience, log_in, new_form, screening_of, sign_up, with_server }
 import ./model {
-  Memory, Person, PersonNumber, Said, Shape, everyone, parts, picked_option, possible_answers,
+  Memory, Model, Part, Person, PersonNumber, Ranking, Said, Shape, license_names, named_in, parts,
+  picked_option,
 }
 import ./question { Question }
 
@@ -14,7 +15,7 @@ with scenarios
 type Who = ann | bo
 type FormNumber = Int where 0 <= it < 3
 type Days = Int where 1 <= it <= 3
-type License = car | bus | truck
+type License = car | bus | truck | van
 
 // Keeping and forgetting pick one of the answers ever given, even if it no longer counts. `keep`
 // names something that the answer covered, and `keep_naming` may not.
@@ -34,6 +35,7 @@ data Job { id: Text, questions: List<Question> }
 data Applicant { client: TestClient, memory: Memory = Memory {}, sent: Map<Text, Text> = Map() }
 
 data World {
+  model: Model,
   staff: TestClient,
   employer: TestClient,
   jobs: List<Job>,
@@ -42,7 +44,7 @@ data World {
   ever_answered: List<(Who, Text, Int)> = [],
 }
 
-fn World.expiry(self, said: Said) -> Moment { said.at + day * @fresh_days[said.part.fact] }
+fn World.expiry(self, said: Said) -> Moment { said.at + day * @fresh_days[said.part.asked.fact] }
 
 fn World.counted(self, who: Who) -> List<Said> {
   now = Clock.now()
@@ -69,8 +71,8 @@ fn World.apply(edit self, who: Who, job: Job, speaker: Person, skips_first: Bool
   applicant.memory.withdraw(job.id)
   for Confirmed { question, .. } in answers {
     @ever_answered.push((who, job.id, question))
-    for part in parts(job.questions[question]) {
-      applicant.memory.said.push(Said { form: job.id, question, part, speaker, at })
+    for part in parts(job.questions[question], speaker) {
+      applicant.memory.said.push(Said { form: job.id, question, part, at })
     }
   }
 }
@@ -85,13 +87,22 @@ fn World.keep(edit self, pick: u8, option: Text?) {
   query = if option is some(name) { "?option={name}" } else { "" }
   edit applicant = @applicants[Int(who)]
   reply = applicant.client.post("/applications/{form}/remembered/{question}/keep{query}", "")
-  expect reply.status() == applicant.memory.keep(counted, option)
+  expect reply.status() == applicant.memory.keep(@model, counted, option)
+}
+
+fn licenses(ranking: Ranking, fresh_days: Int) -> Text {
+  json.object()
+    .put("label", "Licenses")
+    .object("kind", json.object().put("options", license_names))
+    .put("fresh_days", fresh_days)
+    .put("covers", ranking.covers())
+    .finish()
 }
 
 fn World.act(edit self, action: Action) {
   match action {
     :apply(who, form, as_if, skips_first) =>
-      @apply(who, @jobs[form], everyone()[as_if], skips_first)
+      @apply(who, @jobs[form], @model.ranking.person(as_if), skips_first)
     :keep(pick, part) => {
       (_, form, question) = @picked(pick)
       job = @jobs.first_where(job => job.id == form) else panic("no form is deleted")
@@ -117,12 +128,12 @@ fn World.act(edit self, action: Action) {
     :next_day => wait(day + 1s)
     :set_freshness(of_licenses, days) => {
       (id, fact) = if of_licenses {
-        ("licenses", licenses.replace("10", "{days}"))
+        ("licenses", licenses(@model.ranking, days))
       } else {
         ("experience", experience.replace("20", "{days}"))
       }
 
-      expect @staff.put("/facts/{id}", fact).status() == 200
+      expect @staff.put("/facts/{id}", fact).status() == if @fresh_days.has(id) { 200 } else { 201 }
       @fresh_days[id] = days
     }
     :crash => {
@@ -141,6 +152,7 @@ data Reason is Json {
   under: Int?,
   option: Text?,
   held: Bool?,
+  any_of: List<Text>?,
   expires_at: Moment,
 }
 
@@ -154,43 +166,45 @@ data Listed {
 data Screening is Json { settled: List<Listed>, open: List<Listed>, conflicts: List<Listed> }
 
 fn Reason.fits(self, person: Person) -> Bool {
+  if @any_of is some(options) { return options.any(option => person.held.has(option)) }
   if @option is some(option) { return @held == some(person.held.has(option)) }
   person.half_years >= 2 * (@at_least else 0) and person.half_years < 2 * (@under else 1_000)
 }
 
 // Finds the answer that a reason names, which has to count, say the same, and expire when it says.
 fn World.source(self, who: Who, reason: Reason) -> Said {
+  named: List<Text> = if reason.option is some(option) { [option] } else { reason.any_of else [] }
   said = @counted(who).first_where(said => {
-    said.form == reason.form and said.question == reason.question and match reason.option {
-      some(option) => said.part.ask is :checklist(options) and options[0] == option
-      none => said.part.ask is not :checklist(_)
-    }
+    said.form == reason.form
+      and said.question == reason.question
+      and named_in(said.part.asked) == named
   }) else panic("a reason is an answer that counts")
 
-  expect reason.fact == said.part.fact and reason.expires_at == @expiry(said)
-  answer = said.speaker.answers(said.part)
-  expect everyone().all(person => reason.fits(person) == (person.answers(said.part) == answer))
+  expect reason.fact == said.part.asked.fact and reason.expires_at == @expiry(said)
+  expect (reason.any_of is not none) == (said.part.asked.ask is :any_of(_))
+  expect @model.everyone.all(person => reason.fits(person) == said.part.fits(person))
   said
 }
 
-fn answers_left(asked: Question, given: [Said]) -> List<Answer> {
-  possible_answers(asked, given.map(said => (said.part, said.speaker)))
+fn World.sources(self, who: Who, reasons: [Reason]) -> List<Part> {
+  reasons.map(reason => @source(who, reason).part)
 }
 
 fn World.check_screening(self, who: Who, job: Job) {
   shown = json.decode<Screening>(screening_of(@applicants[Int(who)].client, job.id).body)
   expect shown.settled.size + shown.open.size + shown.conflicts.size == job.questions.size
+  given = @counted(who).map(said => said.part)
   for at, asked in job.questions {
-    match answers_left(asked, @counted(who)) {
+    match @model.possible_answers(asked, given) {
       [] => {
         item = shown.conflicts.first_where(item => item.question == at) else panic("listed")
-        expect item.between.size == 2
-        expect answers_left(asked, item.between.map(reason => @source(who, reason))) == []
+        (between, relevant) = (@sources(who, item.between), @model.bearing_on(asked, given))
+        expect @model.is_contradiction(between) and between.all(part => relevant.has(part))
       }
       [only] => {
         item = shown.settled.first_where(item => item.question == at) else panic("listed")
         expect item.answer == only
-        expect answers_left(asked, item.because.map(reason => @source(who, reason))) == [only]
+        expect @model.possible_answers(asked, @sources(who, item.because)) == [only]
       }
       else => expect shown.open.any(item => item.question == at)
     }
@@ -228,22 +242,23 @@ fn World.check(self) {
 
 // Ann starts by answering each form as a different person would, so that there are conflicts.
 test "the server agrees with the slow model, whatever is confirmed, kept or forgotten" (
+  ranking: Ranking,
   forms: [[Shape; 2]; 3],
   first_as_if: [PersonNumber; 3],
   actions: Actions,
 ) {
   set_time_limit(5m)
-  with_facts(() => {
-    employer = sign_up("acme")
-    jobs = forms.map(shapes => {
+  with_server(() => {
+    applicants = [Applicant { client: sign_up("ann") }, Applicant { client: sign_up("bo") }]
+    (staff, employer) = (log_in("staff"), sign_up("acme"))
+    var world = World { model: Model(ranking), staff, employer, jobs: [], applicants }
+    world.act(:set_freshness(of_licenses: false, 2))
+    world.act(:set_freshness(of_licenses: true, 1))
+    world.jobs = forms.map(shapes => {
       questions = shapes.map(shape => shape.question())
       Job { id: new_form(employer, questions.map(question => json.encode(question))), questions }
     })
 
-    applicants = [Applicant { client: sign_up("ann") }, Applicant { client: sign_up("bo") }]
-    var world = World { staff: log_in("staff"), employer, jobs, applicants }
-    world.act(:set_freshness(of_licenses: false, 2))
-    world.act(:set_freshness(of_licenses: true, 1))
     for form, as_if in first_as_if { world.act(:apply(:ann, form, as_if, skips_first: false)) }
     world.check()
     for action in actions {
