@@ -28,7 +28,7 @@ pub data QuestionView is Json {
 
 pub fn question_view(state: State, form: Form, position: Int) -> QuestionView {
   Question { fact, ask } = form.questions[position]
-  text = ask.wording(state.fact_in_use(fact))
+  text = state.read_fact(fact, stored => ask.wording(stored))
   QuestionView { question: position, fact, ask, text, choices: ask.choices() }
 }
 

@@ -679,6 +679,7 @@ test "an employer who asks for any of several can't tell which is held" {
     )
 
     expect verdict(ann, either) == yes and apply(ann, either, [yes]).status() == 201
+    for option in ["car", "bus"] { expect keep_option(bolt, either, option).status() == 404 }
   })
 }
 
@@ -695,8 +696,6 @@ test "an employer can't tell which option their applicant named to keep a yes" {
       () => keep_option(ann, either, "car"),
       () => keep_option(ann, either, "bus"),
     )
-
-    expect keep_option(bolt, either, "car").status() == 404
   })
 }
 

@@ -133,8 +133,8 @@ pub fn keep(
     else => statement.says
   }
 
-  kept = Kept(Statement { fact: statement.fact, says }, state.fact_in_use(statement.fact).covers)
-  forget_contradictions(edit state, viewer, kept)
+  covers = state.read_fact(statement.fact, fact => copy fact.covers)
+  forget_contradictions(edit state, viewer, Kept(Statement { fact: statement.fact, says }, covers))
   prove if (old state).is_valid() { is_unopposed(state, viewer.id(), now, statement) } by {
     clearing_ends_the_conflict(state, old state, viewer.id(), form_id, statement, option, now)
   }

@@ -46,7 +46,7 @@ pub spec fn State.application(self, applicant: Str, form_id: Str) -> Application
 }
 
 pub fn State.can_ask(self, question: Question) -> Bool {
-  @facts.get(question.fact) is some(fact) and question.ask.suits(fact)
+  @facts.read(question.fact, fact => question.ask.suits(fact)) == true
 }
 
 pub fn State.has_applications_to(self, form_id: Str) -> Bool {
@@ -55,16 +55,16 @@ pub fn State.has_applications_to(self, form_id: Str) -> Bool {
   @applications.count_by(it => it.form, form_id) > 0
 }
 
-// Looks up a fact that a stored row names.
-pub fn State.fact_in_use(self, id: Str) -> Fact {
-  @facts.get(id) else panic("a fact is never removed")
+// Reads part of a fact that a stored row names. A whole one may have 2,000 names to copy.
+pub inline fn State.read_fact<T: Owned>(self, id: Str, part: fn(Fact) -> T) -> T {
+  @facts.read(id, part) else panic("a fact is never removed")
 }
 
 pub fn State.freshness_of(self, fact_ids: [Text]) -> Freshness {
   claim every id in fact_ids { result.has(id) }
   claim every id, days in result { @facts.row(id)?.fresh_days == some(days) }
 
-  Map.of(fact_ids, id => (id, @fact_in_use(id).fresh_days))
+  Map.of(fact_ids, id => (id, @read_fact(id, fact => fact.fresh_days)))
 }
 
 // The covers of each fact that the questions ask about.
@@ -74,7 +74,8 @@ pub fn State.coverings_for(self, questions: [Question]) -> Coverings {
     @facts.row(id) is some(fact) and identical(fact.covers, covers)
   }
 
-  Map.of(questions, question => (copy question.fact, @fact_in_use(question.fact).covers))
+  fact_ids = Set.of(questions.map(question => question.fact)).keys()
+  Map.of(fact_ids, id => (id, @read_fact(id, fact => copy fact.covers)))
 }
 
 // Deletes a removed member's rows. The library calls it as that member.

@@ -1,5 +1,6 @@
 // Runs the built server on the most that one applicant can store: 1,000 applications, each to a
-// form with the most questions and the longest options.
+// form with the most questions and the longest options. One applicant ticks checklists, and two
+// more say "yes" to any of several, with facts that have the most covers.
 import exec
 import json { Json }
 import settings
@@ -97,7 +98,9 @@ fn answers(missing: Int) -> Text {
 fn expect_screening(ann: web.Client, form: Str, settled: Int, conflicts: Int) {
   started = Clock.monotonic()
   screening = call(ann, "GET", "/forms/{form}/screening")
-  Log.line("a screening took {Clock.monotonic() - started}")
+  took = Clock.monotonic() - started
+  Log.line("a screening took {took}")
+  if took > 2s { panic("the screening is too slow") }
   sizes = ["settled", "open", "conflicts"].map(list => screening.at(list).items().count())
   if sizes != [settled, 0, conflicts] { panic("the screening is wrong") }
 }
@@ -115,6 +118,117 @@ fn remove_applicant(staff: web.Client, acme: web.Client, form: Str) {
   }
 
   Log.line("removing the applicant took {Clock.monotonic() - started}")
+}
+
+fn option_name(number: Int) -> Text { option_names(number, 1)[0] }
+
+fn covering_id(number: Int) -> Text { "{number}".pad_start(licenses.size, 'x') }
+
+// This has 1,000 pairs. Options 50 to 399 are a chain, in which each covers the two before it, and
+// option 50 covers all of 0 to 49. Each of 400 to 499 covers two or three of 0 to 2.
+fn covering_fact() -> Text {
+  var covers = Map<Text, List<Text>>()
+  covers[option_name(50)] = option_names(0, 50)
+  for i in 51..400 { covers[option_name(i)] = option_names(i - 2, 2) }
+  for i in 400..500 {
+    covers[option_name(i)] = option_names(0, if i < 452 { 3 } else { 2 })
+  }
+
+  kind = json.object().put("options", option_names(0, 500))
+  json.object()
+    .put("label", "Licenses")
+    .object("kind", kind)
+    .put("fresh_days", 30)
+    .put("covers", covers)
+    .finish()
+}
+
+fn question(fact: Int, kind: Str, options: List<Text>) -> Text {
+  json.object()
+    .put("fact", covering_id(fact))
+    .object("ask", json.object().put(kind, options))
+    .finish()
+}
+
+// The member builds the form, since an employer has only 1,000.
+fn new_form(member: web.Client, questions: [Text]) -> Text {
+  call(member, "POST", "/forms", `{"title":"Driver","questions":[` + questions.join(",") + "]}")
+    .at("id")
+    .text()
+}
+
+// Gives the same answer to every question of a new form, and returns the form's id.
+fn answer_all(member: web.Client, questions: [Text], answer: Str) -> Text {
+  form = new_form(member, questions)
+  confirmed = List.filled_by(questions.size, i => {
+    json.object().put("question", i).put("answer", answer).finish()
+  })
+
+  _ = call(member, "PUT", "/applications/{form}", `{"answers":[` + confirmed.join(",") + "]}")
+  form
+}
+
+// No two of these are the same. Three of the options are high in the chain, and one is outside it.
+fn nth_any_of(fact: Int, n: Int) -> Text {
+  numbers = [200 + n % 50, 250 + n / 50 % 50, 300 + n / 2_500, 400 + n % 100]
+  question(fact, "any_of", numbers.map(option_name))
+}
+
+// Bo's last "yes" settles 398 options, and each of 49,950 earlier ones almost does.
+fn screen_many_yeses(bo: web.Client, employer: web.Client) {
+  for form in 0..application_count - 1 {
+    _ = answer_all(bo, List.filled_by(50, i => nth_any_of(0, form * 50 + i)), "yes")
+  }
+
+  last = answer_all(bo, [question(0, "any_of", option_names(398, 2))], "yes")
+  checklists = List.filled_by(checklist_count, i => question(0, "checklist", checklist_options(i)))
+  expect_screening(bo, new_form(employer, checklists), settled: checklist_count, conflicts: 0)
+
+  // Every one of those options covers option 0, so keeping its denial forgets them all.
+  _ = call(bo, "DELETE", "/applications/{last}")
+  denial = new_form(employer, [question(0, "any_of", option_names(0, 1))])
+  _ = call(bo, "PUT", "/applications/{denial}", `{"answers":[{"question":0,"answer":"no"}]}`)
+  expect_screening(bo, last, settled: 0, conflicts: 1)
+  started = Clock.monotonic()
+  _ = call(bo, "POST", "/applications/{denial}/remembered/0/keep?option={option_name(0)}")
+  Log.line("keeping a denial took {Clock.monotonic() - started}")
+  expect_screening(bo, last, settled: 1, conflicts: 0)
+}
+
+// Cy has a contradiction of 51 statements about each of 50 facts.
+fn screen_many_conflicts(cy: web.Client, employer: web.Client) {
+  for fact in 0..question_count {
+    lowest = [question(fact, "any_of", option_names(0, 50))]
+    _ = answer_all(cy, lowest, "yes")
+    _ = answer_all(cy, lowest, "no")
+  }
+
+  for form in 2 * question_count..application_count {
+    _ = answer_all(
+      cy,
+      List.filled_by(question_count, i => nth_any_of(form % 50, form * 50 + i)),
+      "yes",
+    )
+  }
+
+  form = new_form(employer, List.filled_by(question_count, fact => {
+    question(fact, "checklist", option_names(0, 4))
+  }))
+
+  expect_screening(cy, form, settled: 0, conflicts: question_count)
+}
+
+fn screen_with_covers(staff: web.Client) {
+  fact = covering_fact()
+  for number in 0..question_count { _ = call(staff, "PUT", "/facts/{covering_id(number)}", fact) }
+  started = Clock.monotonic()
+  _ = call(staff, "PUT", "/facts/{covering_id(0)}", fact.replace("Licenses", "Permits"))
+  Log.line("revising a fact took {Clock.monotonic() - started}")
+  _ = call(staff, "GET", "/facts?limit=200")
+
+  bolt = signed_in("/join", "bolt")
+  screen_many_yeses(signed_in("/join", "bo"), bolt)
+  screen_many_conflicts(signed_in("/join", "cy"), bolt)
 }
 
 fn main() {
@@ -151,5 +265,6 @@ fn main() {
   )
 
   remove_applicant(staff, acme, last)
+  screen_with_covers(staff)
   if exec.stop(server, :term, 10s) is not :exited(0) { panic("the server didn't stop cleanly") }
 }
