@@ -60,7 +60,7 @@ fn refusal_reply(refusal: Refusal) -> Response {
 }
 
 fn explained(between: [Remembered]) -> Text {
-  positions = Set.of(between.map(each => each.question)).keys().sorted().map(at => "{at}")
+  positions = Set.of(between.map(each => each.question)).keys().map(at => "{at}")
   clash = match positions {
     [only] => "the answer to question {only} can't be true"
     [one, other] => "the answers to questions {one} and {other} can't both be true"

@@ -180,7 +180,7 @@ test "an application can't tick a license and deny one that it covers" {
     expect reply.text_at("message")
       == "class_a covers class_c, so the answer to question 0 can't be true"
     expect apply(board.ann, form, [ticked([]), ticked(["class_b"])]).text_at("message")
-      == "class_b covers class_c, so the answers to questions 0 and 1 can't both be true"
+      == "class_b covers class_c, so the answers to questions 1 and 0 can't both be true"
     expect board.ann.get("/applications/{form}").status() == 404
   })
 }

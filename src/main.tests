@@ -215,6 +215,9 @@ test "a refused application leaves the earlier one as it was" {
     form = new_form(sign_up("acme"), [at_least(5), at_least(3)])
     saved = apply(ann, form, [no, yes])
     expect apply(ann, form, [yes, no]).text_at("error") == "contradictory"
+    backward = `{"answers":[{"question":1,"answer":"no"},{"question":0,"answer":"yes"}]}`
+    expect ann.put("/applications/{form}", backward).text_at("message")
+      == "the answers to questions 1 and 0 can't both be true"
     expect apply(ann, form, [`{"band":0}`]).text_at("error") == "bad_answer"
     expect apply(ann, form, [no, no, no]).text_at("error") == "bad_answer"
     expect apply(ann, "nowhere", [yes]).status() == 404
