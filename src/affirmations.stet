@@ -1,7 +1,7 @@
 // Findings that say that something is held. A screening may search 50,000 of them once for each of
 // 200 options, so their options are numbered, and a search looks each one up only once.
 import ./answer { Finding }
-import ./meaning { names }
+import ./meaning { names, options_of }
 
 pub type Affirmations {
   pub readonly findings: List<Finding>,
@@ -10,14 +10,39 @@ pub type Affirmations {
   // Each finding's options, as positions in `options`.
   numbered: List<List<Size>>,
 }
+  claim @numbered.size == @findings.size
+  claim every i in 0..@numbered.size { stand_for(@numbered[i], options_of(@findings[i]), @options) }
+
+spec fn stand_for(positions: [Size], named: [Text], options: [Text]) -> Bool {
+  positions.size == named.size and every i in 0..positions.size {
+    positions[i] < options.size and options[positions[i]] == named[i]
+  }
+}
 
 pub fn Affirmations.new(take findings: List<Finding>) -> Affirmations {
   claim result.findings == findings
 
   var options = List<Text>(), positions = Map<Text, Size>(), numbered = List<List<Size>>()
-  for finding in findings {
+  for at, finding in findings {
+    invariant every option, position in positions {
+      position < options.size and options[position] == option
+    }
+
+    invariant numbered.size == at
+    invariant every i in 0..at { stand_for(numbered[i], options_of(findings[i]), options) }
+
+    spec earlier = options
+    named = finding.options()
     var own = List<Size>()
-    for option in finding.options() {
+    for done, option in named {
+      invariant every each, position in positions {
+        position < options.size and options[position] == each
+      }
+
+      invariant earlier.size <= options.size
+        and every i in 0..earlier.size { options[i] == earlier[i] }
+      invariant stand_for(own, named[..done], options)
+
       if not positions.has(option) {
         positions[option] = options.size
         options.push(option)

@@ -2,7 +2,7 @@
 import server/store
 import ./covering { Covers }
 import ./fact { OptionName }
-import ./meaning { Person, exclude_each_other, is_choice, is_implied, is_true_of, names }
+import ./meaning { Person, exclude_each_other, is_choice, is_implied, is_true_of, options_of }
 import ./question { Ask, Checklist }
 
 pub type Ticks = List<OptionName> where Set.of(it).size == it.size, "can't repeat an option"
@@ -17,7 +17,7 @@ pub data Range { at_least: Size = 0, under: Size? = none }
 pub type Finding = within(Range) | holds(Text) | lacks(Text) | holds_any(Checklist)
 
 pub fn Finding.options(self) -> List<Text> {
-  claim every option: Text { result.has(option) == names(self, option) }
+  claim result == options_of(self)
 
   match self {
     :within(_) => []

@@ -1,7 +1,7 @@
 // What an applicant confirmed for one form, and what the service remembers from it.
 import json { Json }
 import ./answer { Answer, Statement, accepts, implications }
-import ./covering { Coverings }
+import ./covering { Coverings, Covers }
 import ./kept { Kept }
 import ./knowledge { Knowledge }
 import ./meaning { Person, can_all_be_true, exclude_each_other, is_choice, is_implied, is_true_of }
@@ -56,19 +56,74 @@ pub fn confirm(
   // A direct clash is the plainest to report, so it comes first.
   for at, later in remembered {
     clash = remembered[..at].first_where(earlier => earlier.statement.contradicts(later.statement))
-    if clash is some(earlier) { fail Refusal.contradictory([earlier, later]) }
+    if clash is some(earlier) {
+      spec fact = later.statement.fact
+      prove coverings.has(fact) and exclude_everyone([earlier, later], fact, coverings[fact])
+      prove not is_possible(fact, coverings[fact], remembered)
+      prove not are_possible(questions, coverings, answers)
+      fail Refusal.contradictory([earlier, later])
+    }
   }
 
   for fact, covers in coverings {
-    about_fact = remembered.filter(each => each.statement.fact == fact)
-    known = Knowledge(about_fact.map(each => each.statement.says), covers)
-    between = known.contradiction() else continue
-    fail Refusal.contradictory(between.map(finding => {
-      about_fact.first_where(each => each.statement.says == finding) else panic("it was said")
-    }))
+    invariant every done, its_covers in coverings {
+      _rest.has(done) or is_possible(done, its_covers, remembered)
+    }
+
+    if contradiction_about(fact, covers, remembered) is some(between) {
+      prove not are_possible(questions, coverings, answers)
+      fail Refusal.contradictory(between)
+    }
+  }
+
+  prove every fact: Text {
+    any person: Person { fits_memory(person, fact, remembered) }
+  } by {
+    if coverings.get(fact) is some(covers) {
+      prove is_possible(fact, covers, remembered)
+    } else {
+      prove fits_memory(Person { number: 0, lacks: SpecSet<Text>() }, fact, remembered)
+    }
   }
 
   Application { applicant_name: name, confirmed_at: now, answers, remembered }
+}
+
+fn contradiction_about(fact: Text, covers: Covers, remembered: [Remembered]) -> List<Remembered>? {
+  claim (result is none) == is_possible(fact, covers, remembered)
+  claim if result is some(between) {
+    every each in between { remembered.has(each) } and exclude_everyone(between, fact, covers)
+  }
+
+  about_fact = remembered.filter(each => each.statement.fact == fact)
+  known = Knowledge(about_fact.map(each => each.statement.says), covers)
+  prove every each in remembered {
+    if each.statement.fact == fact { known.said().has(each.statement.says) }
+  }
+
+  prove every person: Person {
+    person.fits(known.said(), covers)
+      == (person.respects(covers) and fits_memory(person, fact, remembered))
+  }
+
+  findings = try known.contradiction()
+  between = findings.map(finding => {
+    about_fact.first_where(each => each.statement.says == finding) else panic("it was said")
+  })
+
+  prove every finding in findings {
+    any each in between {
+      each.statement.fact == fact and each.statement.says == finding
+    }
+  }
+
+  prove every person: Person {
+    if person.respects(covers) and fits_memory(person, fact, between) {
+      person.fits(findings, covers)
+    }
+  }
+
+  between
 }
 
 fn check_answers(questions: [Question], answers: [Confirmed]) {
@@ -159,13 +214,24 @@ pub spec fn are_possible(
   }
 }
 
+spec fn is_possible(fact: Text, covers: Covers, remembered: [Remembered]) -> Bool {
+  any person: Person {
+    person.respects(covers) and fits_memory(person, fact, remembered)
+  }
+}
+
+// Whether these are all about the fact, and can't all be true.
+spec fn exclude_everyone(between: [Remembered], fact: Text, covers: Covers) -> Bool {
+  every each in between { each.statement.fact == fact } and not is_possible(fact, covers, between)
+}
+
 spec fn fits_memory(person: Person, fact: Text, remembered: [Remembered]) -> Bool {
   every each in remembered {
     if each.statement.fact == fact { is_true_of(each.statement.says, person) }
   }
 }
 
-spec fn would_confirm(
+pub spec fn would_confirm(
   person: Person,
   fact: Text,
   questions: [Question],
@@ -189,10 +255,7 @@ spec fn Refusal.is_deserved(
       not are_choices(questions, answers)
     :contradictory(between) => not are_possible(questions, coverings, answers)
       and every each in between { each.is_from(questions, answers) }
-      and any fact, covers in coverings {
-        every each in between { each.statement.fact == fact }
-          and not can_all_be_true(between.map(each => each.statement.says), covers)
-      }
+      and any fact, covers in coverings { exclude_everyone(between, fact, covers) }
   }
 }
 

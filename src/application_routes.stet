@@ -8,7 +8,7 @@ import server/verbs { Verbs }
 import ./access { Received }
 import ./application { Application, Confirmed, Refusal, Remembered }
 import ./paging { Page, Wanted }
-import ./state { database }
+import ./state { could_be_true, database }
 
 // A member has one application for each form, so the form's id names it.
 pub fn add_routes(edit router: http.Router<Text>) {
@@ -36,6 +36,7 @@ fn confirm(caller: SignedIn<Text>, request: Request, form: Str, body: Confirmati
       return refusal_reply(refusal)
     }
 
+    prove could_be_true(state.facts, questions, sent.answers)
     key = access.writer_for(tx).key(form)
     status: u16 = if state.applications.has(key) { 200 } else { 201 }
     state.applications.put(key, Private(tx.user_id, sent))

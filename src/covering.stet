@@ -1,6 +1,6 @@
 // Whoever holds an option holds all that it covers, through any chain.
-import ./graph { Graph, add_reversed, has_step, spread }
-import ./meaning { implies, lacking }
+import ./graph { Graph, add_reversed, has_step, is_closed, leads_to, spread }
+import ./meaning { Person, covers_directly, implies, lacking }
 
 // The options that each option covers directly.
 pub type Covers = Map<Text, List<Text>>
@@ -23,7 +23,14 @@ pub fn has_loop(covers: Covers) -> Bool {
 pub fn held_with(covers: Covers, option: Text) -> Set<Text> {
   claim every other: Text { result.has(other) == implies(covers, option, other) }
 
-  Set.of(spread(covers, [option]).keys())
+  reached = spread(covers, [option])
+  spec held = SpecSet.of(reached.keys())
+  prove is_closed(held, covers)
+  prove every other: Text { reached.has(other) == implies(covers, option, other) } by {
+    implies_just_what_it_leads_to(covers, held, option, other)
+  }
+
+  Set.of(reached.keys())
 }
 
 // Follows covers upward, from what's lacked to what can't then be held.
@@ -48,5 +55,48 @@ pub fn Covering.ruled_out_by(self, lacked: [Text]) -> Map<Text, Size> {
   claim every option, at in result { at < lacked.size and implies(@covers, option, lacked[at]) }
   claim lacking(result).respects(@covers)
 
-  spread(@coverers, lacked)
+  reached = spread(@coverers, lacked)
+  prove every option, at in reached { implies(@covers, option, lacked[at]) } by {
+    prove leads_to(@coverers, lacked[at], option)
+    prove every person: Person {
+      if person.respects(@covers) { is_closed(person.lacks, @coverers) }
+    }
+  }
+
+  reached
+}
+
+// Someone who holds just the group, as far as the covers and the one other option go.
+pub spec fn holding_only(group: SpecSet<Text>, covers: Covers, other: Text) -> Person {
+  claim if is_closed(group, covers) { result.respects(covers) }
+  claim every option: Text {
+    if group.has(option) { result.holds(option) }
+  }
+
+  claim result.holds(other) == group.has(other)
+
+  Person { number: 0, lacks: SpecSet.of(covers.keys()).with_key(other).difference(group) }
+}
+
+proof fn implies_just_what_it_leads_to(
+  covers: Covers,
+  held: SpecSet<Text>,
+  option: Text,
+  other: Text,
+) {
+  require is_closed(held, covers) and held.has(option)
+  require if held.has(other) { leads_to(covers, option, other) }
+  claim held.has(other) == implies(covers, option, other)
+
+  if held.has(other) {
+    prove every person: Person {
+      if person.respects(covers) and person.holds(option) { person.holds(other) }
+    } by {
+      prove is_closed(held.difference(person.lacks), covers)
+      prove held.difference(person.lacks).has(other)
+    }
+  } else {
+    spec person = holding_only(held, covers, other)
+    prove person.respects(covers) and person.holds(option) and not person.holds(other)
+  }
 }

@@ -1,7 +1,7 @@
 // A fact is something about an applicant that staff have defined, and that any form may ask about.
 import json { Json }
 import ./covering { Covers, has_loop, held_with, tidied }
-import ./meaning { implies }
+import ./meaning { Person, implies }
 
 const id_characters = ascii_set("abcdefghijklmnopqrstuvwxyz0123456789_-")
 
@@ -68,6 +68,71 @@ pub fn Fact.covers_alike(self, revised: Fact) -> Bool {
     (before, after) = (held_with(@covers, option), held_with(revised.covers, option))
     options.all(other => before.has(other) == after.has(other))
   })
+}
+
+// So a revision neither rules out a mix of the earlier options, nor allows a new one.
+pub proof fn revising_keeps_what_answers_mean(fact: Fact, revised: Fact) {
+  require fact.covers_alike(revised)
+  claim every person: Person {
+    if person.respects(fact.covers) { fact.has_match_for(person, revised.covers) }
+  }
+
+  claim every person: Person {
+    if person.respects(revised.covers) { fact.has_match_for(person, fact.covers) }
+  }
+
+  prove every person: Person {
+    if person.respects(fact.covers) { fact.has_match_for(person, revised.covers) }
+  } by {
+    same_implications_give_a_match(fact, person, fact.covers, revised.covers)
+  }
+
+  prove every person: Person {
+    if person.respects(revised.covers) { fact.has_match_for(person, fact.covers) }
+  } by {
+    same_implications_give_a_match(fact, person, revised.covers, fact.covers)
+  }
+}
+
+// Whether someone who respects these covers holds the same of this fact's options as the person.
+pub spec fn Fact.has_match_for(self, person: Person, covers: Covers) -> Bool {
+  any other: Person {
+    other.respects(covers) and every option: OptionName {
+      if @offers(option) { other.holds(option) == person.holds(option) }
+    }
+  }
+}
+
+proof fn same_implications_give_a_match(fact: Fact, person: Person, from: Covers, to: Covers) {
+  require person.respects(from)
+  require every option: OptionName {
+    every other: OptionName {
+      if fact.offers(option) and fact.offers(other) {
+        implies(from, option, other) == implies(to, option, other)
+      }
+    }
+  }
+
+  claim fact.has_match_for(person, to)
+
+  // The match lacks the same of the fact's options, and whatever covers those.
+  lacked: [OptionName] = if fact.kind is :options(options) {
+    options.filter(option => not person.holds(option))
+  } else {
+    []
+  }
+
+  lacks = SpecSet.of(to.keys())
+    .union(person.lacks)
+    .filter(option => any each in lacked { implies(to, option, each) })
+  other = Person { number: person.number, lacks }
+  prove other.respects(to)
+  prove every option: OptionName {
+    if fact.offers(option) { other.holds(option) == person.holds(option) }
+  } by {
+    prove implies(to, option, option)
+    prove every each in lacked { fact.offers(each) and not person.holds(each) }
+  }
 }
 
 pub spec fn Fact.offers(self, option: Str) -> Bool {

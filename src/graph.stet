@@ -23,34 +23,94 @@ pub fn add_reversed(edit graph: Graph, other: Graph) {
   }
 
   for from, targets in other {
-    for to in targets { add_step(edit graph, to, from) }
+    invariant every one: Text {
+      every two: Text {
+        has_step(graph, one, two)
+          == (has_step(old graph, one, two) or (has_step(other, two, one) and not _rest.has(two)))
+      }
+    }
+
+    spec before = graph
+    for at, to in targets {
+      invariant every one: Text {
+        every two: Text {
+          has_step(graph, one, two)
+            == (has_step(before, one, two) or (two == from and targets[..at].has(one)))
+        }
+      }
+
+      add_step(edit graph, to, from)
+    }
   }
 }
 
 // Each option that a start leads to, with that start's position. A start is reached from itself.
 pub fn spread(graph: Graph, starts: [Text]) -> Map<Text, Size> {
+  claim are_reached_from(result, graph, starts)
   claim every start in starts { result.has(start) }
-  claim every option, at in result { at < starts.size and leads_to(graph, starts[at], option) }
-  claim is_closed(SpecSet.of(result.keys()), graph)
-
-  var reached = Map<Text, Size>(), pending = List<(Str, Size)>()
-  for at, start in starts {
-    if not reached.has(start) {
-      reached[start] = at
-      pending.push((start, at))
+  claim every from: Text {
+    every to: Text {
+      if result.has(from) and has_step(graph, from, to) { result.has(to) }
     }
   }
 
-  while pending.pop() is some((from, source)) {
-    for to in graph.get(from) else continue {
+  var reached = Map<Text, Size>(), pending = List<Text>()
+  for at, start in starts {
+    invariant are_reached_from(reached, graph, starts)
+    invariant every earlier in starts[..at] { reached.has(earlier) }
+    invariant every option: Text { reached.has(option) == pending.has(option) }
+
+    if not reached.has(start) {
+      reached[start] = at
+      pending.push(start)
+    }
+  }
+
+  while pending.pop() is some(from) {
+    invariant are_reached_from(reached, graph, starts)
+    invariant every start in starts { reached.has(start) }
+    invariant every option in pending { reached.has(option) }
+    invariant every option: Text { pending.has(option) or is_followed(option, graph, reached) }
+
+    source = reached[from]
+    targets = graph.get(from) else continue
+    for at, to in targets {
+      invariant are_reached_from(reached, graph, starts)
+      invariant every start in starts { reached.has(start) }
+      invariant every option in pending { reached.has(option) }
+      invariant every earlier in targets[..at] { reached.has(earlier) }
+      invariant every option: Text {
+        option == from or pending.has(option) or is_followed(option, graph, reached)
+      }
+
       if not reached.has(to) {
+        prove leads_to(graph, starts[source], to) by {
+          one_more_step(graph, starts[source], from, to)
+        }
+
         reached[to] = source
-        pending.push((to, source))
+        pending.push(to)
       }
     }
   }
 
   reached
+}
+
+pub spec fn are_reached_from(reached: Map<Text, Size>, graph: Graph, starts: [Text]) -> Bool {
+  every option, at in reached { at < starts.size and leads_to(graph, starts[at], option) }
+}
+
+// Whether all that it leads to in one step has been reached, if it has been itself.
+spec fn is_followed(from: Text, graph: Graph, reached: Map<Text, Size>) -> Bool {
+  every to: Text {
+    if reached.has(from) and has_step(graph, from, to) { reached.has(to) }
+  }
+}
+
+proof fn one_more_step(graph: Graph, start: Text, from: Text, to: Text) {
+  require leads_to(graph, start, from) and has_step(graph, from, to)
+  claim leads_to(graph, start, to)
 }
 
 pub spec fn has_step(graph: Graph, from: Text, to: Text) -> Bool {
@@ -68,6 +128,10 @@ pub spec fn is_closed(group: SpecSet<Text>, graph: Graph) -> Bool {
 
 // Whether `to` is `from`, or some chain of steps leads there.
 pub spec fn leads_to(graph: Graph, from: Text, to: Text) -> Bool {
+  opaque
+
+  claim if from == to { result }
+
   every group: SpecSet<Text> {
     if is_closed(group, graph) and group.has(from) { group.has(to) }
   }

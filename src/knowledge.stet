@@ -3,7 +3,7 @@ import ./answer { Answer, Finding }
 import ./bounds { Bounds }
 import ./covering { Covers }
 import ./holdings { Holdings }
-import ./meaning { can_all_be_true, is_in_conflict, is_open, is_settled }
+import ./meaning { Person, can_all_be_true, is_in_conflict, is_open, is_settled }
 import ./question { Ask }
 
 pub type Verdict = settled(Answer, because: List<Finding>) | open | conflict(List<Finding>)
@@ -22,6 +22,13 @@ pub type Knowledge { bounds: Bounds, holdings: Holdings }
 pub spec fn Knowledge.said(self) -> [Finding] { @holdings.said }
 pub spec fn Knowledge.covers(self) -> Covers { @holdings.covering.covers }
 
+// Someone with the lowest possible number, who holds every option that isn't ruled out.
+pub spec fn Knowledge.example(self) -> Person {
+  claim result.respects(@covers())
+
+  Person { number: @bounds.floor.at_least, lacks: @holdings.lacked() }
+}
+
 pub fn Knowledge.new(take said: List<Finding>, covers: Covers) -> Knowledge {
   claim result.said() == said and identical(result.covers(), covers)
 
@@ -30,6 +37,7 @@ pub fn Knowledge.new(take said: List<Finding>, covers: Covers) -> Knowledge {
 
 pub fn Knowledge.verdict(self, ask: Ask) -> Verdict {
   claim result.is_right(@said(), @covers(), ask)
+  claim if result is :settled(answer, _) { @example().would_give(ask, answer) }
 
   match ask {
     :at_least(_) | :under(_) | :bands(_) => @bounds.verdict(ask)
@@ -45,5 +53,7 @@ pub fn Knowledge.contradiction(self) -> List<Finding>? {
     not can_all_be_true(between, @covers()) and every finding in between { @said().has(finding) }
   }
 
-  @bounds.contradiction() else @holdings.contradiction()
+  between = @bounds.contradiction() else @holdings.contradiction()
+  prove if between is none { @example().fits(@said(), @covers()) }
+  between
 }

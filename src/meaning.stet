@@ -74,13 +74,15 @@ pub spec fn is_true_of(finding: Finding, person: Person) -> Bool {
   }
 }
 
-pub spec fn names(finding: Finding, option: Text) -> Bool {
+pub spec fn options_of(finding: Finding) -> [Text] {
   match finding {
-    :within(_) => false
-    :holds(named) | :lacks(named) => named == option
-    :holds_any(options) => any named in options { named == option }
+    :within(_) => []
+    :holds(option) | :lacks(option) => [option]
+    :holds_any(options) => options
   }
 }
+
+pub spec fn names(finding: Finding, option: Text) -> Bool { options_of(finding).has(option) }
 
 pub spec fn asks_about(ask: Ask, option: Text) -> Bool {
   ask is :checklist(options) | :any_of(options) and any asked in options { asked == option }
@@ -90,6 +92,13 @@ pub spec fn asks_for_number(ask: Ask) -> Bool { ask is :at_least(_) | :under(_) 
 
 // What the statements say about one fact.
 pub spec fn said_about(statements: [Frozen<Statement>], fact: Text) -> [Finding] {
+  opaque
+
+  claim every says: Finding {
+    result.has(says)
+      == any statement in statements { statement.fact == fact and statement.says == says }
+  }
+
   statements.filter(statement => statement.fact == fact).map(statement => statement.says)
 }
 
@@ -109,11 +118,20 @@ pub spec fn is_forced(said: [Finding], covers: Covers, ask: Ask, answer: Answer)
   }
 }
 
+pub spec fn are_distinct<T: Exact + Equal>(items: [T]) -> Bool {
+  every later in 0..items.size {
+    every earlier in 0..later { items[earlier] != items[later] }
+  }
+}
+
 // Whether these can't all be true, though they could if any one were left out.
 pub spec fn is_contradiction(between: [Finding], covers: Covers) -> Bool {
-  between.size >= 2 and not can_all_be_true(between, covers) and every left_out in between {
-    can_all_be_true(between.filter(each => each != left_out), covers)
-  }
+  between.size >= 2
+    and are_distinct(between)
+    and not can_all_be_true(between, covers)
+    and every left_out in between {
+      can_all_be_true(between.filter(each => each != left_out), covers)
+    }
 }
 
 // Whether one of them covers the other, or something that's said names both.
@@ -160,6 +178,12 @@ pub spec fn is_settled(
   answer: Answer,
   because: [Finding],
 ) -> Bool {
+  opaque
+
+  claim if result {
+    every finding in because { said.has(finding) }
+  }
+
   relevant = bearing_on(said, covers, ask)
   can_all_be_true(relevant, covers)
     and is_choice(ask, answer)
@@ -170,6 +194,8 @@ pub spec fn is_settled(
 
 // Whether more than one answer is possible.
 pub spec fn is_open(said: [Finding], covers: Covers, ask: Ask) -> Bool {
+  opaque
+
   relevant = bearing_on(said, covers, ask)
   can_all_be_true(relevant, covers)
     and every answer: Answer { not is_forced(relevant, covers, ask, answer) }
@@ -177,10 +203,66 @@ pub spec fn is_open(said: [Finding], covers: Covers, ask: Ask) -> Bool {
 
 // Whether no answer is possible, and `between` is just enough of what's said to show that.
 pub spec fn is_in_conflict(said: [Finding], covers: Covers, ask: Ask, between: [Finding]) -> Bool {
+  opaque
+
+  claim if result {
+    every finding in between { said.has(finding) }
+  }
+
   relevant = bearing_on(said, covers, ask)
   not can_all_be_true(relevant, covers)
     and every finding in between { relevant.has(finding) }
     and is_contradiction(between, covers)
+}
+
+// Whether any verdict that's right for `one` is right for `other`.
+pub spec fn carries_over(one: [Finding], other: [Finding], covers: Covers, ask: Ask) -> Bool {
+  every answer: Answer {
+    every because: [Finding] {
+      if is_settled(one, covers, ask, answer, because) {
+        is_settled(other, covers, ask, answer, because)
+      }
+    }
+  }
+    and (if is_open(one, covers, ask) { is_open(other, covers, ask) } else { true })
+    and every between: [Finding] {
+      if is_in_conflict(one, covers, ask, between) { is_in_conflict(other, covers, ask, between) }
+    }
+}
+
+// Neither the order of what's said, nor how often it's said, makes a difference.
+pub proof fn same_findings_give_the_same(
+  one: [Finding],
+  other: [Finding],
+  covers: Covers,
+  ask: Ask,
+) {
+  require every finding: Finding { one.has(finding) == other.has(finding) }
+  claim carries_over(one, other, covers, ask)
+
+  prove every a: Text {
+    every b: Text {
+      are_neighbors(one, covers, a, b) == are_neighbors(other, covers, a, b)
+    }
+  }
+
+  prove every group: SpecSet<Text> {
+    is_apart(group, one, covers) == is_apart(group, other, covers)
+  }
+
+  prove every a: Text {
+    every b: Text {
+      are_linked(one, covers, a, b) == are_linked(other, covers, a, b)
+    }
+  }
+
+  (first, second) = (bearing_on(one, covers, ask), bearing_on(other, covers, ask))
+  prove every finding: Finding { first.has(finding) == second.has(finding) }
+  prove every person: Person { person.fits(first, covers) == person.fits(second, covers) }
+  prove can_all_be_true(first, covers) == can_all_be_true(second, covers)
+  prove every answer: Answer {
+    is_forced(first, covers, ask, answer) == is_forced(second, covers, ask, answer)
+  }
 }
 
 pub spec fn exclude_each_other(one: Statement, other: Statement, covers: Covers) -> Bool {

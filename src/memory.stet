@@ -6,10 +6,13 @@ import error
 import server/private_rows { Private }
 import ./access { Viewer }
 import ./answer { Finding, Statement }
-import ./application { Application, Remembered }
+import ./application { Application, Remembered, are_possible }
+import ./covering { Coverings }
 import ./evidence { Evidence, is_fresh, unexpired, unexpired_in }
-import ./kept { Kept }
-import ./meaning { exclude_each_other, names, said_about }
+import ./kept { Kept, someone_could_say_it }
+import ./meaning {
+  Person, exclude_each_other, is_true_of, names, said_about, same_findings_give_the_same,
+}
 import ./question { Question }
 import ./screening { Screening }
 import ./state { State }
@@ -21,6 +24,7 @@ pub fn screen(state: State, viewer: Viewer, questions: [Question], now: Moment) 
     all_that_counts(state, viewer.id(), now),
     state.coverings_for(questions),
   )
+  claim are_possible(questions, state.coverings_for(questions), result.suggestions())
   claim every found: Evidence {
     if result.cites(found) { counts(state, viewer.id(), now, found) }
   }
@@ -45,6 +49,14 @@ pub fn screen(state: State, viewer: Viewer, questions: [Question], now: Moment) 
       said_about(said, question.fact).has(finding) == said_about(all, question.fact).has(finding)
     }
   }
+
+  proof only_what_is_asked_about_matters(
+    screened,
+    questions,
+    said,
+    all,
+    state.coverings_for(questions),
+  )
 
   screened
 }

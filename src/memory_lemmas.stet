@@ -17,6 +17,19 @@ proof fn clearing_ends_the_conflict(
 
   claim is_unopposed(state, applicant, now, kept)
 
+  chosen = as_chosen(kept, option)
+  prove every person: Person {
+    if is_true_of(chosen.says, person) { is_true_of(kept.says, person) }
+  }
+
+  prove every other: Statement {
+    if clash(state, kept, other) { clash(before, chosen, other) }
+  }
+
+  prove not clash(before, chosen, kept) by {
+    if before.facts.row(kept.fact) is some(fact) { someone_could_say_it(chosen.says, fact.covers) }
+  }
+
   if before.application(applicant, form_id) is some(earlier) {
     prove any each in earlier.remembered { each.statement == kept }
     prove every each in earlier.remembered {
@@ -32,4 +45,41 @@ proof fn clearing_ends_the_conflict(
 proof fn forgetting_keeps_the_state_valid(state: State, before: State, applicant: Str) {
   about has_only_forgotten(state, before, applicant)
   claim if has_only_forgotten(state, before, applicant) and before.is_valid() { state.is_valid() }
+}
+
+proof fn only_what_is_asked_about_matters(
+  screened: Screening,
+  questions: [Question],
+  said: [Frozen<Statement>],
+  all: [Frozen<Statement>],
+  coverings: Coverings,
+) {
+  require screened.is_right(questions, said, coverings)
+  require every question in questions {
+    every finding: Finding {
+      said_about(said, question.fact).has(finding) == said_about(all, question.fact).has(finding)
+    }
+  }
+
+  claim screened.is_right(questions, all, coverings)
+
+  prove every question in questions {
+    if coverings.get(question.fact) is some(covers) {
+      meaning.carries_over(
+        said_about(said, question.fact),
+        said_about(all, question.fact),
+        covers,
+        question.ask,
+      )
+    }
+  } by {
+    if coverings.get(question.fact) is some(covers) {
+      same_findings_give_the_same(
+        said_about(said, question.fact),
+        said_about(all, question.fact),
+        covers,
+        question.ask,
+      )
+    }
+  }
 }

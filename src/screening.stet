@@ -1,9 +1,10 @@
 // Sorts a form's questions for one applicant.
 import ./answer { Answer, Finding, Statement }
-import ./covering { Coverings }
+import ./application { Confirmed, are_possible, would_confirm }
+import ./covering { Coverings, Covers }
 import ./evidence { Evidence, Freshness, History, unexpired }
 import ./knowledge { Knowledge }
-import ./meaning { is_in_conflict, is_open, is_settled, said_about }
+import ./meaning { is_in_conflict, is_open, is_settled, said_about, same_findings_give_the_same }
 import ./question { Question }
 
 // Each `question` is a position on the form.
@@ -35,6 +36,9 @@ pub fn screen(
   claim unexpired(history, freshness, now) returns _  // So that a caller's proof can name it.
   claim result.lists_each_once(questions.size)
   claim result.is_right(questions, said, coverings)
+
+  // So `confirm` wouldn't refuse the suggestions as contradictory.
+  claim are_possible(questions, coverings, result.suggestions())
   claim every found: Evidence {
     if result.cites(found) { unexpired(history, freshness, now).has(found) }
   }
@@ -44,8 +48,27 @@ pub fn screen(
   var screening = Screening {}
   for at, question in questions {
     invariant screening.lists_each_once(at)
+    invariant every item in screening.settled {
+      questions.get(item.question) is some(Question { fact, ask })
+        and known.get(fact) is some(found)
+        and found.example().would_give(ask, item.answer)
+    }
 
-    match known[question.fact].verdict(question.ask) {
+    invariant screening.is_right(questions, said, coverings)
+    invariant every found: Evidence {
+      if screening.cites(found) { sources.get(found.statement) == some(found) }
+    }
+
+    verdict = known[question.fact].verdict(question.ask)
+    spec about = said_about(said, question.fact)
+    spec covers = coverings[question.fact]
+    prove every says: Finding {
+      about.has(says) == sources.has(Statement { fact: question.fact, says })
+    }
+
+    proof same_findings_give_the_same(known[question.fact].said(), about, covers, question.ask)
+    prove verdict.is_right(about, covers, question.ask)
+    match verdict {
       :settled(answer, findings) => {
         because = cited(sources, question.fact, findings)
         screening.settled.push(Settled { question: at, answer, because })
@@ -58,6 +81,11 @@ pub fn screen(
     }
   }
 
+  prove every fact, covers in coverings {
+    known[fact].example().respects(covers)
+      and would_confirm(known[fact].example(), fact, questions, screening.suggestions())
+  }
+
   screening
 }
 
@@ -65,6 +93,9 @@ pub fn screen(
 type Sources = Map<Statement, Evidence>
 
 fn first_sources(evidence: [Evidence]) -> Sources {
+  claim every found in evidence { result.has(found.statement) }
+  claim every statement, found in result { found.statement == statement and evidence.has(found) }
+
   var sources: Sources = Map()
   for found in evidence {
     if not sources.has(found.statement) { sources[found.statement] = found }
@@ -74,10 +105,24 @@ fn first_sources(evidence: [Evidence]) -> Sources {
 }
 
 fn knowledge_by_fact(sources: Sources, coverings: Coverings) -> Map<Text, Knowledge> {
+  claim every fact, covers in coverings {
+    result.get(fact) is some(known) and knows_all_about(known, fact, sources, covers)
+  }
+
   var known = Map<Text, Knowledge>()
   for fact, covers in coverings {
+    invariant every done, its_covers in coverings {
+      _rest.has(done)
+        or (known.get(done) is some(found) and knows_all_about(found, done, sources, its_covers))
+    }
+
     var said = List<Finding>()
     for statement, _ in sources {
+      invariant every says: Finding {
+        said.has(says)
+          == (sources.has(Statement { fact, says }) and not _rest.has(Statement { fact, says }))
+      }
+
       if statement.fact == fact { said.push(statement.says) }
     }
 
@@ -87,7 +132,20 @@ fn knowledge_by_fact(sources: Sources, coverings: Coverings) -> Map<Text, Knowle
   known
 }
 
-fn cited(sources: Sources, fact: Str, findings: [Finding]) -> List<Evidence> {
+spec fn knows_all_about(known: Knowledge, fact: Text, sources: Sources, covers: Covers) -> Bool {
+  identical(known.covers(), covers) and every says: Finding {
+    known.said().has(says) == sources.has(Statement { fact, says })
+  }
+}
+
+fn cited(sources: Sources, fact: Text, findings: [Finding]) -> List<Evidence> {
+  proved require every says in findings { sources.has(Statement { fact, says }) }
+  proved require every statement, found in sources { found.statement == statement }
+  claim findings_of(result) == findings
+  claim every found in result {
+    found.statement.fact == fact and sources.get(found.statement) == some(found)
+  }
+
   findings.map(says => sources[Statement { fact, says }])
 }
 
@@ -130,6 +188,10 @@ pub spec fn Screening.is_right(
   }
 
   are_suggestions_forced and are_open_ones_unsettled and are_conflicts_real
+}
+
+pub spec fn Screening.suggestions(self) -> [Confirmed] {
+  @settled.map(item => Confirmed { question: item.question, answer: item.answer })
 }
 
 pub spec fn findings_of(evidence: [Evidence]) -> [Finding] {

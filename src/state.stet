@@ -2,11 +2,12 @@
 import server/private_rows { Private }
 import server/saved_state { Tx }
 import server/store
-import ./application { Application, are_choices, means_the_same }
+import ./application { Application, Confirmed, are_choices, means_the_same, would_confirm }
 import ./covering { Coverings }
 import ./evidence { Freshness }
 import ./fact { Fact }
 import ./form { Form }
+import ./meaning { Person }
 import ./question { Question }
 
 pub const staff_role = 1
@@ -208,8 +209,24 @@ spec fn only_confirms_or_forgets(before: State, after: State, now: Moment) -> Bo
           or (after.forms.row(form_id) is some(form)
             and sent.confirmed_at == now
             and are_choices(form.questions, sent.answers)
+            and could_be_true(after.facts, form.questions, sent.answers)
             and means_the_same(sent.remembered, form.questions, sent.answers))
       }
+    }
+  }
+}
+
+// Whether someone could give all of the answers, by the covers that are stored.
+pub spec fn could_be_true(
+  facts: store.Table<Text, Fact>,
+  questions: [Question],
+  answers: [Confirmed],
+) -> Bool {
+  opaque
+
+  every question in questions {
+    facts.row(question.fact) is some(fact) and any person: Person {
+      person.respects(fact.covers) and would_confirm(person, question.fact, questions, answers)
     }
   }
 }
