@@ -23,22 +23,15 @@ pub fn Affirmations.new(take findings: List<Finding>) -> Affirmations {
   claim result.findings == findings
 
   var options = List<Text>(), positions = Map<Text, Size>(), numbered = List<List<Size>>()
-  for at, finding in findings {
+  for finding in findings {
     invariant every option, position in positions {
       position < options.size and options[position] == option
     }
-
-    invariant numbered.size == at
-    invariant every i in 0..at { stand_for(numbered[i], options_of(findings[i]), options) }
 
     spec earlier = options
     named = finding.options()
     var own = List<Size>()
     for done, option in named {
-      invariant every each, position in positions {
-        position < options.size and options[position] == each
-      }
-
       invariant earlier.size <= options.size
         and every i in 0..earlier.size { options[i] == earlier[i] }
       invariant stand_for(own, named[..done], options)

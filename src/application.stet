@@ -4,7 +4,7 @@ import ./answer { Answer, Statement, accepts, implications }
 import ./covering { Coverings, Covers }
 import ./kept { Kept }
 import ./knowledge { Knowledge }
-import ./meaning { Person, can_all_be_true, exclude_each_other, is_choice, is_implied, is_true_of }
+import ./meaning { Person, exclude_each_other, is_choice, is_implied, is_true_of }
 import ./question { Question }
 
 // `question` is a position on the form.
@@ -66,12 +66,7 @@ pub fn confirm(
   }
 
   for fact, covers in coverings {
-    invariant every done, its_covers in coverings {
-      _rest.has(done) or is_possible(done, its_covers, remembered)
-    }
-
     if contradiction_about(fact, covers, remembered) is some(between) {
-      prove not are_possible(questions, coverings, answers)
       fail Refusal.contradictory(between)
     }
   }
@@ -79,9 +74,7 @@ pub fn confirm(
   prove every fact: Text {
     any person: Person { fits_memory(person, fact, remembered) }
   } by {
-    if coverings.get(fact) is some(covers) {
-      prove is_possible(fact, covers, remembered)
-    } else {
+    if not coverings.has(fact) {
       prove fits_memory(Person { number: 0, lacks: SpecSet<Text>() }, fact, remembered)
     }
   }
@@ -97,14 +90,6 @@ fn contradiction_about(fact: Text, covers: Covers, remembered: [Remembered]) -> 
 
   about_fact = remembered.filter(each => each.statement.fact == fact)
   known = Knowledge(about_fact.map(each => each.statement.says), covers)
-  prove every each in remembered {
-    if each.statement.fact == fact { known.said().has(each.statement.says) }
-  }
-
-  prove every person: Person {
-    person.fits(known.said(), covers)
-      == (person.respects(covers) and fits_memory(person, fact, remembered))
-  }
 
   findings = try known.contradiction()
   between = findings.map(finding => {
@@ -114,12 +99,6 @@ fn contradiction_about(fact: Text, covers: Covers, remembered: [Remembered]) -> 
   prove every finding in findings {
     any each in between {
       each.statement.fact == fact and each.statement.says == finding
-    }
-  }
-
-  prove every person: Person {
-    if person.respects(covers) and fits_memory(person, fact, between) {
-      person.fits(findings, covers)
     }
   }
 

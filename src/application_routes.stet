@@ -36,6 +36,7 @@ fn confirm(caller: SignedIn<Text>, request: Request, form: Str, body: Confirmati
       return refusal_reply(refusal)
     }
 
+    // `State.rules` asks this of every application that's confirmed.
     prove could_be_true(state.facts, questions, sent.answers)
     key = access.writer_for(tx).key(form)
     status: u16 = if state.applications.has(key) { 200 } else { 201 }

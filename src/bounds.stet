@@ -3,8 +3,8 @@ import ./answer { Answer, Finding, Range, accepts, implied_range }
 import ./covering { Covers }
 import ./knowledge { Verdict }
 import ./meaning {
-  Person, answers_alike, asks_for_number, bearing_on, can_all_be_true, is_contradiction, is_forced,
-  is_open, is_settled, is_within,
+  Person, answers_alike, asks_for_number, bearing_on, is_contradiction, is_forced, is_open,
+  is_settled, is_within,
 }
 import ./question { Ask, Cut }
 
@@ -25,9 +25,7 @@ pub fn Bounds.of(said: [Finding]) -> Bounds {
   claim result.are_tightest_of(said)
 
   var tightest = Bounds {}
-  for at, finding in said {
-    invariant tightest.are_tightest_of(said[..at])
-
+  for finding in said {
     :within(range) = finding else continue
     if range.at_least > tightest.floor.at_least { tightest.floor = range }
     if range.ends_before(tightest.ceiling) { tightest.ceiling = range }

@@ -1,6 +1,6 @@
 // Whoever holds an option holds all that it covers, through any chain.
 import ./graph { Graph, add_reversed, has_step, is_closed, leads_to, spread }
-import ./meaning { Person, covers_directly, implies, lacking }
+import ./meaning { Person, implies, lacking }
 
 // The options that each option covers directly.
 pub type Covers = Map<Text, List<Text>>
@@ -25,7 +25,6 @@ pub fn held_with(covers: Covers, option: Text) -> Set<Text> {
 
   reached = spread(covers, [option])
   spec held = SpecSet.of(reached.keys())
-  prove is_closed(held, covers)
   prove every other: Text { reached.has(other) == implies(covers, option, other) } by {
     implies_just_what_it_leads_to(covers, held, option, other)
   }
@@ -58,9 +57,6 @@ pub fn Covering.ruled_out_by(self, lacked: [Text]) -> Map<Text, Size> {
   reached = spread(@coverers, lacked)
   prove every option, at in reached { implies(@covers, option, lacked[at]) } by {
     prove leads_to(@coverers, lacked[at], option)
-    prove every person: Person {
-      if person.respects(@covers) { is_closed(person.lacks, @coverers) }
-    }
   }
 
   reached

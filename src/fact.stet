@@ -87,6 +87,7 @@ pub proof fn revising_keeps_what_answers_mean(fact: Fact, revised: Fact) {
     same_implications_give_a_match(fact, person, fact.covers, revised.covers)
   }
 
+  // The same argument works the other way round.
   prove every person: Person {
     if person.respects(revised.covers) { fact.has_match_for(person, fact.covers) }
   } by {
@@ -130,7 +131,6 @@ proof fn same_implications_give_a_match(fact: Fact, person: Person, from: Covers
   prove every option: OptionName {
     if fact.offers(option) { other.holds(option) == person.holds(option) }
   } by {
-    prove implies(to, option, option)
     prove every each in lacked { fact.offers(each) and not person.holds(each) }
   }
 }

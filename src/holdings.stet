@@ -1,4 +1,7 @@
 // What's known about which of a fact's options are held.
+//
+// Only a denial can rule an option out. So if anyone fits what's said, someone who holds every
+// option that isn't ruled out does, and there's no need to search through the possible applicants.
 part holdings_lemmas
 
 import ./affirmations { Affirmations }
@@ -7,9 +10,9 @@ import ./covering { Covering, Covers, holding_only }
 import ./graph { Graph, add_reversed, add_step, has_step, is_closed, leads_to, spread }
 import ./knowledge { Verdict }
 import ./meaning {
-  Person, are_distinct, are_linked, are_neighbors, asks_about, bearing_on, can_all_be_true,
-  covers_directly, implies, is_apart, is_choice, is_contradiction, is_forced, is_in_conflict,
-  is_open, is_settled, is_true_of, lacking, names, options_of,
+  Person, are_distinct, are_linked, are_neighbors, bearing_on, can_all_be_true, covers_directly,
+  implies, is_apart, is_choice, is_contradiction, is_forced, is_in_conflict, is_open, is_settled,
+  is_true_of, lacking, options_of,
 }
 import ./question { Ask, Checklist }
 
@@ -92,8 +95,6 @@ fn links_of(said: [Finding], covers: Covers) -> Graph {
   var links: Graph = copy covers
   add_reversed(edit links, covers)
   for at, finding in said {
-    invariant has_only_links(links, said, covers)
-    invariant has_cover_links(links, covers)
     invariant every earlier in said[..at] {
       every option in options_of(earlier) { joins(links, options_of(earlier)[0], option) }
     }
@@ -111,8 +112,6 @@ fn links_of(said: [Finding], covers: Covers) -> Graph {
       invariant every earlier in options[..done] { joins(links, options[0], earlier) }
 
       if done == 0 { continue }
-      prove are_neighbors(said, covers, options[0], option)
-        and are_neighbors(said, covers, option, options[0])
       add_step(edit links, options[0], option)
       add_step(edit links, option, options[0])
     }
@@ -135,14 +134,6 @@ pub fn Holdings.contradiction(self) -> List<Finding>? {
   }
 
   proof holding_all_else_fits(self, @ruled_out)
-  prove every person: Person {
-    if identical(person.lacks, @lacked()) { @allow(person) }
-  } by {
-    prove every finding in @standing.findings { is_true_of(finding, person) } by {
-      prove person.holds_any(options_of(finding))
-      affirming_means_holding(finding, person)
-    }
-  }
 
   @contradiction_of(try @refuted.first())
 }
@@ -171,7 +162,12 @@ fn Holdings.contradiction_of(self, refuted: Finding) -> List<Finding> {
       prove rule_out(rest, options, covers)
       needed = rest
     } else {
-      prove lacking(ruled_out).respects(covers) and lacking(ruled_out).holds_any(options)
+      // Without this denial, an option is left that someone could hold.
+      prove every option in options {
+        lacking(ruled_out).holds(option) == not ruled_out.has(option)
+      }
+
+      prove lacking(ruled_out).holds_any(options)
       prove every other in needed {
         other == denial or (rest.has(other) and ruled_out.has(other))
       }
@@ -195,17 +191,9 @@ fn Holdings.denials_of(self, options: [Text]) -> List<Text> {
   claim every denial in result { @is_near(:lacks(denial), options) }
 
   var denials = List<Text>()
-  for at, option in options {
-    invariant every earlier in options[..at] {
-      any denial in denials { implies(@covering.covers, earlier, denial) }
-    }
-
-    invariant are_distinct(denials)
-    invariant every denial in denials { @is_near(:lacks(denial), options) }
-
+  for option in options {
     denial = @denied[@ruled_out[option]]
     proof covering_links(@said, @covering.covers, option, denial)
-    prove @is_near(:lacks(denial), options)
     denials.push_unique(denial)
   }
 
@@ -235,7 +223,6 @@ fn Holdings.conflict_about(self, options: [Text]) -> List<Finding>? {
   option = try options.first_where(option => @disputed.has(option))
   refuted = @refuted[@disputed[option]]
   between = @contradiction_of(refuted)
-  prove @is_near(refuted, options)
   prove every finding in between { @is_near(finding, options) } by {
     nearness_carries_over(self, finding, refuted, options)
   }
@@ -358,13 +345,7 @@ pub fn Holdings.checklist_verdict(self, options: Checklist) -> Verdict {
     }
 
     spec before = because
-    for done, finding in decision.because {
-      invariant every each: Finding {
-        because.has(each) == (before.has(each) or decision.because[..done].has(each))
-      }
-
-      because.push_unique(finding)
-    }
+    for finding in decision.because { because.push_unique(finding) }
 
     prove every person: Person {
       if person.fits(because, @covering.covers) {

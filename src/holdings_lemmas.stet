@@ -1,15 +1,7 @@
 // The terms and steps in the proofs of holdings.stet's claims. None of this runs.
-//
-// Nothing that's said can make it better to lack an option, except a denial. So if anyone fits
-// what's said, someone who lacks only what the denials rule out does.
 part of holdings
 
 spec fn affirms(finding: Finding) -> Bool { finding is :holds(_) | :holds_any(_) }
-
-proof fn affirming_means_holding(finding: Finding, person: Person) {
-  require affirms(finding)
-  claim is_true_of(finding, person) == person.holds_any(options_of(finding))
-}
 
 spec fn is_ruled_out(finding: Finding, ruled_out: Map<Text, Size>) -> Bool {
   every option in options_of(finding) { ruled_out.has(option) }
@@ -41,10 +33,7 @@ proof fn holding_all_else_fits(holdings: Holdings, also_lacked: Map<Text, Size>)
     person.holds(option) == (not holdings.ruled_out.has(option) and not also_lacked.has(option))
   }
 
-  prove every finding in holdings.standing.findings { is_true_of(finding, person) } by {
-    prove affirms(finding) and person.holds_any(options_of(finding))
-    affirming_means_holding(finding, person)
-  }
+  prove every finding in holdings.standing.findings { is_true_of(finding, person) }
 }
 
 // Whether whoever lacks the denied options lacks all of the others.
@@ -277,7 +266,6 @@ proof fn what_bears_on(holdings: Holdings, ask: Ask, options: Checklist) {
   }
 
   holding_all_else_fits(holdings, holdings.ruled_out)
-  prove every finding: Finding { relevant.has(finding) == holdings.is_near(finding, options) }
   prove every finding in holdings.refuted {
     if holdings.is_near(finding, options) {
       any option in options { holdings.disputed.has(option) }
@@ -301,7 +289,6 @@ proof fn a_near_contradiction_is_a_conflict(
 
   what_bears_on(holdings, ask, options)
   relevant = bearing_on(holdings.said, covers, ask)
-  prove every finding in between { relevant.has(finding) }
   prove every person: Person {
     if person.fits(relevant, covers) { person.fits(between, covers) }
   }
@@ -325,8 +312,6 @@ proof fn near_reasons_settle(
 
   what_bears_on(holdings, ask, options)
   relevant = bearing_on(holdings.said, covers, ask)
-  prove lacking_both(holdings.ruled_out, holdings.ruled_out).fits(relevant, covers)
-  prove every finding in because { relevant.has(finding) }
   prove every person: Person {
     if person.fits(relevant, covers) { person.fits(because, covers) }
   }
@@ -354,17 +339,4 @@ proof fn an_undecided_part_leaves_it_open(
   claim is_open(holdings.said, covers, ask)
 
   what_bears_on(holdings, ask, options)
-  relevant = bearing_on(holdings.said, covers, ask)
-  most = lacking_both(holdings.ruled_out, holdings.ruled_out)
-  prove most.fits(relevant, covers) and most.holds_any(part)
-  prove every person: Person {
-    if holdings.allow(person) and not person.holds_any(part) {
-      every answer: Answer { not is_forced(relevant, covers, ask, answer) }
-    }
-  } by {
-    prove person.fits(relevant, covers)
-    prove every answer: Answer {
-      not most.would_give(ask, answer) or not person.would_give(ask, answer)
-    }
-  }
 }

@@ -246,10 +246,6 @@ pub proof fn same_findings_give_the_same(
     }
   }
 
-  prove every group: SpecSet<Text> {
-    is_apart(group, one, covers) == is_apart(group, other, covers)
-  }
-
   prove every a: Text {
     every b: Text {
       are_linked(one, covers, a, b) == are_linked(other, covers, a, b)
@@ -257,12 +253,7 @@ pub proof fn same_findings_give_the_same(
   }
 
   (first, second) = (bearing_on(one, covers, ask), bearing_on(other, covers, ask))
-  prove every finding: Finding { first.has(finding) == second.has(finding) }
   prove every person: Person { person.fits(first, covers) == person.fits(second, covers) }
-  prove can_all_be_true(first, covers) == can_all_be_true(second, covers)
-  prove every answer: Answer {
-    is_forced(first, covers, ask, answer) == is_forced(second, covers, ask, answer)
-  }
 }
 
 pub spec fn exclude_each_other(one: Statement, other: Statement, covers: Covers) -> Bool {
