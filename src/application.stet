@@ -96,12 +96,6 @@ fn contradiction_about(fact: Text, covers: Covers, remembered: [Remembered]) -> 
     about_fact.first_where(each => each.statement.says == finding) else panic("it was said")
   })
 
-  prove every finding in findings {
-    any each in between {
-      each.statement.fact == fact and each.statement.says == finding
-    }
-  }
-
   between
 }
 

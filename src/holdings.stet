@@ -151,6 +151,8 @@ fn Holdings.contradiction_of(self, refuted: Finding) -> List<Finding> {
   for at, denial in denials {
     invariant every option in needed { denials.has(option) }
     invariant are_distinct(needed)
+
+    // What's left is still enough, and none of it that has been tried can go.
     invariant rule_out(needed, options, covers)
     invariant every earlier in denials[..at] {
       if needed.has(earlier) { is_needed(earlier, needed, options, covers) }

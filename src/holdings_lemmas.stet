@@ -216,14 +216,7 @@ proof fn covering_links(said: [Finding], covers: Covers, option: Text, covered: 
   prove every group: SpecSet<Text> {
     if is_apart(group, said, covers) { group.has(option) == group.has(covered) }
   } by {
-    prove every one: Text {
-      every other: Text {
-        if covers_directly(covers, one, other) { are_neighbors(said, covers, one, other) }
-      }
-    }
-
     prove Person { number: 0, lacks: group }.respects(covers)
-    prove is_closed(group, covers)
     prove holding_only(group, covers, covered).respects(covers)
   }
 }
