@@ -61,7 +61,7 @@ None.
 - Keeping a "yes" to an `any_of` names the option that's held, and forgets all that rules it out, even
   in the same application. It doesn't remember that the option is held.
 - Forgetting drops a whole answer, with all of its options, even if it's done to end a conflict about one.
-- An empty `option=` counts as an option, so it gets 404 for a checklist's answer and 422 for a number's.
+- An empty `option=` counts as an option, so it gets 404 for an answer about options and 422 for a number's.
 - An answer expires the moment that it's `fresh_days` × 24 hours old. An expired or forgotten answer
   can't be kept (404).
 - An employer sees the applicant's account name, and keeps seeing answers that have expired or been

@@ -15,6 +15,11 @@ unless a member has already taken that name, in which case it logs a warning. `A
 `ADMIN_PASSWORD` add an admin in the same way, who has the rights of staff and may also remove staff.
 A name is only added once, so a restart doesn't bring back someone who was removed.
 
+**A stolen admin account can't be removed.** Nobody outranks an admin, so a thief who changes its
+password keeps it, even against a new admin.
+
+Data from before covering and `any_of` opens as it is, but going back to that release takes a backup.
+
 **A public board should set `JOIN_KEY`.** `POST /join` then needs exactly that value in a `join-key`
 header, and otherwise gets 403 `join_key`. Logging in needs no key. Make it long and random, since
 guesses at it aren't limited. If it's unset or empty, anyone may join. Members who were let in can
@@ -55,17 +60,49 @@ Questions and bands are named by their position, from 0.
 | `{"at_least":5}` or `{"under":5}` | a number | `"yes"` or `"no"` |
 | `{"bands":[2,5]}`: under 2, 2 to under 5, or at least 5 | a number | `{"band":1}` |
 | `{"checklist":["car","bus"]}` | options | `{"ticked":["car"]}`, which also says "no bus" |
+| `{"any_of":["forklift","crane"]}` | options | `"yes"` or `"no"` |
 
-A screening has three lists. Each of `settled` has the suggested `answer`, and the earlier answers
-that it's `because` of. `open` is the questions that remain. Each of `conflicts` is `between` two
-earlier answers that can't both be true. The applicant resolves that by keeping one or forgetting one.
+An `any_of` reads "Licenses: do you have any of forklift, crane?", and its employer sees only the yes
+or no. A "no" is remembered like a checklist with nothing ticked. A "yes" says only that at least one
+is held. It's remembered as one statement, which shows `any_of` in place of `option` and `held`.
 
-A checklist's answer is kept one option at a time, ticked or not, as in `…/keep?option=car`. The next
-screening shows the next disputed option, if there is one. Forgetting drops the whole answer. Keeping
-is refused with the first of these that fits:
+### Covering
+A fact with options may have `"covers":{"class_a":["class_b"],"class_b":["class_c"]}`. Whoever holds
+an option holds all that it covers, through any chain. So ticking class A settles class C, and denying
+class C rules out class A. An unknown option, a loop, over 1,000 pairs, or covers on a number gets 422
+`bad_covers`.
+
+**Covering between existing options needs a new fact.** Old answers keep their meaning, so a revision
+that changes which of the earlier options cover which, directly or through a chain, gets 409
+`covers_changed`. So does one that leaves out the `covers` that a fact has. A new option may cover or
+be covered.
+
+An application whose own answers can't all be true gets 422 `contradictory`, as one does that ticks
+class A and leaves class C unticked.
+
+### Screening and keeping
+A screening has three lists. Each of `settled` has the suggested `answer`, and the earlier statements
+that it's `because` of. `open` is the questions that remain. Each of `conflicts` is `between` two or
+more earlier statements that can't all be true, none of which could be left out. Both show what the
+applicant said, and never what was derived from it.
+
+A contradiction about a number puts every question on that number in conflict. One about options
+affects just the questions that name one of them, or a linked one. Two options are linked if one covers
+the other, or a "yes" that still counts names both, or a chain of such links joins them.
+
+The applicant resolves a conflict by keeping an answer or forgetting one. Forgetting drops the whole
+answer. Keeping forgets each statement that contradicts the choice by itself, even an expired one.
+- A checklist's answer or a "no" is kept one option at a time, as in `…/keep?option=class_b`. Keeping
+  "no class B" forgets "class A", and a "yes" to any of class A or B. The next screening shows the next
+  dispute, if there is one.
+- To keep a "yes", `option` names the one that's held. That forgets all that rules it out, but doesn't
+  remember that it's held. A conflict that needs three statements stays until its "yes" is kept, or an
+  answer is forgotten or expires.
+
+Keeping is refused with the first of these that fits:
 - 404 if nothing of the answer still counts.
-- 422 `bad_option` for a checklist's answer without `option`, or a number's answer with it.
-- 404 if the answer never covered the option, or what it said of it has been forgotten.
+- 422 `bad_option` for an answer about options without `option`, or a number's answer with it.
+- 404 if the answer never named the option, or what it said of it has been forgotten.
 
 ## Routes
 
@@ -89,7 +126,7 @@ is the `next` of the page before. An error is `{"error": code, "message": text}`
 | `DELETE /applications/:form` | the applicant | Withdraws it from the employer, and forgets it |
 | `GET /applications/:form/remembered` | the applicant | Shows what it still implies, and until when |
 | `DELETE /applications/:form/remembered/:question` | the applicant | Stops suggesting from an answer |
-| `POST /applications/:form/remembered/:question/keep` | the applicant | Forgets all that contradicts a number's answer, or one `option` of a checklist's |
+| `POST /applications/:form/remembered/:question/keep` | the applicant | Forgets all that contradicts a number's answer, or one `option` of any other |
 
 An employer may learn when an applicant joined. Their list is in that order, and its `next` holds a
 member's id, which has the time.
@@ -101,24 +138,26 @@ answers mean is written out for them in src/meaning.stet.
 
 ### Proved of a screening, from the stored applications and facts
 - A remembered answer counts exactly while it's younger than its fact's `fresh_days`.
-- An answer is suggested only if the answers that count are consistent about what's asked, and leave
-  no other possibility. A question is open only if they leave more than one.
-- A question is in conflict just when they leave no possibility, and the two that are shown really
-  do exclude each other.
+- A question depends on the answers that count and are about its number, or about its options or
+  linked ones. Taken together with covering, if those leave one possibility it's suggested, if they
+  leave more it's open, and if they leave none it's in conflict.
+- A conflict shows two or more of those statements that can't all be true, none of which could be
+  left out.
 - Every question is listed exactly once.
-- What a suggestion is `because` of is about its question, and would settle it by itself.
+- What a suggestion is `because` of is among those statements, and would settle it by itself.
+- All of the suggestions can be true together, so confirming them isn't refused as contradictory.
 - Each reason, and each side of a conflict, is the applicant's own and still counts. It names the
   form and the question that it came from, and the moment when it expires.
 
 ### Proved of confirming, keeping and forgetting
-- Answers are accepted just when each is a choice of a different question on the form, and no two
-  of them contradict each other. An application that passes may still be past a quota.
+- Answers are accepted just when each is a choice of a different question on the form, and someone could
+  give them all, given covering. An application that passes may still be past a quota.
 - The application has the name, time and answers that it was given, and what's remembered from the
-  answers rules out just the values that they do.
+  answers rules out just the applicants that they do.
 - Any confirmed answer can be forgotten, which forgets nothing else.
-- What an answer says of a number, or of one option, can be kept just while it still counts. That
-  forgets all that contradicts it and nothing else, so it still counts afterwards, and is neither side
-  of any conflict. What's remembered about any other option or number stays as it was.
+- What an answer says of a number, or of an option that it names, can be kept just while it still
+  counts. That forgets each statement that contradicts the choice by itself, given covering, and
+  nothing else, and adds nothing. So it still counts afterwards, and no one statement contradicts it.
 - A refusal to keep changes nothing. Whether it's a 404 or a 422 is only tested.
 - Neither keeping nor forgetting changes a confirmed answer, its date, or anyone else's data.
 
@@ -132,13 +171,17 @@ answers mean is written out for them in src/meaning.stet.
   in, and that the key is in no reply or log, are only tested.
 - An application is only opened for its applicant, or for the employer of its form. The employer's
   list is refused to everyone else, and never to them. Each of its items is the name, date and
-  confirmed answers of an application to that form. This covers what an application holds. That no
-  route reveals who has applied where is only tested.
+  confirmed answers of an application to that form. The answer to an `any_of` is only ever a yes or
+  a no. This covers what an application holds. That no route reveals who has applied where, or which
+  option is behind a "yes", is only tested.
 - Only staff and admins change facts, only an employer adds or removes their form, and only an applicant
   changes their application. Clearing up after a removed account counts as that member's own change.
 - A form is never edited, its questions suit their facts, and a fact never loses its kind or an option.
+- A revision never changes which of a fact's earlier options cover which, so the same mixes of them
+  are possible afterwards.
 - An application changes only by being confirmed whole at that moment, by forgetting, or by being
-  deleted. It never contradicts itself, and remembers only what its own answers imply.
+  deleted. Its answers could all be true by the covers that were stored when it was confirmed, and it
+  remembers only what they imply.
 
 That last rule holds of an empty store, and every change keeps it, but nothing checks it of data
 that's loaded from disk, beyond the store's own check for damage. The proofs of what can be kept and
@@ -156,14 +199,18 @@ forgotten, and with what result, rely on it. It doesn't say which route may make
   as JSON faithfully, and how questions and errors are worded.
 - That removal and a change of password end a member's tokens, and outlast a restart, and which rank
   each setting gives.
+- Which `covers` are refused as `bad_covers`, the order of a fact's refusals, that tidying repeated
+  pairs loses none, and that statements stored by the earlier release are read as they were meant.
 - That paging through a list gives all of it, once.
 - That the whole server agrees with a slow model which tries every applicant, including those with
-  half years, through confirming, keeping, forgetting, withdrawing, expiry and crashes.
+  half years and up to three covers among four licenses, through confirming, keeping, forgetting,
+  withdrawing, expiry and crashes.
 - That no reply tells an employer what an applicant said elsewhere, was suggested, kept, forgot or
   withdrew. Nor does that change how much memory the employer's list allocates, which stands in for
   its time. Nothing checks the time itself, and other members' requests can slow any reply.
 - Retries and the limit on their keys, simultaneous requests, and the largest applicant that the limits
-  allow, whose screening takes about 0.2 s.
+  allow. Their screening takes about 0.2 s with checklists alone, and under a second with covering and
+  `any_of`.
 
 The test "each route keeps members apart" prints two "not tested" notes, about requests that it makes
 up and the server rightly refuses. The two tests after it in src/main.tests cover those cases.
