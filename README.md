@@ -150,8 +150,8 @@ answers mean is written out for them in src/meaning.stet.
   form and the question that it came from, and the moment when it expires.
 
 ### Proved of confirming, keeping and forgetting
-- Answers are accepted just when each is a choice of a different question on the form, and someone could
-  give them all, given covering. An application that passes may still be past a quota.
+- Answers are accepted just when each is a choice of a different question on the form, and someone
+  could give them all, given covering. An application that passes may still be past a quota.
 - The application has the name, time and answers that it was given, and what's remembered from the
   answers rules out just the applicants that they do.
 - Any confirmed answer can be forgotten, which forgets nothing else.

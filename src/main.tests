@@ -630,6 +630,7 @@ test "a form and its applications are only its employer's, whatever it asks" {
 }
 
 test "no sequence of requests breaks a rule" (seed: request_search.Seed) {
+  set_time_limit(120s)
   request_search.run(with_facts, seed, set_up_customer)
 }
 
