@@ -1,7 +1,9 @@
 # Notes
 
 ## Open questions
-None.
+- Should a shortlist count what an applicant told other employers? The ticket lists her "so long as
+  what she has said settles it". But by trying conditions, an employer could then read answers that
+  she never confirmed for them, which rule 5 forbids. So only her answers to that form count.
 
 ## Rules that must always hold
 1. I'm only suggested an answer when my unexpired answers and covering leave no other possibility.
@@ -17,6 +19,9 @@ None.
 10. Keeping forgets only what contradicts my choice.
 11. Confirming exactly what I'm suggested is never refused as contradictory.
 12. An employer who asks "any of these?" sees my yes or no, and never which I hold.
+13. Nobody is on my shortlist by a guess.
+14. A shortlist is my full list with some applicants left out, and paging through it gives each of the
+    rest once.
 
 ## Other rules
 - Any member may be an employer, and any member may apply.
@@ -66,6 +71,13 @@ None.
   can't be kept (404).
 - An employer sees the applicant's account name, and keeps seeing answers that have expired or been
   forgotten. They lose them when the applicant withdraws, or their account is deleted or removed.
+- A shortlist has the applicants whose confirmed answers to that form settle its condition as "yes", by
+  the fact's covers as they are now. Those answers count even if they've expired, been forgotten, or are
+  contradicted on another form. So it tells an employer only what they could work out from their full list.
+- That may be which option is behind a "yes", but only if the answers to that same form leave no other.
+- A shortlist's refusals come in the order 400 for a threshold, 404, 403 and 422 `bad_filter`. A repeated
+  `fact` or condition is a `bad_filter`, and so is an empty `fact=` or `holds=`. An empty threshold gets 400.
+- A shortlist by a fact that the form doesn't ask about is empty.
 - When a form or its employer is deleted, applicants keep their own applications, which go on
   settling questions.
 - A member has at most 1,000 forms and 1,000 applications, and gets 409 past that.
