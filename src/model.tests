@@ -165,6 +165,21 @@ pub fn Model.possible_answers(self, asked: Question, given: [Part]) -> List<Answ
   answers
 }
 
+// All that an employer could shortlist by.
+pub fn every_condition() -> List<Question> {
+  var shapes = List<Shape>()
+  for cut in 1..=5 { shapes.extend([:at_least(cut), :under(cut)]) }
+  for bits in [1, 2, 4, 8] { shapes.push(:any_of(bits)) }
+  shapes.map(shape => shape.question())
+}
+
+// Whether everyone who'd have said all of this meets the condition.
+pub fn Model.is_shortlisted(self, condition: Question, given: [Part]) -> Bool {
+  @everyone
+    .filter(person => given.all(part => part.fits(person)))
+    .all(person => person.answers(condition) is :yes)
+}
+
 // One part of a confirmed answer.
 pub data Said { form: Text, question: Int, part: Part, at: Moment }
 
