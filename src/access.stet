@@ -12,6 +12,7 @@ import ./application { Application, Confirmed }
 import ./evidence { History }
 import ./form { Form }
 import ./paging { Page, Wanted }
+import ./shortlist { Filter }
 import ./state { State }
 
 // Who may join.
@@ -139,8 +140,15 @@ pub fn read_received(state: State, viewer: Viewer, applicant: Str, form_id: Str)
   })
 }
 
-// One page of the applications to a form. Fails unless the viewer is its employer.
-pub fn received_page(state: State, viewer: Viewer, form_id: Str, wanted: Wanted) -> Page<Received> {
+// One page of the applications to a form that pass the filter. Fails unless the viewer is its
+// employer.
+pub fn received_page(
+  state: State,
+  viewer: Viewer,
+  form_id: Str,
+  filter: Filter,
+  wanted: Wanted,
+) -> Page<Received> {
   claim succeeds == viewer.is_employer_of(state, form_id)
   claim if succeeds {
     every received in result.items {
@@ -148,10 +156,13 @@ pub fn received_page(state: State, viewer: Viewer, form_id: Str, wanted: Wanted)
     }
   }
 
-  _ = own_form(state, viewer, form_id)
+  form = own_form(state, viewer, form_id)
+  shortlist = filter.shortlist(state, form.questions)
   rows = state.applications.all_with_key(it => it.form, form_id)
   page = rows.page(wanted.from, wanted.limit, ((applicant, _), _) => {
-    read_received(state, viewer, applicant, form_id)
+    received = try read_received(state, viewer, applicant, form_id)
+    if shortlist is some(only) and not only.admits(received.answers) { return none }
+    received
   })
 
   Page { items: page.items, next: page.next }

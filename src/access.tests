@@ -34,7 +34,9 @@ fn apply(edit state: State, applicant: Str, form_id: Str, answers: [Confirmed]) 
 
 fn cost_of_acmes_list(state: State) -> Int {
   acme = viewer_named("acme")
-  sim.bytes_allocated(() => { _ = received_page(state, acme, "acme", Wanted { limit: 1 }) })
+  sim.bytes_allocated(() => {
+    _ = received_page(state, acme, "acme", Filter {}, Wanted { limit: 1 })
+  })
 }
 
 test "an employer's list costs the same once their applicant has forgotten an answer" {

@@ -8,6 +8,7 @@ import server/verbs { Verbs }
 import ./access { Received }
 import ./application { Application, Confirmed, Refusal, Remembered }
 import ./paging { Page, Wanted }
+import ./shortlist { Filter }
 import ./state { could_be_true, database }
 
 // A member has one application for each form, so the form's id names it.
@@ -113,10 +114,11 @@ fn list_received(
   caller: SignedIn<Text>,
   request: Request,
   form: Str,
+  filter: Filter,
   wanted: Wanted,
 ) -> Page<ReceivedView> {
   database.read(request, state => {
-    page = access.received_page(state, access.viewer_for(caller), form, wanted)
+    page = access.received_page(state, access.viewer_for(caller), form, filter, wanted)
     Page { items: page.items.map(received_view), next: page.next }
   })
 }

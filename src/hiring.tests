@@ -1,0 +1,223 @@
+// Scenes about an employer who shortlists their applicants.
+import json
+import server/scenarios { Reply, TestClient, anonymous, day, kill, start, wait }
+import ./main { any_of, checklist, fact_with, log_in, new_form, no, sign_up, with_server, yes }
+
+with scenarios
+
+const years = `{"label":"Years","kind":"number","fresh_days":30}`
+
+const licenses = `{"label":"Licenses","fresh_days":30,`
+  + `"kind":{"options":["class_a","class_b","class_c","forklift","crane"]},`
+  + `"covers":{"class_a":["class_b"],"class_b":["class_c"]}}`
+
+const bands = `{"fact":"years","ask":{"bands":[2,5,8]}}`
+const skipped = ""
+
+fn band(number: Int) -> Text { json.object().put("band", number).finish() }
+fn ticked(ticks: List<Text>) -> Text { json.object().put("ticked", ticks).finish() }
+
+// Each answer is JSON, or `skipped`.
+fn send(applicant: TestClient, form: Str, answers: [Text]) {
+  confirmed = List
+    .filled_by(answers.size, i => i)
+    .filter(i => answers[i] != skipped)
+    .map(i => "\{\"question\":{i},\"answer\":{answers[i]}}")
+
+  reply = applicant.put("/applications/{form}", `{"answers":[` + confirmed.join(",") + "]}")
+  expect reply.status() is 200 | 201
+}
+
+data Job { employer: TestClient, form: Text }
+
+fn Job.list(self, query: Str) -> Reply { @employer.get("/forms/{@form}/applications?{query}") }
+
+fn names_in(page: Reply) -> Text {
+  List.filled_by(page.int_at("items.size"), i => page.text_at("items.{i}.applicant")).join(" ")
+}
+
+fn Job.names(self, query: Str) -> Text { names_in(@list(query)) }
+
+fn with_applicants(scene: fn(Job)) {
+  with_server(() => {
+    staff = log_in("staff")
+    expect staff.put("/facts/years", years).status() == 201
+    expect staff.put("/facts/licenses", licenses).status() == 201
+    acme = sign_up("acme")
+    form = new_form(acme, [
+      bands,
+      checklist(["class_a", "class_b"]),
+      any_of(["forklift", "crane"]),
+      checklist(["forklift"]),
+    ])
+
+    send(sign_up("ann"), form, [band(2), ticked(["class_a", "class_b"]), yes, ticked([])])
+    send(sign_up("ben"), form, [band(1), ticked(["class_b"]), yes])
+    send(sign_up("cat"), form, [band(0), ticked([]), no])
+    send(sign_up("dan"), form, [band(3), skipped, skipped, ticked(["forklift"])])
+    send(sign_up("eve"), form, [])
+    scene(Job { employer: acme, form })
+  })
+}
+
+fn Job.check_at_least(self) {
+  expect @names("fact=years&at_least=5") == "ann dan"
+  expect @names("fact=years&at_least=3") == "ann dan"
+  expect @names("fact=years&at_least=2") == "ann ben dan"
+  expect @list("fact=years&at_least=9").body == `{"items":[],"next":null}`
+}
+
+fn Job.check_holds(self) {
+  expect @names("fact=licenses&holds=class_c") == "ann ben"
+  expect @names("fact=licenses&holds=class_a") == "ann"
+  expect @names("fact=licenses&holds=crane") == "ann"
+  expect @names("fact=licenses&holds=forklift") == "dan"
+}
+
+test "a shortlist has those who surely have at least a number" {
+  with_applicants(job => job.check_at_least())
+}
+
+test "a shortlist has those who are surely under a number" {
+  with_applicants(job => {
+    expect job.names("fact=years&under=5") == "ben cat"
+    expect job.names("fact=years&under=6") == "ben cat"
+    expect job.names("fact=years&under=8") == "ann ben cat"
+    expect job.names("fact=years&under=1") == ""
+    expect job.names("fact=years&under=1000000000000") == "ann ben cat"
+  })
+}
+
+test "a shortlist has those who surely hold an option" { with_applicants(job => job.check_holds()) }
+
+test "a shortlist is paged like the full list, and counts only those who are listed" {
+  with_applicants(job => {
+    full = job.list("")
+    expect names_in(full) == "ann ben cat dan eve"
+    query = "fact=years&at_least=5&limit=1"
+    first = job.list(query)
+    expect first.json_at("items") == "[{full.json_at("items.0")}]"
+    second = job.list("{query}&from={first.text_at("next")}")
+    expect second.json_at("items") == "[{full.json_at("items.3")}]"
+    expect second.json_at("next") == "null"
+  })
+}
+
+test "a shortlist follows new answers and withdrawals, and outlasts a restart" {
+  with_applicants(job => {
+    send(log_in("ben"), job.form, [band(2), ticked(["class_b"]), yes])
+    expect job.names("fact=years&at_least=5") == "ann ben dan"
+    expect log_in("ann").delete("/applications/{job.form}").status() == 204
+    expect job.names("fact=years&at_least=5") == "ben dan"
+    kill()
+    start([])
+    expect job.names("fact=years&at_least=5") == "ben dan"
+  })
+}
+
+test "a shortlist counts answers that have expired" {
+  with_applicants(job => {
+    wait(day * 40)
+    later = Job { ..job, employer: log_in("acme") }
+    later.check_at_least()
+    later.check_holds()
+  })
+}
+
+test "a shortlist follows the covers of an option that was added after people applied" {
+  with_applicants(job => {
+    revised = licenses
+      .replace(`"crane"]`, `"crane","hoist"]`)
+      .replace(`"covers":{`, `"covers":{"forklift":["hoist"],"crane":["hoist"],`)
+
+    expect log_in("staff").put("/facts/licenses", revised).status() == 200
+    expect job.names("fact=licenses&holds=hoist") == "ann ben dan"
+    job.check_holds()
+  })
+}
+
+test "a shortlist isn't misled by another fact of the same kind" {
+  with_applicants(job => {
+    staff = log_in("staff")
+    expect staff.put("/facts/age", years).status() == 201
+    expect staff.put("/facts/permits", licenses).status() == 201
+    expect job.names("fact=age&at_least=2") == ""
+    expect job.names("fact=permits&holds=class_c") == ""
+  })
+}
+
+test "a shortlist finds an option however it's spelled" {
+  options: List<Text> = ["C++", "C", " C", "c", "a,b", "a", "b", "a&holds=b", "50%", "é"]
+  with_server(() => {
+    expect log_in("staff").put("/facts/licenses", fact_with(options)).status() == 201
+    (acme, ann) = (sign_up("acme"), sign_up("ann"))
+    job = Job { employer: acme, form: new_form(acme, [checklist(options)]) }
+    for held in options {
+      send(ann, job.form, [ticked([held])])
+      expect options.filter(option => {
+        job.names("fact=licenses&holds={option.percent_encode()}") == "ann"
+      }) == [held]
+    }
+  })
+}
+
+test "a filter needs one fact, and one condition that suits it" {
+  with_applicants(job => {
+    for query in [
+      "at_least=5",
+      "fact=years",
+      "fact=years&at_least=2&under=8",
+      "fact=height&at_least=2",
+      "fact=licenses&holds=van",
+      "fact=licenses&at_least=1",
+      "fact=years&holds=crane",
+      "under=5",
+      "holds=crane",
+      "fact=licenses&under=1",
+      "fact=licenses&holds=crane&at_least=1",
+      "fact=years&at_least=2&at_least=5",
+      "fact=licenses&holds=crane&holds=crane",
+      "fact=years&fact=licenses&at_least=2",
+      "fact=Years&at_least=2",
+      "fact={"x".repeat(41)}&at_least=2",
+      "fact=licenses&holds={"x".repeat(81)}",
+      "fact=",
+      "holds=",
+      "fact=&at_least=2",
+      "fact=licenses&holds=",
+      "fact=years&at_least=2&holds=",
+    ] {
+      reply = job.list(query)
+      expect (query, reply.status()) == (query, 422)
+      expect reply.text_at("error") == "bad_filter"
+    }
+  })
+}
+
+test "a threshold is a whole number from 1 to 10^12" {
+  with_applicants(job => {
+    for name in ["at_least", "under"] {
+      for cut in ["0", "2.5", "-1", "1000000000001", "9".repeat(30), "five", "2,5", ""] {
+        query = "fact=years&{name}={cut}"
+        expect (query, job.list(query).status()) == (query, 400)
+      }
+    }
+  })
+}
+
+test "the list's own refusals come before a bad filter's" {
+  with_applicants(job => {
+    for query in ["fact=years&at_least=5", "fact=height&at_least=2", "fact=years"] {
+      expect Job { ..job, employer: anonymous() }.list(query).status() == 401
+      for other in ["ann", "staff"] {
+        expect Job { ..job, employer: log_in(other) }.list(query).status() == 403
+      }
+
+      expect Job { ..job, form: "nowhere" }.list(query).status() == 404
+    }
+
+    for query in ["limit=0", "fact=years&at_least=0"] {
+      expect Job { ..job, form: "nowhere" }.list(query).status() == 400
+    }
+  })
+}
