@@ -1,7 +1,7 @@
 // What an applicant confirmed for one form, and what the service remembers from it.
 import json { Json }
 import ./answer { Answer, Statement, accepts, implications }
-import ./covering { Coverings, Covers }
+import ./covering { Covering, Coverings, Covers }
 import ./kept { Kept }
 import ./knowledge { Knowledge }
 import ./meaning { Person, exclude_each_other, is_choice, is_implied, is_true_of }
@@ -89,7 +89,7 @@ fn contradiction_about(fact: Text, covers: Covers, remembered: [Remembered]) -> 
   }
 
   about_fact = remembered.filter(each => each.statement.fact == fact)
-  known = Knowledge(about_fact.map(each => each.statement.says), covers)
+  known = Knowledge(about_fact.map(each => each.statement.says), Frozen.of(Covering(covers)))
 
   findings = try known.contradiction()
   between = findings.map(finding => {

@@ -18,7 +18,7 @@ import ./question { Ask, Checklist }
 
 pub type Holdings {
   pub readonly said: List<Finding>,
-  pub readonly covering: Covering,
+  pub readonly covering: Frozen<Covering>,
 
   // The options that are said to be lacked, and all that those rule out, each with a position here.
   denied: List<Text>,
@@ -52,10 +52,9 @@ pub type Holdings {
 // The options that nobody who fits the denials could hold.
 pub spec fn Holdings.lacked(self) -> SpecSet<Text> { lacking(@ruled_out).lacks }
 
-pub fn Holdings.new(take said: List<Finding>, covers: Covers) -> Holdings {
-  claim result.said == said and identical(result.covering.covers, covers)
+pub fn Holdings.new(take said: List<Finding>, take covering: Frozen<Covering>) -> Holdings {
+  claim result.said == said and identical(result.covering.covers, covering.covers)
 
-  covering = Covering(covers)
   denied =
     said.filter_map(finding => if finding is :lacks(option) { some(copy option) } else { none })
   ruled_out = covering.ruled_out_by(denied)
@@ -64,7 +63,7 @@ pub fn Holdings.new(take said: List<Finding>, covers: Covers) -> Holdings {
   affirmed = said.filter(each => each is :holds(_)) + said.filter(each => each is :holds_any(_))
   standing = Affirmations(affirmed.filter(each => not are_all_in(each.options(), ruled_out)))
   refuted = affirmed.filter(each => are_all_in(each.options(), ruled_out))
-  disputed = linked_to(refuted, said, covers)
+  disputed = linked_to(refuted, said, covering.covers)
   Holdings { said, covering, denied, ruled_out, standing, refuted, disputed }
 }
 

@@ -1,7 +1,7 @@
 // What an applicant's statements about one fact add up to, and what that settles.
 import ./answer { Answer, Finding }
 import ./bounds { Bounds }
-import ./covering { Covers }
+import ./covering { Covering, Covers }
 import ./holdings { Holdings }
 import ./meaning { Person, can_all_be_true, is_in_conflict, is_open, is_settled }
 import ./question { Ask }
@@ -29,10 +29,11 @@ pub spec fn Knowledge.example(self) -> Person {
   Person { number: @bounds.floor.at_least, lacks: @holdings.lacked() }
 }
 
-pub fn Knowledge.new(take said: List<Finding>, covers: Covers) -> Knowledge {
-  claim result.said() == said and identical(result.covers(), covers)
+// The covering is shared and not copied, since a shortlist needs it for each applicant.
+pub fn Knowledge.new(take said: List<Finding>, take covering: Frozen<Covering>) -> Knowledge {
+  claim result.said() == said and identical(result.covers(), covering.covers)
 
-  Knowledge { bounds: Bounds.of(said), holdings: Holdings(said, covers) }
+  Knowledge { bounds: Bounds.of(said), holdings: Holdings(said, covering) }
 }
 
 pub fn Knowledge.verdict(self, ask: Ask) -> Verdict {

@@ -1,7 +1,8 @@
 import ./answer { Range, implications }
 
 fn knowing(answers: [(Ask, Answer)]) -> Knowledge {
-  Knowledge(answers.flat_map(((asked, given)) => implications(asked, given)), Map())
+  said = answers.flat_map(((asked, given)) => implications(asked, given))
+  Knowledge(said, Frozen.of(Covering(Map())))
 }
 
 fn Knowledge.suggests(self, ask: Ask) -> Answer? {

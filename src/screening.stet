@@ -1,7 +1,7 @@
 // Sorts a form's questions for one applicant.
 import ./answer { Answer, Finding, Statement }
 import ./application { Confirmed, are_possible, would_confirm }
-import ./covering { Coverings, Covers }
+import ./covering { Covering, Coverings, Covers }
 import ./evidence { Evidence, Freshness, History, unexpired }
 import ./knowledge { Knowledge }
 import ./meaning { is_in_conflict, is_open, is_settled, said_about, same_findings_give_the_same }
@@ -126,7 +126,7 @@ fn knowledge_by_fact(sources: Sources, coverings: Coverings) -> Map<Text, Knowle
       if statement.fact == fact { said.push(statement.says) }
     }
 
-    known[fact] = Knowledge(said, covers)
+    known[fact] = Knowledge(said, Frozen.of(Covering(covers)))
   }
 
   known

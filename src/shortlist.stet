@@ -6,7 +6,7 @@ import error
 import server/http
 import ./answer { Finding, implications }
 import ./application { Confirmed }
-import ./covering { Covers }
+import ./covering { Covering }
 import ./knowledge { Knowledge }
 import ./fact { FactId, OptionName }
 import ./question { Ask, Cut, Question }
@@ -26,7 +26,7 @@ pub fn Filter.shortlist(self, state: State, questions: [Question]) -> Shortlist?
   condition = @condition() else fail bad_filter()
   if not state.can_ask(condition) { fail bad_filter() }
   covers = state.read_fact(condition.fact, fact => copy fact.covers)
-  Shortlist { questions, condition, covers }
+  Shortlist { questions, condition, covering: Frozen.of(Covering(covers)) }
 }
 
 // The question that a form would ask, to be told "yes" by just those who meet the condition.
@@ -50,12 +50,12 @@ fn bad_filter() -> error.Error {
   )
 }
 
-// `questions` is the form's, and `covers` is that of the condition's fact.
-pub data Shortlist { questions: List<Question>, condition: Question, covers: Covers }
+// `questions` is the form's, and `covering` is that of the condition's fact.
+pub data Shortlist { questions: List<Question>, condition: Question, covering: Frozen<Covering> }
 
 pub fn Shortlist.admits(self, answers: [Confirmed]) -> Bool {
   said = implied_about(@condition.fact, @questions, answers)
-  Knowledge(said, @covers).verdict(@condition.ask) is :settled(:yes, _)
+  Knowledge(said, @covering).verdict(@condition.ask) is :settled(:yes, _)
 }
 
 fn implied_about(fact: Text, questions: [Question], answers: [Confirmed]) -> List<Finding> {

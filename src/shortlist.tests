@@ -14,7 +14,7 @@ test "a shortlist agrees with the slow model, whichever questions are skipped" (
   given = answers.flat_map(confirmed => parts(questions[confirmed.question], speaker))
   for condition in every_condition() {
     covers = if condition.fact == "licenses" { ranking.covers() } else { Map() }
-    expect Shortlist { questions, condition, covers }.admits(answers)
+    expect Shortlist { questions, condition, covering: Frozen.of(Covering(covers)) }.admits(answers)
       == model.is_shortlisted(condition, given)
   }
 }

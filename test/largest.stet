@@ -1,6 +1,7 @@
 // Runs the built server on the most that one applicant can store: 1,000 applications, each to a
 // form with the most questions and the longest options. One applicant ticks checklists, and two
-// more say "yes" to any of several, with facts that have the most covers.
+// more say "yes" to any of several, with facts that have the most covers. Then an employer
+// shortlists a crowd of applicants by one of those facts.
 import exec
 import json { Json }
 import settings
@@ -11,6 +12,7 @@ const application_count = 1_000
 const checklist_count = 4
 const options_per_checklist = 50
 const question_count = 50
+const crowd_size = 500  // One address can't sign up many more at once.
 const longest_option = 80
 const years = "years-with-the-longest-id-that-there-is_"
 const licenses = "licenses-with-the-longest-id-there-is___"
@@ -231,6 +233,43 @@ fn screen_with_covers(staff: web.Client) {
   screen_many_conflicts(signed_in("/join", "cy"), bolt)
 }
 
+fn expect_shortlist(employer: web.Client, form: Str, option: Int, count: Int) {
+  (fact, held) = (covering_id(0), option_name(option))
+  started = Clock.monotonic()
+  page = call(employer, "GET", "/forms/{form}/applications?fact={fact}&holds={held}&limit=200")
+  took = Clock.monotonic() - started
+  Log.line("a shortlist took {took}")
+  if took > 2s { panic("the shortlist is too slow") }
+  if page.at("items").items().count() != count { panic("the shortlist is wrong") }
+}
+
+// Each applicant's denials rule out most options. That leaves several behind their "yes", all of
+// which cover option 0. A shortlist that has nobody goes through every application.
+fn shortlist_a_crowd(employer: web.Client) {
+  denied = [2, 52, 400].map(from => question(0, "any_of", option_names(from, 50)))
+  affirmed = question(0, "any_of", option_names(0, 1) + option_names(451, 49))
+  form = new_form(employer, denied + [affirmed])
+  confirmed = List.filled_by(4, i => {
+    json.object().put("question", i).put("answer", if i < 3 { "no" } else { "yes" }).finish()
+  })
+
+  // Hashing a password is slow, so they join in three queues.
+  _ = tasks.map_index(3, queue => {
+    for number in queue..crowd_size by 3 {
+      applicant = signed_in("/join", "applicant{number}")
+      _ = call(
+        applicant,
+        "PUT",
+        "/applications/{form}",
+        `{"answers":[` + confirmed.join(",") + "]}",
+      )
+    }
+  })
+
+  expect_shortlist(employer, form, option: 0, count: 200)
+  expect_shortlist(employer, form, option: 1, count: 0)
+}
+
 fn main() {
   var server = start()
   staff = signed_in("/login", "staff")
@@ -266,5 +305,6 @@ fn main() {
 
   remove_applicant(staff, acme, last)
   screen_with_covers(staff)
+  shortlist_a_crowd(signed_in("/join", "crux"))
   if exec.stop(server, :term, 10s) is not :exited(0) { panic("the server didn't stop cleanly") }
 }
