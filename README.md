@@ -212,5 +212,5 @@ forgotten, and with what result, rely on it. It doesn't say which route may make
   allow. Their screening takes about 0.2 s with checklists alone, and under a second with covering and
   `any_of`.
 
-The test "each route keeps members apart" prints two "not tested" notes, about requests that it makes
+The test "each route keeps members apart" prints three "not tested" notes, about requests that it makes
 up and the server rightly refuses. The two tests after it in src/main.tests cover those cases.

@@ -32,19 +32,26 @@ fn apply(edit state: State, applicant: Str, form_id: Str, answers: [Confirmed]) 
   state.applications.put((applicant, form_id), Private(applicant, sent))
 }
 
-fn cost_of_acmes_list(state: State) -> Int {
+// The full list, and a shortlist by each fact.
+fn cost_of_acmes_lists(state: State) -> List<Int> {
   acme = viewer_named("acme")
-  sim.bytes_allocated(() => {
-    _ = received_page(state, acme, "acme", Filter {}, Wanted { limit: 1 })
-  })
+  filters = [
+    Filter {},
+    Filter { fact: ["experience"], at_least: [3] },
+    Filter { fact: ["licenses"], holds: ["car"] },
+  ]
+
+  filters.map(filter => sim.bytes_allocated(() => {
+    _ = received_page(state, acme, "acme", filter, Wanted { limit: 1 })
+  }))
 }
 
 test "an employer's list costs the same once their applicant has forgotten an answer" {
   var state = state_with_forms([Question { fact: "experience", ask: :at_least(5) }])
   apply(edit state, "ann", "acme", [Confirmed { question: 0, answer: :yes }])
-  before = cost_of_acmes_list(state)
+  before = cost_of_acmes_lists(state)
   memory.forget(edit state, viewer_named("ann"), "acme", 0)
-  expect cost_of_acmes_list(state) == before
+  expect cost_of_acmes_lists(state) == before
 }
 
 fn answers_of(person: PersonNumber, questions: [Question]) -> List<Confirmed> {
@@ -99,10 +106,10 @@ test "nothing that applicants do in private changes what an employer's list cost
     for i in 0..3_000 { apply(edit state, "other {i}", "acme", answers) }
   }
 
-  before = cost_of_acmes_list(state)
+  before = cost_of_acmes_lists(state)
   for (applicant, step) in steps {
     // The answer that a step names may not be there.
     step.take_as(applicant.name, edit state, questions) catch error.Error { status: 404, .. } {}
-    expect cost_of_acmes_list(state) == before
+    expect cost_of_acmes_lists(state) == before
   }
 }

@@ -1,5 +1,6 @@
 // Scenes about an employer who shortlists their applicants.
 import json
+import tasks
 import server/scenarios { Reply, TestClient, anonymous, day, kill, start, wait }
 import ./main { any_of, checklist, fact_with, log_in, new_form, no, sign_up, with_server, yes }
 
@@ -121,6 +122,50 @@ test "a shortlist counts answers that have expired" {
     later = Job { ..job, employer: log_in("acme") }
     later.check_at_least()
     later.check_holds()
+  })
+}
+
+test "a shortlist doesn't use what was said on another form, even one of the same employer's" {
+  with_applicants(job => {
+    other = new_form(job.employer, [bands, checklist(["forklift"])])
+
+    // This would settle what Eve skipped and Ben left open, and it contradicts Ann.
+    for name in ["eve", "ben", "ann"] { send(log_in(name), other, [band(3), ticked(["forklift"])]) }
+    job.check_at_least()
+    job.check_holds()
+  })
+}
+
+test "a shortlist counts answers that have been forgotten" {
+  with_applicants(job => {
+    ann = log_in("ann")
+    for question in 0..4 {
+      expect ann.delete("/applications/{job.form}/remembered/{question}").status() == 204
+    }
+
+    job.check_at_least()
+    job.check_holds()
+  })
+}
+
+test "paging gives each of the rest once, while others change their applications" {
+  with_applicants(job => {
+    (ann, cat) = (log_in("ann"), log_in("cat"))
+    query = "fact=years&at_least=2&limit=1"
+    first = job.list(query)
+    expect names_in(first) == "ann"
+    rest = simulate(only: [], () => tasks.map_index(3, task => {
+      if task == 0 {
+        expect ann.delete("/applications/{job.form}").status() == 204
+      }
+
+      if task == 1 { send(cat, job.form, []) }
+      second = job.list("{query}&from={first.text_at("next")}")
+      third = job.list("{query}&from={second.text_at("next")}")
+      "{names_in(second)} {names_in(third)} {third.json_at("next")}"
+    }))
+
+    expect rest.all(seen => seen == "ben dan null")
   })
 }
 

@@ -565,6 +565,17 @@ fn answered_questions() -> List<(Text, Str)> {
   ]
 }
 
+// A condition of each kind.
+const shortlist_queries: List<Text> = [
+  "fact=experience&at_least=4",
+  "fact=experience&under=4",
+  "fact=licenses&holds=car",
+]
+
+fn shortlists_of(form: Str) -> List<Text> {
+  shortlist_queries.map(query => "/forms/{form}/applications?{query}")
+}
+
 // A member who has built a form of each kind and applied to it, so that every route has something
 // to work on.
 fn set_up_customer(name: Str) -> Customer {
@@ -573,6 +584,7 @@ fn set_up_customer(name: Str) -> Customer {
   for (question, answer) in answered_questions() {
     form = new_form(member, [question])
     expect apply(member, form, [answer]).status() == 201
+    for path in shortlists_of(form) { expect member.get(path).status() == 200 }
     if answer.contains("ticked") { expect keep_option(member, form, "car").status() == 204 }
   }
 
@@ -584,10 +596,11 @@ fn set_up_customer(name: Str) -> Customer {
   }
 }
 
-// This prints two "not tested" notes, which no set-up can remove. To try a case of `ask` or `kind`,
-// or `covers`, it takes one request that worked and changes only that field. So it asks for a
-// checklist about `experience`, or gives that fact options or covers, and the server is right to
-// refuse those. The two tests after it send those cases instead.
+// This prints three "not tested" notes, which no set-up has removed. To try a case of `ask` or
+// `kind`, or `covers`, or a shortlist's filter, it takes one request that worked and changes only
+// that field. So it asks for a checklist about `experience`, gives that fact options or covers, or
+// sends a bad filter, and the server is right to refuse those. The two tests after it send those
+// cases instead.
 test "each route keeps members apart" {
   set_time_limit(5m)
   access_test.run(with_facts, set_up_customer, [
@@ -624,6 +637,7 @@ test "a form and its applications are only its employer's, whatever it asks" {
     expect not bolt.get("/forms").contains(form)
     expect bolt.get("/forms/{twin}/applications").json_at("items") == "[]"
     expect bolt.get("/forms/{form}/applications").status() == 403
+    for path in shortlists_of(form) { expect bolt.get(path).status() == 403 }
     expect bolt.delete("/forms/{form}").status() == 403
     expect acme.get("/forms/{form}/applications").json_at("items.0.answers.0.answer") == answer
   })
@@ -644,6 +658,7 @@ test "an employer can't tell that their applicant has applied elsewhere" {
 
     // This contradicts her secret answer.
     expect apply(ann, bolt_form, [no]).status() == 201
+    worlds.also_get(shortlists_of(bolt_form))
   })
 }
 
@@ -667,6 +682,7 @@ test "an employer can't tell what their form's screening suggested, or that it w
 
     // In one world she confirms a suggestion, and in the other she answers an open question.
     expect apply(ann, bolt_form, [yes]).status() == 201
+    worlds.also_get(shortlists_of(bolt_form))
   })
 }
 
@@ -684,6 +700,7 @@ test "an employer who asks for any of several can't tell which is held" {
 
     expect verdict(ann, either) == yes and apply(ann, either, [yes]).status() == 201
     for option in ["car", "bus"] { expect keep_option(bolt, either, option).status() == 404 }
+    worlds.also_get(shortlists_of(either))
   })
 }
 
@@ -700,6 +717,8 @@ test "an employer can't tell which option their applicant named to keep a yes" {
       () => keep_option(ann, either, "car"),
       () => keep_option(ann, either, "bus"),
     )
+
+    worlds.also_get(shortlists_of(either))
   })
 }
 
@@ -721,6 +740,7 @@ test "an employer can't tell that their applicant kept, forgot or withdrew an an
     })
 
     expect reply.status() == 204
+    worlds.also_get(shortlists_of(theirs))
   })
 }
 

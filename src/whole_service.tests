@@ -5,8 +5,8 @@ import ./answer { Answer }
 import ./application { Confirmed }
 import ./main { experience, log_in, new_form, screening_of, sign_up, with_server }
 import ./model {
-  Memory, Model, Part, Person, PersonNumber, Ranking, Said, Shape, license_names, named_in, parts,
-  picked_option,
+  Memory, Model, Part, Person, PersonNumber, Ranking, Said, Shape, every_condition, license_names,
+  named_in, parts, picked_option,
 }
 import ./question { Question }
 
@@ -32,7 +32,14 @@ type Action =
 type Actions = List<Action> where it.size <= 12
 
 data Job { id: Text, questions: List<Question> }
-data Applicant { client: TestClient, memory: Memory = Memory {}, sent: Map<Text, Text> = Map() }
+
+// `sent` and `confirmed` are by the form's id, and nothing in them expires or is forgotten.
+data Applicant {
+  client: TestClient,
+  memory: Memory = Memory {},
+  sent: Map<Text, Text> = Map(),
+  confirmed: Map<Text, List<Part>> = Map(),
+}
 
 data World {
   model: Model,
@@ -68,6 +75,8 @@ fn World.apply(edit self, who: Who, job: Job, speaker: Person, skips_first: Bool
   at = json.decode<Moment>(reply.json_at("confirmed_at"))
   expect before - 1ms < at <= Clock.now()
   applicant.sent[job.id] = json.encode(answers)
+  applicant.confirmed[job.id] =
+    answers.flat_map(each => parts(job.questions[each.question], speaker))
   applicant.memory.withdraw(job.id)
   for Confirmed { question, .. } in answers {
     @ever_answered.push((who, job.id, question))
@@ -123,6 +132,7 @@ fn World.act(edit self, action: Action) {
       edit applicant = @applicants[Int(who)]
       status = if applicant.sent.swap_remove(id) is none { 404 } else { 204 }
       expect applicant.client.delete("/applications/{id}").status() == status
+      _ = applicant.confirmed.swap_remove(id)
       applicant.memory.withdraw(id)
     }
     :next_day => wait(day + 1s)
@@ -230,6 +240,33 @@ fn World.check_received(self, job: Job) {
     == Who.all.filter_map(who => ("{who.name}", copy try @applicants[Int(who)].sent.get(job.id)))
 }
 
+// Every item of a list as JSON, read one to a page.
+fn World.paged(self, job: Job, query: Str) -> List<Text> {
+  var items = List<Text>(), from = ""
+  loop {
+    page = @employer.get("/forms/{job.id}/applications?{query}&limit=1&from={from}")
+    for i in 0..page.int_at("items.size") { items.push(page.json_at("items.{i}")) }
+    if page.json_at("next") == "null" { return items }
+    from = page.text_at("next")
+  }
+}
+
+fn World.check_shortlists(self, job: Job) {
+  full = @paged(job, "")
+  for condition in every_condition() {
+    query = match condition.ask {
+      :at_least(cut) => "at_least={cut}"
+      :under(cut) => "under={cut}"
+      else => "holds={named_in(condition)[0]}"
+    }
+
+    expect @paged(job, "fact={condition.fact}&{query}") == full.filter(item => {
+      who = Who.from_name(json.parse(item).at("applicant").text()) else panic("they applied")
+      @model.is_shortlisted(condition, @applicants[Int(who)].confirmed[job.id])
+    })
+  }
+}
+
 fn World.check(self) {
   for job in @jobs {
     @check_received(job)
@@ -265,5 +302,7 @@ test "the server agrees with the slow model, whatever is confirmed, kept or forg
       world.act(action)
       world.check()
     }
+
+    for job in world.jobs { world.check_shortlists(job) }
   })
 }
