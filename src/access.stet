@@ -67,6 +67,7 @@ pub fn Viewer.key(self, form_id: Str) -> (Text, Text) { (@id(), form_id) }
 // Fails unless the viewer is the form's employer.
 pub fn own_form(state: State, viewer: Viewer, form_id: Str) -> Form {
   claim succeeds == viewer.is_employer_of(state, form_id)
+  claim if succeeds { state.forms.row(form_id) == some(result) }
 
   form = error.found(state.forms.get(form_id))
   if form.employer != viewer.id() { fail error.forbidden("that's another employer's form") }
@@ -141,7 +142,7 @@ pub fn read_received(state: State, viewer: Viewer, applicant: Str, form_id: Str)
 }
 
 // One page of the applications to a form that pass the filter. Fails unless the viewer is its
-// employer.
+// employer, or else if the filter is bad.
 pub fn received_page(
   state: State,
   viewer: Viewer,
@@ -149,10 +150,17 @@ pub fn received_page(
   filter: Filter,
   wanted: Wanted,
 ) -> Page<Received> {
-  claim succeeds == viewer.is_employer_of(state, form_id)
+  claim succeeds == (viewer.is_employer_of(state, form_id) and filter.is_sound(state))
   claim if succeeds {
     every received in result.items {
       any applicant: Text { confirmed_part(state, applicant, form_id) == some(received) }
+    }
+  }
+
+  // Nobody is listed by a guess, or by anything that the item doesn't show.
+  claim if succeeds {
+    state.forms.row(form_id) is some(form) and every received in result.items {
+      filter.is_settled_by(state, form.questions, received.answers)
     }
   }
 

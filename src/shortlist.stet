@@ -2,13 +2,19 @@
 //
 // This is given only what the employer can already read. If it used what's remembered, an employer
 // could try conditions to learn what was said on other forms, or kept, or forgotten.
+part shortlist_lemmas
+
 import error
 import server/http
-import ./answer { Finding, implications }
-import ./application { Confirmed }
-import ./covering { Covering }
-import ./knowledge { Knowledge }
+import ./answer { Answer, Finding, implications }
+import ./application { Confirmed, would_confirm }
+import ./covering { Covering, Covers }
 import ./fact { FactId, OptionName }
+import ./knowledge { Knowledge }
+import ./meaning {
+  Person, are_linked, are_neighbors, asks_about, asks_for_number, bearing_on, can_all_be_true,
+  is_forced, is_true_of, options_of,
+}
 import ./question { Ask, Cut, Question }
 import ./state { State }
 
@@ -22,6 +28,24 @@ pub data Filter is http.Query {
 
 // Returns none if the full list is wanted.
 pub fn Filter.shortlist(self, state: State, questions: [Question]) -> Shortlist? {
+  claim succeeds == @is_sound(state)
+  claim if succeeds { (result is none) == @is_blank() }
+  claim if succeeds and result is some(made) {
+    every answers: List<Confirmed> {
+      made.is_settled_by(answers) == @is_settled_by(state, questions, answers)
+    }
+  }
+
+  claim if succeeds and result is some(made) {
+    made.questions == questions
+      and @fact == [made.condition.fact]
+      and state.facts.row(made.condition.fact) is some(fact)
+      and identical(made.covering.covers, fact.covers)
+      and every person: Person {
+        person.would_give(made.condition.ask, :yes) == @is_met_by(person)
+      }
+  }
+
   if self == Filter {} { return none }
   condition = @condition() else fail bad_filter()
   if not state.can_ask(condition) { fail bad_filter() }
@@ -54,11 +78,30 @@ fn bad_filter() -> error.Error {
 pub data Shortlist { questions: List<Question>, condition: Question, covering: Frozen<Covering> }
 
 pub fn Shortlist.admits(self, answers: [Confirmed]) -> Bool {
+  // Nobody is listed by a guess.
+  claim if result { @is_settled_by(answers) }
+
+  // Nobody is left out who should be listed, given answers that could all be true.
+  claim if @is_settled_by(answers) and any person: Person { @could_be(person, answers) } { result }
+
   said = implied_about(@condition.fact, @questions, answers)
+  spec covers = @covering.covers
+  prove every person: Person { person.fits(said, covers) == @could_be(person, answers) }
+  prove if can_all_be_true(said, covers) and is_forced(said, covers, @condition.ask, :yes) {
+    is_forced(bearing_on(said, covers, @condition.ask), covers, @condition.ask, :yes)
+  } by {
+    only_what_bears_on_it_forces(said, covers, @condition.ask, :yes)
+  }
+
   Knowledge(said, @covering).verdict(@condition.ask) is :settled(:yes, _)
 }
 
 fn implied_about(fact: Text, questions: [Question], answers: [Confirmed]) -> List<Finding> {
+  claim every person: Person {
+    would_confirm(person, fact, questions, answers)
+      == every finding in result { is_true_of(finding, person) }
+  }
+
   answers.flat_map(confirmed => {
     question = questions[confirmed.question]
     if question.fact == fact { implications(question.ask, confirmed.answer) } else { [] }
