@@ -86,7 +86,6 @@ pub fn Shortlist.admits(self, answers: [Confirmed]) -> Bool {
 
   said = implied_about(@condition.fact, @questions, answers)
   spec covers = @covering.covers
-  prove every person: Person { person.fits(said, covers) == @could_be(person, answers) }
   prove if can_all_be_true(said, covers) and is_forced(said, covers, @condition.ask, :yes) {
     is_forced(bearing_on(said, covers, @condition.ask), covers, @condition.ask, :yes)
   } by {

@@ -128,6 +128,7 @@ proof fn a_blend_fits(
       prove every option in options_of(finding) { is_linked_to(said, covers, ask, option) }
       prove is_true_of(finding, person)
     } else {
+      // None of its options is linked to the question, so the blend is like `other` in all of them.
       prove every option in options_of(finding) { not is_linked_to(said, covers, ask, option) }
       prove is_true_of(finding, other)
     }
@@ -136,6 +137,4 @@ proof fn a_blend_fits(
   prove every option: Text {
     if asks_about(ask, option) { is_linked_to(said, covers, ask, option) }
   }
-
-  prove blend.would_give(ask, answer)
 }
