@@ -48,6 +48,10 @@ api $bolt /forms/$second/applications  # Bolt sees nothing until Ann confirms.
 api $ann /applications/$second -X PUT --json '{"answers":[
   {"question":0,"answer":"yes"}, {"question":1,"answer":{"ticked":["car"]}}]}'
 api $bolt /forms/$second/applications  # Bolt sees "at least 3", and never "at least 5".
+
+api $acme "/forms/$first/applications?fact=experience&at_least=4"   # Acme's shortlist has Ann.
+api $bolt "/forms/$second/applications?fact=experience&at_least=4"  # Bolt's doesn't: she told it only 3.
+api $bolt "/forms/$second/applications?fact=licenses&holds=car"     # This one has her.
 ```
 
 ## Questions and answers
@@ -104,6 +108,22 @@ Keeping is refused with the first of these that fits:
 - 422 `bad_option` for an answer about options without `option`, or a number's answer with it.
 - 404 if the answer never named the option, or what it said of it has been forgotten.
 
+### Shortlists
+`GET /forms/:form/applications` takes a `fact` and one condition on it: `at_least=5` or `under=5` for a
+number, or `holds=class_c` for an option. It then lists just the applicants whose answers settle that
+as "yes", covering included. The form needn't have asked it in those words. Anyone for whom it's left
+open isn't listed.
+
+**Only the answers confirmed for that form count,** however old they are, and even if they've since
+been forgotten. So a shortlist tells an employer nothing that they couldn't work out from their full list.
+
+The items and their order are those of the full list. `limit` counts only those who are listed, and
+`from` needs the same condition as the page before. It's refused with the first of these that fits:
+- 400 for a threshold that isn't a whole number from 1 to 10^12.
+- 404 or 403, as the full list is.
+- 422 `bad_filter`, unless there's just one `fact` and one condition, the fact exists, and the condition
+  is of its kind and names no option that it doesn't have.
+
 ## Routes
 
 All but `/join`, `/login` and `/healthz` need a bearer token. Lists take `limit`, and `from`, which
@@ -119,7 +139,7 @@ is the `next` of the page before. An error is `{"error": code, "message": text}`
 | `POST /forms`, `GET /forms` | any member | Builds a form, or lists their own |
 | `GET /forms/:id` | any member | Shows a form's questions |
 | `DELETE /forms/:id` | its employer | Deletes a form |
-| `GET /forms/:form/applications` | its employer | Lists the answers confirmed for it |
+| `GET /forms/:form/applications` | its employer | Lists the answers confirmed for it, or a shortlist of them |
 | `GET /forms/:form/screening` | any member | Sorts its questions by the caller's own answers |
 | `PUT /applications/:form` | any member | Confirms answers, replacing any earlier ones to that form |
 | `GET /applications`, `GET /applications/:form` | the applicant | Shows what they confirmed |
@@ -161,6 +181,13 @@ answers mean is written out for them in src/meaning.stet.
 - A refusal to keep changes nothing. Whether it's a 404 or a 422 is only tested.
 - Neither keeping nor forgetting changes a confirmed answer, its date, or anyone else's data.
 
+### Proved of a shortlist
+- Nobody is listed by a guess. Everyone who could have given the answers that an item shows meets the
+  condition, by the fact's stored covers.
+- The test of each application passes all whose answers could be true and settle the condition. That
+  every application is put to that test, and is then on a page, is only tested.
+- A filter is accepted just when it's empty, or has one stored fact and one condition that suits it.
+
 ### Proved of clearing up after a deleted or removed account
 - It removes all of that member's forms and applications, and nobody else's. That it's run, just after
   the account goes, is only tested.
@@ -170,10 +197,10 @@ answers mean is written out for them in src/meaning.stet.
   that check passes only a request that has it. That it's given `JOIN_KEY`, that the right key gets
   in, and that the key is in no reply or log, are only tested.
 - An application is only opened for its applicant, or for the employer of its form. The employer's
-  list is refused to everyone else, and never to them. Each of its items is the name, date and
-  confirmed answers of an application to that form. The answer to an `any_of` is only ever a yes or
-  a no. This covers what an application holds. That no route reveals who has applied where, or which
-  option is behind a "yes", is only tested.
+  list is refused to everyone else, and to them only for a bad filter. Each of its items is the name,
+  date and confirmed answers of an application to that form. The answer to an `any_of` is only ever a
+  yes or a no. This covers what an application holds. That no route reveals who has applied where, or
+  more about the option behind a "yes" than that form's own answers do, is only tested.
 - Only staff and admins change facts, only an employer adds or removes their form, and only an applicant
   changes their application. Clearing up after a removed account counts as that member's own change.
 - A form is never edited, its questions suit their facts, and a fact never loses its kind or an option.
@@ -201,16 +228,19 @@ forgotten, and with what result, rely on it. It doesn't say which route may make
   each setting gives.
 - Which `covers` are refused as `bad_covers`, the order of a fact's refusals, that tidying repeated
   pairs loses none, and that statements stored by the earlier release are read as they were meant.
-- That paging through a list gives all of it, once.
+- That paging through a list or a shortlist gives all of it, once, that a shortlist is in the full list's
+  order, and the order and status of a shortlist's refusals.
 - That the whole server agrees with a slow model which tries every applicant, including those with
   half years and up to three covers among four licenses, through confirming, keeping, forgetting,
   withdrawing, expiry and crashes.
 - That no reply tells an employer what an applicant said elsewhere, was suggested, kept, forgot or
-  withdrew. Nor does that change how much memory the employer's list allocates, which stands in for
-  its time. Nothing checks the time itself, and other members' requests can slow any reply.
+  withdrew. Nor does that change how much memory the employer's list or shortlist allocates, which
+  stands in for its time. Nothing checks the time itself, and other members' requests can slow any reply.
 - Retries and the limit on their keys, simultaneous requests, and the largest applicant that the limits
   allow. Their screening takes about 0.2 s with checklists alone, and under a second with covering and
   `any_of`.
+- A shortlist's speed. One page may go through every application to the form. With the most covers and
+  the longest options, that takes about 0.15 s for 500 applicants, and took 3.5 s for 20,000 by hand.
 
 The test "each route keeps members apart" prints three "not tested" notes, about requests that it makes
 up and the server rightly refuses. The two tests after it in src/main.tests cover those cases.
