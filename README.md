@@ -158,9 +158,9 @@ answers mean is written out for them in src/meaning.stet.
 
 ### Proved of a screening, from the stored applications and facts
 - A remembered answer counts exactly while it's younger than its fact's `fresh_days`.
-- A question depends on the answers that count and are about its number, or about its options or
-  linked ones. Taken together with covering, if those leave one possibility it's suggested, if they
-  leave more it's open, and if they leave none it's in conflict.
+- A question is judged by the statements that count and are about its number, or about its options or
+  linked ones. If they leave one possible answer, given covering, that's suggested. If they leave more,
+  the question is open, and if they leave none, it's in conflict.
 - A conflict shows two or more of those statements that can't all be true, none of which could be
   left out.
 - Every question is listed exactly once.
@@ -172,35 +172,41 @@ answers mean is written out for them in src/meaning.stet.
 ### Proved of confirming, keeping and forgetting
 - Answers are accepted just when each is a choice of a different question on the form, and someone
   could give them all, given covering. An application that passes may still be past a quota.
-- The application has the name, time and answers that it was given, and what's remembered from the
-  answers rules out just the applicants that they do.
+- The application has the name, time and answers that it was given. What's remembered from it means
+  just what those answers do.
 - Any confirmed answer can be forgotten, which forgets nothing else.
-- What an answer says of a number, or of an option that it names, can be kept just while it still
-  counts. That forgets each statement that contradicts the choice by itself, given covering, and
-  nothing else, and adds nothing. So it still counts afterwards, and no one statement contradicts it.
+- What an answer says of a number, or of an option that it names, can be kept just while it still counts.
+- Keeping forgets just the statements that each contradict the choice, given covering, and adds nothing.
+  What was kept still counts. A conflict that needs three or more statements may remain.
 - A refusal to keep changes nothing. Whether it's a 404 or a 422 is only tested.
 - Neither keeping nor forgetting changes a confirmed answer, its date, or anyone else's data.
 
 ### Proved of a shortlist
 - Nobody is listed by a guess. Everyone who could have given the answers that an item shows meets the
   condition, by the fact's stored covers.
-- The test of each application passes all whose answers could be true and settle the condition. That
-  every application is put to that test, and is then on a page, is only tested.
+- An application qualifies whenever its answers could all be true and settle the condition. That everyone
+  who qualifies then appears on a page is only tested.
 - A filter is accepted just when it's empty, or has one stored fact and one condition that suits it.
+  Reading it from the query is only tested. A parameter with any other name is ignored, so misspelling
+  both `fact` and the condition gives the full list.
 
 ### Proved of clearing up after a deleted or removed account
-- It removes all of that member's forms and applications, and nobody else's. That it's run, just after
-  the account goes, is only tested.
+- Clearing up removes all of that member's forms and applications, and nobody else's. That it's run,
+  just after the account goes, is only tested.
+
+That staff can remove a member at all isn't proved, and **it fails for anyone who joined with an email
+address as their name.** Staff get 404, and the member stays. See REVIEWS.md.
 
 ### Proved for every route
 - A route only makes an account for a request that has passed the check of the join key. Given a key,
   that check passes only a request that has it. That it's given `JOIN_KEY`, that the right key gets
   in, and that the key is in no reply or log, are only tested.
-- An application is only opened for its applicant, or for the employer of its form. The employer's
-  list is refused to everyone else, and to them only for a bad filter. Each of its items is the name,
-  date and confirmed answers of an application to that form. The answer to an `any_of` is only ever a
-  yes or a no. This covers what an application holds. That no route reveals who has applied where, or
-  more about the option behind a "yes" than that form's own answers do, is only tested.
+- An application is only opened for its applicant, or for the employer of its form. That no route
+  reveals who has applied where in some other way is only tested.
+- Only a form's employer can list its applications. Each item is just the name, date and confirmed
+  answers of an application to that form.
+- The answer to an `any_of` is only ever a yes or a no. That no route reveals more about the option
+  behind a "yes" than that form's own answers do is only tested.
 - Only staff and admins change facts, only an employer adds or removes their form, and only an applicant
   changes their application. Clearing up after a removed account counts as that member's own change.
 - A form is never edited, its questions suit their facts, and a fact never loses its kind or an option.
@@ -222,8 +228,9 @@ forgotten, and with what result, rely on it. It doesn't say which route may make
 - That a new form's id has no applications left from a deleted form, each time that one is built.
 
 ### Only tested
-- That the routes pass on the right caller, name, form, answers and time, and write the results out
-  as JSON faithfully, and how questions and errors are worded.
+- That the routes pass on the right caller, name, form, answers, option and time, save what's confirmed,
+  delete what's withdrawn, and write the results out as JSON faithfully.
+- How questions and errors are worded.
 - That removal and a change of password end a member's tokens, and outlast a restart, and which rank
   each setting gives.
 - Which `covers` are refused as `bad_covers`, the order of a fact's refusals, that tidying repeated
