@@ -174,6 +174,54 @@ test "no choice of name stops staff removing a member" {
   })
 }
 
+test "staff remove a member whose name is an email address like any other" {
+  names = ["ann@example.com", "Bea@Example.com", "a@b", "x@"]
+  with_facts(() => {
+    (staff, acme) = (main.log_in("staff"), sign_up("acme"))
+    form = new_form(acme, [at_least(5)])
+    applicants = names.map(name => sign_up(name))
+    for applicant in applicants { expect apply(applicant, form, [yes]).status() == 201 }
+    for name in ["ann@example.com", "bea%40example.com", "a@b", "x@"] {
+      expect staff.delete("/members/{name}").status() == 204
+    }
+
+    wait(1m)
+    for restarts in [false, true] {
+      if restarts { start([]) }
+      expect applicants.all(applicant => token_status(applicant) == 401)
+      expect names.all(name => login_status(name, "{name} password") == 401)
+      expect acme.get("/forms/{form}/applications").json_at("items") == "[]"
+    }
+
+    expect remove_as(staff, "ann@example.com") == 404 and join_status("ann@example.com") == 200
+  })
+}
+
+test "ranks apply to a member whose name is an email address" {
+  with_server(() => {
+    (acme, ann) = (sign_up("acme"), sign_up("ann@example.com"))
+    (kim, admin) = (add_member("kim@example.com", :staff), add_member("admin", :admin))
+    expect remove_as(acme, "ann@example.com") == 403
+    refusal = main.log_in("staff").delete("/members/kim@example.com")
+    expect refusal.status() == 403 and refusal.text_at("error") == "outranked"
+    expect [ann, kim].map(token_status) == [200, 200]
+    expect remove_as(admin, "ann@example.com") == 204 and remove_as(admin, "kim@example.com") == 204
+    expect [ann, kim].map(token_status) == [401, 401]
+  })
+}
+
+// Names are drawn from every printable ASCII character, and from any text at all.
+type Printable = u8 where ' ' <= it <= '~'
+
+test "every name that can join can be removed" (before: Text, mark: Printable, after: Text) {
+  with_server(() => {
+    staff = main.log_in("staff")
+    for name in ["{before}{Char(mark)}{after}", "a{Char(mark)}b", "{before}@{after}"] {
+      if join_status(name) == 200 { expect (name, remove_as(staff, name)) == (name, 204) }
+    }
+  })
+}
+
 test "whatever fails, removing a member while they apply leaves only others' applications" {
   with_facts(() => {
     (staff, acme, ann) = (main.log_in("staff"), sign_up("acme"), sign_up("ann"))
