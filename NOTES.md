@@ -22,6 +22,7 @@
 13. Nobody is on my shortlist by a guess.
 14. A shortlist is my full list with some applicants left out, and paging through it gives each of the
     rest once.
+15. Whatever my name, someone who outranks me can remove me.
 
 ## Other rules
 - Any member may be an employer, and any member may apply.
@@ -44,6 +45,7 @@
 - Nobody outranks an admin, so a thief who changes an admin's password can't be removed.
 - An admin outranks staff, and staff outrank ordinary members. A removed member's tokens stop working
   at once, and their forms and applications go as if they had deleted the account themselves.
+- A name may be an email address, but nothing checks whose it is. Case doesn't matter in a name.
 - Removal frees the name, and isn't a ban: someone who knows the join key can join again.
 - Changing a password needs the old one, and stops all of that member's earlier tokens.
 - A question is worded from its fact's label. Employers can't reword it, or it might stop meaning

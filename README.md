@@ -194,9 +194,6 @@ answers mean is written out for them in src/meaning.stet.
 - Clearing up removes all of that member's forms and applications, and nobody else's. That it's run,
   just after the account goes, is only tested.
 
-That staff can remove a member at all isn't proved, and **it fails for anyone who joined with an email
-address as their name.** Staff get 404, and the member stays. See REVIEWS.md.
-
 ### Proved for every route
 - A route only makes an account for a request that has passed the check of the join key. Given a key,
   that check passes only a request that has it. That it's given `JOIN_KEY`, that the right key gets
@@ -231,6 +228,7 @@ forgotten, and with what result, rely on it. It doesn't say which route may make
 - That the routes pass on the right caller, name, form, answers, option and time, save what's confirmed,
   delete what's withdrawn, and write the results out as JSON faithfully.
 - How questions and errors are worded.
+- That staff can remove a member at all, whatever their name.
 - That removal and a change of password end a member's tokens, and outlast a restart, and which rank
   each setting gives.
 - Which `covers` are refused as `bad_covers`, the order of a fact's refusals, that tidying repeated

@@ -65,7 +65,8 @@ fn leave(caller: SignedIn<Text>, request: Request) -> Response {
 // `as_staff` refuses with 403 unless the caller outranks the member.
 fn remove(caller: Staff<Text>, request: Request, name: Str) -> Response {
   database.write(request, caller, (_, tx) => {
-    member = error.found(tx.members.by_name(name))
+    // `by_name` skips an email address that hasn't been confirmed, and none here ever is.
+    member = error.found(tx.members.any_by_name(name))
     members.remove_account(edit tx, member.id, members.as_staff(caller), database)
     http.empty(204)
   })
