@@ -2,8 +2,8 @@ import json
 import tasks
 import server/scenarios { Reply, TestClient, anonymous, as_user, checkpoint, kill, start, wait }
 import ./main {
-  apply, at_least, experience, new_form, post_password, sign_up, verdict, with_facts, with_server,
-  yes,
+  apply, at_least, experience, leave_as, new_form, post_password, sign_up, verdict, with_facts,
+  with_server, yes,
 }
 
 with scenarios
@@ -238,6 +238,39 @@ test "whatever fails, removing a member while they apply leaves only others' app
     wait(1m)
     received = acme.get("/forms/{form}/applications")
     expect received.int_at("items.size") == 1 and received.text_at("items.0.applicant") == "ben"
+  })
+}
+
+test "a wrong password doesn't delete an account that has just joined" {
+  with_facts(() => {
+    (acme, ann) = (sign_up("acme"), sign_up("ann"))
+    form = new_form(acme, [at_least(5)])
+    received = "/forms/{form}/applications"
+    expect apply(ann, form, [yes]).status() == 201
+    for password in ["totally wrong one", "acme password"] {
+      body = json.object().put("name", "acme").put("password", password).finish()
+      refusal = ann.call("DELETE", "/me", body)
+      expect refusal.status() == 403 and refusal.text_at("error") == "bad_password"
+    }
+
+    expect ann.call("DELETE", "/me", "\{}").status() == 403 and ann.delete("/me").status() == 403
+    wait(1m)
+    expect token_status(ann) == 200 and acme.get(received).text_at("items.0.applicant") == "ann"
+
+    // The name is ignored.
+    expect ann.call("DELETE", "/me", `{"name":"acme","password":"ann password"}`).status() == 204
+    wait(1m)
+    expect token_status(ann) == 401 and acme.get(received).json_at("items") == "[]"
+  })
+}
+
+test "once a password has been changed, only the new one deletes the account" {
+  with_server(() => {
+    ann = as_user("ann")
+      .with_login(post_password(sign_up("ann"), "ann password", "a newer password"))
+    refusal = leave_as(ann, "ann password")
+    expect refusal.status() == 403 and refusal.text_at("error") == "bad_password"
+    expect leave_as(ann, "a newer password").status() == 204
   })
 }
 

@@ -26,6 +26,10 @@ pub fn post_password(member: TestClient, old_password: Str, new_password: Str) -
   member.post("/me/password", body.finish())
 }
 
+pub fn leave_as(member: TestClient, password: Str) -> Reply {
+  member.call("DELETE", "/me", json.object().put("password", password).finish())
+}
+
 pub const experience = `{"label":"Years of experience","kind":"number","fresh_days":20}`
 pub const licenses = `{"label":"Licenses","kind":{"options":["car","truck","bus"]},"fresh_days":10}`
 
