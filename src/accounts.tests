@@ -274,6 +274,58 @@ test "once a password has been changed, only the new one deletes the account" {
   })
 }
 
+type TokenSource = login | new_password | new_account
+
+fn token_from(source: TokenSource, rank: Rank) -> TestClient {
+  first = add_member("ann", rank)
+  match source {
+    :login => main.log_in("ann")
+    :new_password => as_user("ann").with_login(post_password(first, "ann password", "ann password"))
+    :new_account => first
+  }
+}
+
+// What someone might try who has Ann's token, but not her password.
+type Attempt =
+  | no_body
+  | name_alone
+  | null_password
+  | json_password(Text)
+  | form_password(Text)
+  | near_miss(added: Printable)
+  | remove_by_name
+
+fn Attempt.make_as(self, ann: TestClient) -> Reply {
+  match self {
+    :no_body => ann.delete("/me")
+    :name_alone => ann.call("DELETE", "/me", `{"name":"ann"}`)
+    :null_password => ann.call("DELETE", "/me", `{"password":null}`)
+    :json_password(guess) => leave_as(ann, "?{guess}")
+    :form_password(guess) => ann.call("DELETE", "/me", "password=?{guess.percent_encode()}", :form)
+    :near_miss(added) => leave_as(ann, "ann password{Char(added)}")
+    :remove_by_name => ann.delete("/members/ann")
+  }
+}
+
+type Minutes = Int where 0 <= it <= 20
+
+test "a token never deletes its own account without the password, and always does with it" (
+  rank: Rank,
+  source: TokenSource,
+  age: Minutes,
+  attempts: [Attempt; 3],
+) {
+  with_server(() => {
+    ann = token_from(source, rank)
+    wait(1m * age, jumps: 1)
+    for attempt in attempts {
+      expect attempt.make_as(ann).status() == 403 and token_status(ann) == 200
+    }
+
+    expect leave_as(ann, "ann password").status() == 204 and token_status(ann) == 401
+  })
+}
+
 test "a new password ends every earlier token, and only it logs in" {
   with_facts(() => {
     tokens = [sign_up("ann"), main.log_in("ann")]
