@@ -22,7 +22,8 @@
 13. Nobody is on my shortlist by a guess.
 14. A shortlist is my full list with some applicants left out, and paging through it gives each of the
     rest once.
-15. Whatever my name, someone who outranks me can remove me.
+15. Whatever my name, someone who outranks me can remove me. I can delete my own account only with my
+    password.
 
 ## Other rules
 - Any member may be an employer, and any member may apply.
@@ -47,6 +48,8 @@
   at once, and their forms and applications go as if they had deleted the account themselves.
 - A name may be an email address, but nothing checks whose it is. Case doesn't matter in a name.
 - Removal frees the name, and isn't a ban: someone who knows the join key can join again.
+- Deleting my account gets 403 `bad_password` for a wrong password, and 403 for a missing one. A `name`
+  in the body is ignored. After five wrong passwords there's one try every 30 s, and others wait or get 429.
 - Changing a password needs the old one, and stops all of that member's earlier tokens.
 - A question is worded from its fact's label. Employers can't reword it, or it might stop meaning
   what other forms take it to mean.

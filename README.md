@@ -131,7 +131,9 @@ is the `next` of the page before. An error is `{"error": code, "message": text}`
 
 | Route | For | Does |
 |-|-|-|
-| `POST /join`, `/login`, `/logout`, `DELETE /me` | anyone | Accounts, by `name` and `password` |
+| `POST /join`, `/login` | anyone | Takes `name` and `password`, and gives a `token` |
+| `POST /logout` | any member | Ends their token |
+| `DELETE /me` | any member | Deletes their account. It always needs their `password`, and otherwise gets 403 |
 | `POST /me/password` | any member | Takes `old_password` and `new_password` as JSON, ends all their tokens, and gives a new `token` |
 | `DELETE /members/:name` | staff | Removes a member of lower rank, with their forms and applications |
 | `PUT /facts/:id` | staff | Defines or revises a fact |
@@ -228,7 +230,8 @@ forgotten, and with what result, rely on it. It doesn't say which route may make
 - That the routes pass on the right caller, name, form, answers, option and time, save what's confirmed,
   delete what's withdrawn, and write the results out as JSON faithfully.
 - How questions and errors are worded.
-- That staff can remove a member at all, whatever their name.
+- That staff can remove a member at all, whatever their name, and that deleting one's own account needs
+  its password.
 - That removal and a change of password end a member's tokens, and outlast a restart, and which rank
   each setting gives.
 - Which `covers` are refused as `bad_covers`, the order of a fact's refusals, that tidying repeated

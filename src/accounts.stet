@@ -56,10 +56,10 @@ fn change_password(caller: SignedIn<Text>, request: Request, body: PasswordChang
   )
 }
 
-// Ten minutes after logging in, a member has to send their password to do this.
+// This can't be undone, so it needs the password however new the token is.
 fn leave(caller: SignedIn<Text>, request: Request) -> Response {
   password = account.password_if_sent(request)
-  members.delete_account(request, caller, password, database, password_grace: 600s)
+  members.delete_account(request, caller, password, database, password_grace: 0s)
 }
 
 // `as_staff` refuses with 403 unless the caller outranks the member.

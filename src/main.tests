@@ -273,7 +273,7 @@ test "an employer pages through their applicants, and loses one who deletes thei
     first = acme.get("/forms/{form}/applications?limit=1")
     second = acme.get("/forms/{form}/applications?limit=1&from={first.text_at("next")}")
     expect [first, second].map(page => page.text_at("items.0.applicant")).sorted() == ["ann", "bo"]
-    expect ann.delete("/me").status() == 204
+    expect leave_as(ann, "ann password").status() == 204
     wait(1m)
     expect acme.get("/forms/{form}/applications").int_at("items.size") == 1
   })
@@ -353,7 +353,7 @@ test "an answer outlasts its form and its employer, but not its withdrawal" {
     (acme, bolt, ann) = (sign_up("acme"), sign_up("bolt"), sign_up("ann"))
     (five, three) = (new_form(acme, [at_least(5)]), new_form(bolt, [at_least(3)]))
     expect apply(ann, five, [yes]).status() == 201
-    expect acme.delete("/me").status() == 204
+    expect leave_as(acme, "acme password").status() == 204
     wait(1m)
     expect screening_of(ann, five).status() == 404 and verdict(ann, three) == yes
     expect ann.delete("/applications/{five}").status() == 204
@@ -583,6 +583,7 @@ fn shortlists_of(form: Str) -> List<Text> {
 // A member who has built a form of each kind and applied to it, so that every route has something
 // to work on.
 fn set_up_customer(name: Str) -> Customer {
+  expect leave_as(sign_up(name), "{name} password").status() == 204
   expect post_password(sign_up(name), "{name} password", "{name} password").status() == 200
   (member, spare) = (log_in(name), log_in(name))
   for (question, answer) in answered_questions() {
