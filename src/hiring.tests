@@ -266,3 +266,49 @@ test "the list's own refusals come before a bad filter's" {
     }
   })
 }
+
+test "a misspelled shortlist is refused, and doesn't list those who don't qualify" {
+  with_server(() => {
+    expect log_in("staff").put("/facts/years", years).status() == 201
+    (acme, ben, cat) = (sign_up("acme"), sign_up("ben"), sign_up("cat"))
+    questions: List<Text> = [
+      `{"fact":"years","ask":{"bands":[2,5]}}`,
+      `{"fact":"years","ask":{"at_least":5}}`,
+    ]
+    job = Job { employer: acme, form: new_form(acme, questions) }
+    send(ben, job.form, [skipped, yes])
+    send(cat, job.form, [skipped, no])
+    for query in [
+      "Fact=years&At_least=5",
+      "hold=crane",
+      "fact=years&at_least=5&hold=crane",
+      "limt=1",
+      "fact=years&at_least=5&x",
+      "fact=years&hold=crane",
+      "=years",
+      "%zz=%zz",
+    ] {
+      reply = job.list(query)
+      expect (query, reply.status()) == (query, 422) and reply.text_at("error") == "bad_filter"
+      expect reply.text_at("message").contains("fact, at_least, under, holds, limit and from")
+    }
+
+    for query in [
+      "fact=years&at_least=5&limit=1",
+      "fact=years&at_least=5&",
+      "&f%61ct=years&&at%5Fleast=5&from=",
+    ] {
+      expect (query, job.names(query)) == (query, "ben")
+    }
+
+    expect names_in(acme.get("/forms/{job.form}/applications")) == "ben cat"
+    expect Job { ..job, employer: cat }.list("hold=crane").status() == 403
+    expect Job { ..job, form: "nowhere" }.list("hold=crane").status() == 404
+    expect job.list("hold=crane&limit=0").status() == 400
+
+    // Other lists ignore a parameter that they don't know.
+    for path in ["/forms", "/facts", "/applications"] {
+      expect acme.get("{path}?hold=crane").status() == 200
+    }
+  })
+}
