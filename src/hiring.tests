@@ -312,3 +312,50 @@ test "a misspelled shortlist is refused, and doesn't list those who don't qualif
     }
   })
 }
+
+type Parameter = fact | at_least | under | holds | limit | from
+
+// How a parameter's name may be written.
+type Spelling = right | escaped | in_capitals | cut_short | after(Text) | before(Text) | other(Text)
+
+fn Spelling.of(self, name: Str) -> Text {
+  match self {
+    :right => name
+    :escaped => "%{Int(name[0]).hex(2)}{name[1..]}"
+    :in_capitals => name.upper_ascii()
+    :cut_short => name[..name.size - 1]
+    :after(text) => "{text.percent_encode()}{name}"
+    :before(text) => "{name}{text.percent_encode()}"
+    :other(text) => text.percent_encode()
+  }
+}
+
+type SoundQuery = full_list | by_number | by_option
+
+table SoundQuery.parts(self) -> Str {
+  :full_list => "from="
+  :by_number => "fact=years&at_least=5"
+  :by_option => "fact=licenses&holds=crane"
+}
+
+// Whatever reads a value refuses "%ff" with 400, since it isn't text. So any other reply to that
+// value means that nothing read it.
+test "no part of a request for a shortlist is ignored" (
+  query: SoundQuery,
+  extras: [(Parameter, Spelling); 4],
+) {
+  with_applicants(job => {
+    for (parameter, spelling) in extras {
+      name = spelling.of(parameter.name)
+      refusal = job.list("{query.parts()}&{name}=%ff").status()
+      expect (name, refusal) is (_, 400 | 422)
+
+      // A part that wasn't read is refused whatever its value, and wherever it comes.
+      if refusal == 422 {
+        for part in [name, "{name}=", "{name}=1"].filter(part => part != "") {
+          expect job.list("{part}&{query.parts()}").text_at("error") == "bad_filter"
+        }
+      }
+    }
+  })
+}
