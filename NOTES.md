@@ -1,9 +1,9 @@
 # Notes
 
 ## Open questions
-- Should a shortlist count what an applicant told other employers? The ticket lists her "so long as
-  what she has said settles it". But by trying conditions, an employer could then read answers that
-  she never confirmed for them, which rule 5 forbids. So only her answers to that form count.
+- Should a shortlist refuse a `from` that isn't one of its cursors? Rule 16 suggests so, but the ticket
+  refuses only unknown names, and the store doesn't say whether it understood a cursor. So that gives the
+  first page, as on every list. It may repeat applicants, but skips none and adds none who don't qualify.
 
 ## Rules that must always hold
 1. I'm only suggested an answer when my unexpired answers and covering leave no other possibility.
@@ -24,6 +24,7 @@
     rest once.
 15. Whatever my name, someone who outranks me can remove me. I can delete my own account only with my
     password.
+16. No part of my request for a shortlist is silently ignored.
 
 ## Other rules
 - Any member may be an employer, and any member may apply.
@@ -82,6 +83,8 @@
 - That may be which option is behind a "yes", but only if the answers to that same form leave no other.
 - A shortlist's refusals come in the order 400 for a threshold, 404, 403 and 422 `bad_filter`. A repeated
   `fact` or condition is a `bad_filter`, and so is an empty `fact=` or `holds=`. An empty threshold gets 400.
+- On a form's list of applications, any parameter but `fact`, `at_least`, `under`, `holds`, `limit` and
+  `from` is a `bad_filter`, whose message lists those six. A stray `&` isn't a parameter.
 - A shortlist by a fact that the form doesn't ask about is empty.
 - When a form or its employer is deleted, applicants keep their own applications, which go on
   settling questions.

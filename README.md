@@ -118,9 +118,12 @@ open isn't listed.
 been forgotten. So a shortlist tells an employer nothing that they couldn't work out from their full list.
 
 The items and their order are those of the full list. `limit` counts only those who are listed, and
-`from` needs the same condition as the page before. It's refused with the first of these that fits:
+`from` needs the same condition as the page before. As on every list, a `from` that isn't one of that
+list's cursors gives the first page. A shortlist is refused with the first of these that fits:
 - 400 for a threshold that isn't a whole number from 1 to 10^12.
 - 404 or 403, as the full list is.
+- 422 `bad_filter` for any parameter but `fact`, `at_least`, `under`, `holds`, `limit` and `from`, even
+  without a value. The full list refuses those too.
 - 422 `bad_filter`, unless there's just one `fact` and one condition, the fact exists, and the condition
   is of its kind and names no option that it doesn't have.
 
@@ -188,9 +191,8 @@ answers mean is written out for them in src/meaning.stet.
   condition, by the fact's stored covers.
 - An application qualifies whenever its answers could all be true and settle the condition. That everyone
   who qualifies then appears on a page is only tested.
-- A filter is accepted just when it's empty, or has one stored fact and one condition that suits it.
-  Reading it from the query is only tested. A parameter with any other name is ignored, so misspelling
-  both `fact` and the condition gives the full list.
+- A filter is accepted just when no unknown parameter was found, and it's empty or has one stored fact
+  and one condition that suits it. Reading it from the query, and finding those, are only tested.
 
 ### Proved of clearing up after a deleted or removed account
 - Clearing up removes all of that member's forms and applications, and nobody else's. That it's run,

@@ -117,8 +117,9 @@ fn list_received(
   filter: Filter,
   wanted: Wanted,
 ) -> Page<ReceivedView> {
+  checked = filter.checked_against(request)
   database.read(request, state => {
-    page = access.received_page(state, access.viewer_for(caller), form, filter, wanted)
+    page = access.received_page(state, access.viewer_for(caller), form, checked, wanted)
     Page { items: page.items.map(received_view), next: page.next }
   })
 }

@@ -5,6 +5,7 @@
 part shortlist_lemmas
 
 import error
+import url
 import server/http
 import ./answer { Answer, Finding, implications }
 import ./application { Confirmed, would_confirm }
@@ -19,11 +20,23 @@ import ./question { Ask, Cut, Question }
 import ./state { State }
 
 // These are lists so that a repeated one is a `bad_filter`, like any other second condition.
-pub data Filter is http.Query {
+pub data Filter {
   fact: List<Text> = [],
   at_least: List<Cut> = [],
   under: List<Cut> = [],
   holds: List<Text> = [],
+  has_unknown_parameter: Bool = false,
+}
+
+pub Filter is http.Query { skip has_unknown_parameter }
+
+// All that `Filter` and `paging.Wanted` read.
+const parameters: List<Text> = ["fact", "at_least", "under", "holds", "limit", "from"]
+
+// Reading a query drops any other parameter, so a misspelled condition would list everyone.
+pub fn Filter.checked_against(self, request: http.Request) -> Filter {
+  sent = url.parse_query(request.target().cut('?').1 else "")
+  Filter { ..self, has_unknown_parameter: sent.any(each => not parameters.has(each.name)) }
 }
 
 // Returns none if the full list is wanted.
@@ -46,6 +59,7 @@ pub fn Filter.shortlist(self, state: State, questions: [Question]) -> Shortlist?
       }
   }
 
+  if @has_unknown_parameter { fail unknown_parameter() }
   if self == Filter {} { return none }
   condition = @condition() else fail bad_filter()
   if not state.can_ask(condition) { fail bad_filter() }
@@ -64,6 +78,14 @@ fn Filter.condition(self) -> Question? {
   }
 
   Question { fact: try FactId.of(fact), ask }
+}
+
+fn unknown_parameter() -> error.Error {
+  error.new(
+    422,
+    "the only parameters are fact, at_least, under, holds, limit and from",
+    code: "bad_filter",
+  )
 }
 
 fn bad_filter() -> error.Error {

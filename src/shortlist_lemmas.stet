@@ -15,8 +15,10 @@ spec fn Filter.condition_count(self) -> Int { @at_least.size + @under.size + @ho
 
 pub spec fn Filter.is_blank(self) -> Bool { @fact.size == 0 and @condition_count() == 0 }
 
-// Whether it's blank, or has one stored fact and one condition that suits it.
+// Whether it has no unknown parameter, and is blank or has one stored fact and one condition that
+// suits it.
 pub spec fn Filter.is_sound(self, state: State) -> Bool {
+  if @has_unknown_parameter { return false }
   @is_blank()
     or (@fact.size == 1
       and @condition_count() == 1
