@@ -1,0 +1,2 @@
+
+528199622 8680 18 2 4158
