@@ -1,7 +1,8 @@
 // Scenes about an applicant who reads what she was asked, even once the form has been deleted.
 import json
-import server/scenarios { Reply, TestClient, kill, start, wait }
-import ./main { apply, log_in, screening_of, sign_up, with_server, yes }
+import server/scenarios { TestClient, day, kill, move_clock, start, wait }
+import ./question { Cut }
+import ./main { apply, leave_as, log_in, no, screening_of, sign_up, with_server, yes }
 
 with scenarios
 
@@ -75,5 +76,140 @@ test "an application shows who asked what after its form or its employer has gon
     expect staff.put("/facts/years", years.replace("Years", "Experience")).status() == 200
     expect fay.get(path).text_at("questions.0.text") == "Experience: which band?"
     expect fay.delete(path).status() == 204 and fay.get(path).status() == 404
+  })
+}
+
+// Any of them may be an employer or an applicant, even to their own form.
+type Who = ann | bo | cy
+
+// A `u8` picks one of the forms that were ever built.
+type Step =
+  | build(Who, Cut)
+  | apply(Who, u8, says_yes: Bool)
+  | forget(Who, u8)
+  | withdraw(Who, u8)
+  | delete(u8)
+  | leave(Who)
+  | be_removed(Who)
+  | expire
+  | relabel
+  | crash
+
+type Steps = List<Step> where it.size <= 10
+
+data Built { id: Text, employer: Who, title: Text, cut: Int, is_open: Bool = true }
+
+// `told` has each answer that hasn't been withdrawn, by its applicant and the form's position.
+data Board {
+  staff: TestClient,
+  members: [TestClient; 3],
+  label: Text = "Years",
+  forms: List<Built> = [],
+  told: Map<(Who, Int), Text> = Map(),
+}
+
+fn Board.picked(self, pick: u8) -> Int { Int(pick) % @forms.size }
+
+// Someone else takes the name, so that later steps have a member to act as.
+fn Board.replace_member(edit self, who: Who) {
+  wait(1m)
+  @told.retain(((applicant, _), _) => applicant != who)
+  for edit form in @forms {
+    if form.employer == who { form.is_open = false }
+  }
+
+  @members[Int(who)] = sign_up(who.name)
+}
+
+fn Board.take_step(edit self, step: Step) {
+  match step {
+    :build(employer, cut) => {
+      title = "Job {@forms.size}"
+      body =
+        `{"title":"` + title + `","questions":[{"fact":"years","ask":{"at_least":` + "{cut}}}]}"
+      @forms.push(Built {
+        id: @members[Int(employer)].post("/forms", body).text_at("id"),
+        employer,
+        title,
+        cut,
+      })
+    }
+    :apply(who, pick, says_yes) => {
+      (at, answer) = (@picked(pick), if says_yes { yes } else { no })
+      expect (apply(@members[Int(who)], @forms[at].id, [answer]).status() != 404)
+        == @forms[at].is_open
+      if @forms[at].is_open { @told[(who, at)] = answer }
+    }
+    :forget(who, pick) => {
+      at = @picked(pick)
+      reply = @members[Int(who)].delete("/applications/{@forms[at].id}/remembered/0")
+      expect reply.status() == if @told.has((who, at)) { 204 } else { 404 }
+    }
+    :withdraw(who, pick) => {
+      at = @picked(pick)
+      reply = @members[Int(who)].delete("/applications/{@forms[at].id}")
+      expect reply.status() == if @told.swap_remove((who, at)) is none { 404 } else { 204 }
+    }
+    :delete(pick) => {
+      at = @picked(pick)
+      reply = @members[Int(@forms[at].employer)].delete("/forms/{@forms[at].id}")
+      expect reply.status() == if @forms[at].is_open { 204 } else { 404 }
+      @forms[at].is_open = false
+    }
+    :leave(who) => {
+      expect leave_as(@members[Int(who)], "{who.name} password").status() == 204
+      @replace_member(who)
+    }
+    :be_removed(who) => {
+      expect @staff.delete("/members/{who.name}").status() == 204
+      @replace_member(who)
+    }
+    :expire => move_clock(day * 2)
+    :relabel => {
+      @label.add("!")
+      expect @staff.put("/facts/years", years.replace("Years", @label)).status() == 200
+    }
+    :crash => {
+      kill()
+      start([])
+    }
+  }
+}
+
+fn Board.check(self, who: Who) {
+  var listed = List<Text>()
+  for at, form in @forms {
+    shown = @members[Int(who)].get("/applications/{form.id}")
+    answer = @told.get((who, at)) else {
+      expect shown.status() == 404
+      continue
+    }
+
+    expect shown.text_at("title") == form.title and shown.text_at("employer") == form.employer.name
+    expect shown.text_at("questions.0.text") == "{@label}: at least {form.cut}?"
+    expect shown.json_at("answers.0.answer") == answer
+    listed.push("{form.id} {form.title} {form.employer.name}")
+  }
+
+  list = @members[Int(who)].get("/applications")
+  expect listed.sorted() == List.filled_by(list.int_at("items.size"), i => {
+    ["form", "title", "employer"].map(field => list.text_at("items.{i}.{field}")).join(" ")
+  })
+}
+
+// It starts with a form that two have applied to, so that one's steps could harm the other.
+test "while I have an application I can read who asked me what, whatever anyone does" (
+  employer: Who,
+  steps: Steps,
+) {
+  with_server(() => {
+    members = [sign_up("ann"), sign_up("bo"), sign_up("cy")]
+    var board = Board { staff: log_in("staff"), members }
+    expect board.staff.put("/facts/years", years).status() == 201
+    opening: List<Step> = [:build(employer, 5), :apply(:ann, 0, true), :apply(:bo, 0, false)]
+    for step in opening + steps {
+      board.take_step(step)
+      for who in Who.all { board.check(who) }
+    }
   })
 }
