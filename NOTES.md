@@ -25,6 +25,8 @@
 15. Whatever my name, someone who outranks me can remove me. I can delete my own account only with my
     password.
 16. No part of my request for a shortlist is silently ignored.
+17. While I have an application, I can read who asked me what, and what I answered. One that's older than
+    this rule is only sure to show the questions while its form exists.
 
 ## Other rules
 - Any member may be an employer, and any member may apply.
@@ -87,7 +89,7 @@
   `from` is a `bad_filter`, whose message lists those six. A stray `&` isn't a parameter.
 - A shortlist by a fact that the form doesn't ask about is empty.
 - When a form or its employer is deleted, applicants keep their own applications, which go on
-  settling questions.
+  settling questions. The form's title, questions and employer's name are kept until the last of those goes.
 - A member has at most 1,000 forms and 1,000 applications, and gets 409 past that.
 - A write that repeats an `idempotency-key` header within a day gets the first reply. A member may use
   2,000 keys a day. Past that a new key gets 429, but a write without one still works.

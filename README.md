@@ -18,7 +18,7 @@ A name is only added once, so a restart doesn't bring back someone who was remov
 **A stolen admin account can't be removed.** Nobody outranks an admin, so a thief who changes its
 password keeps it, even against a new admin.
 
-Data from before covering and `any_of` opens as it is, but going back to that release takes a backup.
+Data from earlier releases opens as it is. Going back to one takes a backup, once anyone has applied.
 
 **A public board should set `JOIN_KEY`.** `POST /join` then needs exactly that value in a `join-key`
 header, and otherwise gets 403 `join_key`. Logging in needs no key. Make it long and random, since
@@ -127,6 +127,16 @@ list's cursors gives the first page. A shortlist is refused with the first of th
 - 422 `bad_filter`, unless there's just one `fact` and one condition, the fact exists, and the condition
   is of its kind and names no option that it doesn't have.
 
+### Reading an application
+`GET /applications/:form` shows the form's `title`, `employer` and `questions` as `GET /forms/:id` does,
+worded from each fact's present label. Each item of `GET /applications` has the `title` and `employer`.
+They stay after the form or its employer's account has gone, and after answers expire or are forgotten.
+They go when the applicant withdraws. For every other purpose, a deleted form gets 404.
+
+**An application from before this release may lose them.** It shows them while its form exists, and
+afterwards only if someone applied to that form, or applied again, under this release. Where they're lost,
+they're left out, and its answers still settle questions.
+
 ## Routes
 
 All but `/join`, `/login` and `/healthz` need a bearer token. Lists take `limit`, and `from`, which
@@ -147,7 +157,7 @@ is the `next` of the page before. An error is `{"error": code, "message": text}`
 | `GET /forms/:form/applications` | its employer | Lists the answers confirmed for it, or a shortlist of them |
 | `GET /forms/:form/screening` | any member | Sorts its questions by the caller's own answers |
 | `PUT /applications/:form` | any member | Confirms answers, replacing any earlier ones to that form |
-| `GET /applications`, `GET /applications/:form` | the applicant | Shows what they confirmed |
+| `GET /applications`, `GET /applications/:form` | the applicant | Shows what they confirmed, and who asked what |
 | `DELETE /applications/:form` | the applicant | Withdraws it from the employer, and forgets it |
 | `GET /applications/:form/remembered` | the applicant | Shows what it still implies, and until when |
 | `DELETE /applications/:form/remembered/:question` | the applicant | Stops suggesting from an answer |

@@ -7,9 +7,10 @@ import server/private_rows { Private }
 import server/verbs { Verbs }
 import ./access { Received }
 import ./application { Application, Confirmed, Refusal, Remembered }
+import ./form_routes { QuestionView, question_views }
 import ./paging { Page, Wanted }
 import ./shortlist { Filter }
-import ./state { could_be_true, database }
+import ./state { State, could_be_true, database }
 
 // A member has one application for each form, so the form's id names it.
 pub fn add_routes(edit router: http.Router<Text>) {
@@ -20,17 +21,34 @@ pub fn add_routes(edit router: http.Router<Text>) {
   router.read("GET /forms/:form/applications", list_received)
 }
 
-data ApplicationView is Json { form: Text, confirmed_at: Moment, answers: List<Confirmed> }
+// The reply to confirming has none of the optional fields, and a list's items have no `questions`.
+data ApplicationView is Json {
+  form: Text,
+  title: Text? = none,
+  employer: Text? = none,
+  questions: List<QuestionView>? = none,
+  confirmed_at: Moment,
+  answers: List<Confirmed>,
+}
 
 fn application_view(form: Str, sent: Application) -> ApplicationView {
   ApplicationView { form, confirmed_at: sent.confirmed_at, answers: sent.answers }
+}
+
+fn titled_view(state: State, form: Str, sent: Application) -> ApplicationView {
+  ApplicationView {
+    ..application_view(form, sent),
+    title: state.read_answered_form(form, asked => "{asked.title}"),
+    employer: state.read_answered_form(form, asked => copy asked.employer_name),
+  }
 }
 
 data Confirmation is Json { answers: List<Confirmed> }
 
 fn confirm(caller: SignedIn<Text>, request: Request, form: Str, body: Confirmation) -> Response {
   database.write(request, caller, (state, tx) => {
-    questions = error.found(state.forms.get(form)).questions
+    asked = error.found(state.forms.get(form))
+    questions = asked.questions
     name = access.writer_name(tx)
     coverings = state.coverings_for(questions)
     sent = application.confirm(questions, coverings, body.answers, name, tx.now) catch refusal {
@@ -42,6 +60,7 @@ fn confirm(caller: SignedIn<Text>, request: Request, form: Str, body: Confirmati
     key = access.writer_for(tx).key(form)
     status: u16 = if state.applications.has(key) { 200 } else { 201 }
     state.applications.put(key, Private(tx.user_id, sent))
+    if not state.form_copies.has(form) { state.form_copies.insert(form, asked) }
     http.json_of(status, application_view(form, sent))
   })
 }
@@ -81,7 +100,7 @@ fn list(caller: SignedIn<Text>, request: Request, wanted: Wanted) -> Page<Applic
     viewer = access.viewer_for(caller)
     rows = state.applications.all().under(viewer.id())
     page = rows.page(wanted.from, wanted.limit, ((_, form), stored) => {
-      application_view(form, try access.read_own(viewer, stored))
+      titled_view(state, form, try access.read_own(viewer, stored))
     })
 
     Page { items: page.items, next: page.next }
@@ -90,7 +109,9 @@ fn list(caller: SignedIn<Text>, request: Request, wanted: Wanted) -> Page<Applic
 
 fn show(caller: SignedIn<Text>, request: Request, form: Str) -> ApplicationView {
   database.read(request, state => {
-    application_view(form, access.own_application(state, access.viewer_for(caller), form))
+    sent = access.own_application(state, access.viewer_for(caller), form)
+    questions = state.read_answered_form(form, asked => question_views(state, asked))
+    ApplicationView { ..titled_view(state, form, sent), questions }
   })
 }
 
@@ -98,7 +119,7 @@ fn withdraw(caller: SignedIn<Text>, request: Request, form: Str) -> Response {
   database.write(request, caller, (state, tx) => {
     viewer = access.writer_for(tx)
     _ = access.own_application(state, viewer, form)
-    state.applications.remove(viewer.key(form))
+    state.remove_application(viewer.key(form))
     http.empty(204)
   })
 }

@@ -1,5 +1,6 @@
 // Scenes about an applicant who reads what she was asked, even once the form has been deleted.
 import json
+import tasks
 import server/scenarios { TestClient, day, kill, move_clock, start, wait }
 import ./question { Cut }
 import ./main { apply, leave_as, log_in, no, screening_of, sign_up, with_server, yes }
@@ -76,6 +77,26 @@ test "an application shows who asked what after its form or its employer has gon
     expect staff.put("/facts/years", years.replace("Years", "Experience")).status() == 200
     expect fay.get(path).text_at("questions.0.text") == "Experience: which band?"
     expect fay.delete(path).status() == 204 and fay.get(path).status() == 404
+  })
+}
+
+test "whatever fails, an application that races its form's deletion is refused or stays readable" {
+  with_application(Cast { acme, fay, form, .. } => {
+    (ben, path) = (sign_up("ben"), "/applications/{form}")
+    questions = fay.get(path).json_at("questions")
+    replies = simulate(() => tasks.map_index(3, task => match task {
+      0 => apply(ben, form, [band_1])
+      1 => acme.delete("/forms/{form}")
+      else => fay.delete(path)
+    }))
+
+    kill()
+    start([])
+    if replies[0].end is :status(201) { expect ben.get(path).status() == 200 }
+    if replies[0].end is :status(404) { expect ben.get(path).status() == 404 }
+    for shown in [ben.get(path), fay.get(path)] {
+      expect shown.status() == 404 or shown.json_at("questions") == questions
+    }
   })
 }
 

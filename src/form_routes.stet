@@ -32,10 +32,14 @@ pub fn question_view(state: State, form: Form, position: Int) -> QuestionView {
   QuestionView { question: position, fact, ask, text, choices: ask.choices() }
 }
 
+pub fn question_views(state: State, form: Form) -> List<QuestionView> {
+  List.filled_by(form.questions.size, position => question_view(state, form, position))
+}
+
 data FormView is Json { id: Text, employer: Text, title: Text, questions: List<QuestionView> }
 
 fn form_view(state: State, id: Str, form: Form) -> FormView {
-  questions = List.filled_by(form.questions.size, position => question_view(state, form, position))
+  questions = question_views(state, form)
   FormView { id, employer: form.employer_name, title: form.title, questions }
 }
 

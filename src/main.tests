@@ -217,7 +217,8 @@ test "a refused application leaves the earlier one as it was" {
   with_facts(() => {
     ann = sign_up("ann")
     form = new_form(sign_up("acme"), [at_least(5), at_least(3)])
-    saved = apply(ann, form, [no, yes])
+    expect apply(ann, form, [no, yes]).status() == 201
+    saved = ann.get("/applications/{form}").body
     expect apply(ann, form, [yes, no]).text_at("error") == "contradictory"
     backward = `{"answers":[{"question":1,"answer":"no"},{"question":0,"answer":"yes"}]}`
     expect ann.put("/applications/{form}", backward).text_at("message")
@@ -225,7 +226,7 @@ test "a refused application leaves the earlier one as it was" {
     expect apply(ann, form, [`{"band":0}`]).text_at("error") == "bad_answer"
     expect apply(ann, form, [no, no, no]).text_at("error") == "bad_answer"
     expect apply(ann, "nowhere", [yes]).status() == 404
-    expect ann.get("/applications/{form}").body == saved.body
+    expect ann.get("/applications/{form}").body == saved
   })
 }
 
@@ -236,7 +237,10 @@ test "whatever fails, an acknowledged application is kept, and a retry doesn't a
     replies = simulate(() => tasks.map_index(2, i => apply(ann, forms[i], [yes])))
     for i, reply in replies {
       if reply.end is :status(201) {
-        expect ann.get("/applications/{forms[i]}").body == reply.body
+        shown = ann.get("/applications/{forms[i]}")
+        for field in ["form", "confirmed_at", "answers"] {
+          expect shown.json_at(field) == reply.json_at(field)
+        }
       }
     }
 
@@ -592,6 +596,12 @@ fn set_up_customer(name: Str) -> Customer {
     for path in shortlists_of(form) { expect member.get(path).status() == 200 }
     if answer.contains("ticked") { expect keep_option(member, form, "car").status() == 204 }
   }
+
+  // This application outlasts its form, and keeping another's answer forgets what it said.
+  (deleted, other) = (new_form(member, [at_least(9)]), new_form(member, [at_least(9)]))
+  expect apply(member, deleted, [yes]).status() == 201
+    and apply(member, other, [no]).status() == 201
+  expect member.delete("/forms/{deleted}").status() == 204 and keep(member, other) == 204
 
   Customer {
     people: [member],

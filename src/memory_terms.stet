@@ -65,6 +65,7 @@ spec fn counted_from(
 spec fn has_only_forgotten(state: State, before: State, applicant: Str) -> Bool {
   identical(state.facts, before.facts)
     and identical(state.forms, before.forms)
+    and identical(state.form_copies, before.form_copies)
     and every key: (Text, Text) {
       (row, old_row) = (state.applications.row(key), before.applications.row(key))
       identical(row, old_row)

@@ -34,6 +34,11 @@ pub type State {
     Text,
     Text,
   ), Private<Application>, store.InMemory, ApplicationIndexes> = store.Table(),
+
+  // A copy of each form that has applications, so that its applicants can read them once it's
+  // deleted. It isn't in each application, since a keep may rewrite 1,000 of those in one change.
+  // Nor is it made as the form is deleted, which has to work on a full server.
+  pub form_copies: store.Table<Text, Form> = store.Table(),
 }
 
 pub State is store.Tables
@@ -54,6 +59,12 @@ pub fn State.has_applications_to(self, form_id: Str) -> Bool {
   claim result == any applicant: Text { @application(applicant, form_id) is not none }
 
   @applications.count_by(it => it.form, form_id) > 0
+}
+
+// Reads part of the form that an application answers. An application that's older than
+// `form_copies` may have only the form itself, and so gets none once that's deleted.
+pub inline fn State.read_answered_form<T: Owned>(self, id: Str, part: fn(Form) -> T) -> T? {
+  @form_copies.read(id, part) else @forms.read(id, part)
 }
 
 // Reads part of a fact that a stored row names. A whole one may have 2,000 names to copy.
@@ -79,6 +90,11 @@ pub fn State.coverings_for(self, questions: [Question]) -> Coverings {
   Map.of(fact_ids, id => (id, @read_fact(id, fact => copy fact.covers)))
 }
 
+pub fn State.remove_application(edit self, key: (Text, Text)) {
+  @applications.remove(key)
+  if not @has_applications_to(key.1) { @form_copies.remove(key.1) }
+}
+
 // Deletes a removed member's rows. The library calls it as that member.
 pub fn State.remove_member(edit self, edit tx: Tx, _member_id: Str) {
   // All of theirs go, and nobody else's.
@@ -95,8 +111,8 @@ pub fn State.remove_member(edit self, edit tx: Tx, _member_id: Str) {
   }
 
   // A new table won't compile until it's listed here.
-  State { facts: _, forms: _, applications: _ } = self
-  _ = @applications.remove_range(:under(tx.user_id))
+  State { facts: _, forms: _, applications: _, form_copies: _ } = self
+  for key in @applications.all().under(tx.user_id).keys() { @remove_application(key) }
   own_forms = @forms.all_with_key(it => it.employer, tx.user_id).keys()
   for done, form_id in own_forms {
     invariant every id: Text {
@@ -115,7 +131,7 @@ pub State is saved_state.Stored {
 
   fn rules(before: State, after: State, edit tx: Tx) {
     // A new table won't compile until it's listed here.
-    State { facts, forms, applications } = after
+    State { facts, forms, applications, form_copies } = after
 
     only_staff = facts.all_changes(before.facts, (_, _, _) => tx.role >= staff_role)
     kept_only_staff = tx.keeps_rule("only staff define facts", only_staff)
@@ -191,6 +207,26 @@ pub State is saved_state.Stored {
       message: "You have too many applications. Withdraw one first.",
     )
 
+    copies_are_true = form_copies.all_changes(before.form_copies, (id, _, new_copy) => {
+      new_copy is none or new_copy == forms.get(id)
+    })
+
+    kept_copies_are_true = tx.keeps_rule("a form's copy is the same as the form", copies_are_true)
+    proved require kept_copies_are_true
+
+    // An application that's older than this table may have no copy.
+    copies_last = form_copies.all_changes(
+      before.form_copies,
+      (id, _, _) => after.has_copy_as_needed(id),
+    )
+      and applications.all_changes(before.applications, ((_, id), old_row, _) => {
+        after.has_copy_as_needed(id) or (old_row is not none and not form_copies.has(id))
+      })
+
+    kept_copies_last =
+      tx.keeps_rule("a form's copy lasts just as long as its applications", copies_last)
+    proved require kept_copies_last
+
     // These two never run, since keeping one answer may rewrite a quarter of a million statements.
     if not tx.skips_proof {
       proved require only_confirms_or_forgets(before, after, tx.now)
@@ -199,14 +235,19 @@ pub State is saved_state.Stored {
   }
 }
 
-// Whether each application is either confirmed now, with all that it implies remembered, or is as
-// it was but for what's been forgotten.
+fn State.has_copy_as_needed(self, form_id: Str) -> Bool {
+  @form_copies.has(form_id) == @has_applications_to(form_id)
+}
+
+// Whether each application is either confirmed now, with a copy of its form and all that it implies
+// remembered, or is as it was but for what's been forgotten.
 spec fn only_confirms_or_forgets(before: State, after: State, now: Moment) -> Bool {
   every applicant: Text {
     every form_id: Text {
       if after.application(applicant, form_id) is some(sent) {
         (before.application(applicant, form_id) is some(earlier) and sent.is_left_of(earlier))
           or (after.forms.row(form_id) is some(form)
+            and after.form_copies.row(form_id) is not none
             and sent.confirmed_at == now
             and are_choices(form.questions, sent.answers)
             and could_be_true(after.facts, form.questions, sent.answers)

@@ -23,13 +23,13 @@ fn sample_state() -> State {
   var state = State {}
   state.facts.put("licenses", licenses(["car"]))
   state.forms.put("driver", form_by("acme"))
+  state.form_copies.put("driver", form_by("acme"))
   state.applications.put(("ann", "driver"), application_by("ann"))
   state
 }
 
-// Returns whether the rules let a member make this edit to the sample. Only "admin" is staff.
-fn is_allowed(user_id: Str, make_edit: fn(edit State)) -> Bool {
-  before = sample_state()
+// Returns whether the rules let a member make this edit. Only "admin" is staff.
+fn is_allowed(user_id: Str, before: State = sample_state(), make_edit: fn(edit State)) -> Bool {
   role = if user_id == "admin" { staff_role } else { 0 }
   var after = copy before, tx = saved_state.fake_tx(user_id, Moment.epoch(), role)
   make_edit(edit after)
@@ -80,6 +80,7 @@ test "a question suits its fact" {
 test "a new form has no applications" {
   expect not is_allowed("ann", state => {
     state.applications.put(("ann", "reused"), application_by("ann"))
+    state.form_copies.put("reused", form_by("ann"))
     state.forms.put("reused", form_by("ann"))
   })
 }
@@ -101,23 +102,41 @@ test "a removed employer's forms are deleted, and nobody else's are" {
 }
 
 test "only its applicant can change an application" {
-  expect is_allowed("ann", state => state.applications.remove(("ann", "driver")))
+  expect is_allowed("ann", state => state.remove_application(("ann", "driver")))
   expect is_allowed("bo", state => state.applications.put(("bo", "driver"), application_by("bo")))
-  expect not is_allowed(
-    each("acme", "admin"),
-    state => state.applications.remove(("ann", "driver")),
-  )
+  expect not is_allowed(each("acme", "admin"), state => state.remove_application(("ann", "driver")))
   expect not is_allowed(
     "bo",
     state => state.applications.put(("bo", "driver"), application_by("ann")),
   )
 }
 
+test "a form's copy is the same as the form" {
+  edited = Form { ..form_by("acme"), title: "Cook" }
+  expect not is_allowed("acme", state => state.form_copies.put("driver", edited))
+}
+
+test "a form's copy lasts just as long as its applications" {
+  expect not is_allowed("acme", state => state.form_copies.remove("driver"))
+  expect not is_allowed("ann", state => state.applications.remove(("ann", "driver")))
+  expect not is_allowed(
+    "ann",
+    state => state.applications.put(("ann", "other"), application_by("ann")),
+  )
+  expect not is_allowed("acme", state => {
+    state.forms.put("other", form_by("acme"))
+    state.form_copies.put("other", form_by("acme"))
+  })
+}
+
 test "an applicant has at most 1,000 applications" {
   count = each(1_000, 1_001)
-  allowed = is_allowed("ann", state => {
+  var before = sample_state()
+  for i in 1..count { before.forms.put("{i}", form_by("bolt")) }
+  allowed = is_allowed("ann", before: before, state => {
     for i in 1..count {
       state.applications.put(("ann", "{i}"), application_by("ann"))
+      state.form_copies.put("{i}", form_by("bolt"))
     }
   })
 

@@ -61,8 +61,26 @@ test "an earlier application shows who asked what, unless its form had already b
     cook = Member.acme.client().post("/forms", asked).text_at("id")
     expect screening_of(fay, cook).json_at("settled.0.answer") == `{"band":1}`
 
+    for form in [driver, deleted] {
+      expect fay.delete("/applications/{form}/remembered/0").status() == 204
+      expect fay.delete("/applications/{form}").status() == 204
+    }
+  })
+}
+
+test "an earlier application outlasts its form if it has been sent again" {
+  is_sent_again = each(false, true)
+  with_earlier_data(() => {
+    fay = Member.fay.client()
+    if is_sent_again {
+      expect main.apply(fay, driver, [`{"band":1}`]).status() == 200
+    }
+
     expect Member.acme.client().delete("/forms/{driver}").status() == 204
-    expect fay.get("/applications/{driver}").body == shown.body
-    for form in [driver, deleted] { expect fay.delete("/applications/{form}").status() == 204 }
+    shown = fay.get("/applications/{driver}")
+    expect shown.json_at("answers") == `[{"question":0,"answer":{"band":1}}]`
+    for part in ["Driver", "acme", "Years: which band?"] {
+      expect shown.contains(part) == is_sent_again
+    }
   })
 }

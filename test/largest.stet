@@ -122,6 +122,30 @@ fn remove_applicant(staff: web.Client, acme: web.Client, form: Str) {
   Log.line("removing the applicant took {Clock.monotonic() - started}")
 }
 
+// Fay applies to every one of Acme's forms, and reads them all once Acme has gone.
+fn remove_employer(staff: web.Client, forms: [Text]) {
+  fay = signed_in("/join", "fay")
+  for form in forms {
+    _ = call(fay, "PUT", "/applications/{form}", `{"answers":[]}`)
+  }
+
+  started = Clock.monotonic()
+  _ = call(staff, "DELETE", "/members/acme")
+  while fay.send("/forms/{forms[0]}", web.Request {}).status() != 404 {
+    if Clock.monotonic() - started > 30s { panic("a removed member's forms are still there") }
+    _ = tasks.sleep(20ms)
+  }
+
+  Log.line("removing the employer took {Clock.monotonic() - started}")
+  for form in forms {
+    if call(fay, "GET", "/applications/{form}").at("questions").items().count() != question_count {
+      panic("an application has lost its questions")
+    }
+  }
+
+  _ = call(staff, "DELETE", "/members/fay")
+}
+
 fn option_name(number: Int) -> Text { option_names(number, 1)[0] }
 
 fn covering_id(number: Int) -> Text { "{number}".pad_start(licenses.size, 'x') }
@@ -276,12 +300,10 @@ fn main() {
   define_facts(staff)
   (acme, ann) = (signed_in("/join", "acme"), signed_in("/join", "ann"))
   (form, with_licenses) = (largest_form(), answers(missing: 0))
-  var last = ""
-  for _ in 0..application_count {
-    last = call(acme, "POST", "/forms", form).at("id").text()
-    _ = call(ann, "PUT", "/applications/{last}", with_licenses)
-  }
-
+  forms =
+    List.filled_by(application_count, _ => "{call(acme, "POST", "/forms", form).at("id").text()}")
+  for id in forms { _ = call(ann, "PUT", "/applications/{id}", with_licenses) }
+  last = forms[application_count - 1]
   expect_screening(ann, last, settled: question_count, conflicts: 0)
   _ = call(ann, "GET", "/applications?limit=200")
   _ = call(acme, "GET", "/forms/{last}/applications")
@@ -304,6 +326,7 @@ fn main() {
   )
 
   remove_applicant(staff, acme, last)
+  remove_employer(staff, forms)
   screen_with_covers(staff)
   shortlist_a_crowd(signed_in("/join", "crux"))
   if exec.stop(server, :term, 10s) is not :exited(0) { panic("the server didn't stop cleanly") }
