@@ -205,8 +205,9 @@ answers mean is written out for them in src/meaning.stet.
   and one condition that suits it. Reading it from the query, and finding those, are only tested.
 
 ### Proved of clearing up after a deleted or removed account
-- Clearing up removes all of that member's forms and applications, and nobody else's. That it's run,
-  just after the account goes, is only tested.
+- Clearing up removes all of that member's forms and applications, and nobody else's. It removes a
+  form's copy just when it removes that form's last application. That it's run, just after the account
+  goes, is only tested.
 
 ### Proved for every route
 - A route only makes an account for a request that has passed the check of the join key. Given a key,
@@ -221,6 +222,9 @@ answers mean is written out for them in src/meaning.stet.
 - Only staff and admins change facts, only an employer adds or removes their form, and only an applicant
   changes their application. Clearing up after a removed account counts as that member's own change.
 - A form is never edited, its questions suit their facts, and a fact never loses its kind or an option.
+- Confirming an application leaves a copy of its form stored. A copy is the same as the form that it's
+  made from, stays as it is while the form has an application, and goes with the last one. That
+  applicants are shown it, and that nobody else is, are only tested.
 - A revision never changes which of a fact's earlier options cover which, so the same mixes of them
   are possible afterwards.
 - An application changes only by being confirmed whole at that moment, by forgetting, or by being
@@ -242,12 +246,13 @@ forgotten, and with what result, rely on it. It doesn't say which route may make
 - That the routes pass on the right caller, name, form, answers, option and time, save what's confirmed,
   delete what's withdrawn, and write the results out as JSON faithfully.
 - How questions and errors are worded.
+- That data saved by the release before forms were copied opens, and what its applications show.
 - That staff can remove a member at all, whatever their name, and that deleting one's own account needs
   its password.
 - That removal and a change of password end a member's tokens, and outlast a restart, and which rank
   each setting gives.
 - Which `covers` are refused as `bad_covers`, the order of a fact's refusals, that tidying repeated
-  pairs loses none, and that statements stored by the earlier release are read as they were meant.
+  pairs loses none, and that statements stored before covering are read as they were meant.
 - That paging through a list or a shortlist gives all of it, once, that a shortlist is in the full list's
   order, and the order and status of a shortlist's refusals.
 - That the whole server agrees with a slow model which tries every applicant, including those with

@@ -51,12 +51,16 @@ pub spec fn State.application(self, applicant: Str, form_id: Str) -> Application
   stored.read(private_rows.read_as(stored.owner))
 }
 
+spec fn State.is_applied_to(self, form_id: Str) -> Bool {
+  any applicant: Text { @application(applicant, form_id) is not none }
+}
+
 pub fn State.can_ask(self, question: Question) -> Bool {
   @facts.read(question.fact, fact => question.ask.suits(fact)) == true
 }
 
 pub fn State.has_applications_to(self, form_id: Str) -> Bool {
-  claim result == any applicant: Text { @application(applicant, form_id) is not none }
+  claim result == @is_applied_to(form_id)
 
   @applications.count_by(it => it.form, form_id) > 0
 }
@@ -110,9 +114,24 @@ pub fn State.remove_member(edit self, edit tx: Tx, _member_id: Str) {
     identical(@forms.row(id), if form?.employer == some(tx.user_id) { none } else { form })
   }
 
+  claim every id: Text { @has_copy_left_of(old self, id) }
+
   // A new table won't compile until it's listed here.
   State { facts: _, forms: _, applications: _, form_copies: _ } = self
-  for key in @applications.all().under(tx.user_id).keys() { @remove_application(key) }
+  own_keys = @applications.all().under(tx.user_id).keys()
+  for done, own_key in own_keys {
+    invariant every key: (Text, Text) {
+      identical(
+        @applications.row(key),
+        if own_keys[..done].has(key) { none } else { (old self).applications.row(key) },
+      )
+    }
+
+    invariant every id: Text { @has_copy_left_of(old self, id) }
+
+    @remove_application(own_key)
+  }
+
   own_forms = @forms.all_with_key(it => it.employer, tx.user_id).keys()
   for done, form_id in own_forms {
     invariant every id: Text {
@@ -233,6 +252,15 @@ pub State is saved_state.Stored {
       proved require if before.is_valid() { after.is_valid() }
     }
   }
+}
+
+// Whether the form's copy is as it was, unless its last application has gone and so has it.
+spec fn State.has_copy_left_of(self, before: State, form_id: Str) -> Bool {
+  is_emptied = before.is_applied_to(form_id) and not @is_applied_to(form_id)
+  identical(
+    @form_copies.row(form_id),
+    if is_emptied { none } else { before.form_copies.row(form_id) },
+  )
 }
 
 fn State.has_copy_as_needed(self, form_id: Str) -> Bool {
