@@ -52,7 +52,7 @@
 - A name may be an email address, but nothing checks whose it is. Case doesn't matter in a name.
 - Removal frees the name, and isn't a ban: someone who knows the join key can join again.
 - Deleting my account gets 403 `bad_password` for a wrong password, and 403 for a missing one. A `name`
-  in the body is ignored. After five wrong passwords there's one try every 30 s, and others wait or get 429.
+  in the body is ignored. After five wrong passwords, further tries are slowed, and may get 429.
 - Changing a password needs the old one, and stops all of that member's earlier tokens.
 - A question is worded from its fact's label. Employers can't reword it, or it might stop meaning
   what other forms take it to mean.
@@ -91,8 +91,14 @@
 - When a form or its employer is deleted, applicants keep their own applications, which go on
   settling questions. The form's title, questions and employer's name are kept until the last of those goes.
 - A member has at most 1,000 forms and 1,000 applications, and gets 409 past that.
-- A write that repeats an `idempotency-key` header within a day gets the first reply. A member may use
-  2,000 keys a day. Past that a new key gets 429, but a write without one still works.
+- A write that repeats an `idempotency-key` header within a day gets the first reply, but for those in the
+  next line. A member may use 2,000 keys a day. Past that a new key gets 429, but a write without one
+  still works.
+- The routes for my own account don't repeat their first reply. Joining again gets 409, and logging in
+  gives another token. A change of password, a logout or a deletion has ended the token, so it gets 401.
+- A full server refuses applications with 507, and may also refuse to screen, keep, forget or withdraw.
+  `/healthz` can say `ok` while nothing can be saved.
+- What's deleted, withdrawn or forgotten may stay in the data files for a day.
 - A form has 1 to 50 questions, with at most 200 options among them. A checklist or an `any_of`
   has at most 50 options, a question 21 bands, and a fact 500 options. `fresh_days` is 1 to 36,500.
 - A fact's id takes 40 bytes, an option 80, a label or a title 200, and a request's body 256 KiB.

@@ -22,8 +22,16 @@ Data from earlier releases opens as it is. Going back to one takes a backup, onc
 
 **A public board should set `JOIN_KEY`.** `POST /join` then needs exactly that value in a `join-key`
 header, and otherwise gets 403 `join_key`. Logging in needs no key. Make it long and random, since
-guesses at it aren't limited. If it's unset or empty, anyone may join. Members who were let in can
-still fill the server: 16 accounts within their quotas fill 1 GB, and then nobody can apply (507).
+guesses at it aren't limited. If it's unset or empty, anyone may join.
+
+**Members who were let in can still fill the server.** With `STET_MEMORY=1G`, the sixth account to fill
+its quotas with the largest forms and applications filled it. Then nobody can apply (507), and it may also
+refuse to screen, keep, forget or withdraw. Removing those members makes room again.
+
+**`/healthz` only says that the server is answering.** It can say `ok` while nothing can be saved, as when
+memory or the disk is full, or the data folder has gone.
+
+**What's deleted may stay in the data files for a day,** and in backups for as long as they're kept.
 
 ## An example
 
@@ -141,6 +149,10 @@ they're left out, and its answers still settle questions.
 
 All but `/join`, `/login` and `/healthz` need a bearer token. Lists take `limit`, and `from`, which
 is the `next` of the page before. An error is `{"error": code, "message": text}`.
+
+A write that repeats an `idempotency-key` header gets its first reply, except on the routes for one's own
+account. A repeated join gets 409 and a repeated change of password 401, so a client that lost either
+reply has to log in.
 
 | Route | For | Does |
 |-|-|-|

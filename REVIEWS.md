@@ -99,3 +99,7 @@ I saw each of these, and neither README.md nor NOTES.md warns of any of them.
   though the first sometimes got 201, and was saved in the folder that had been moved away.
 - Going back to the release before covering, which exits and leaves the data usable. Join keys with
   spaces, quotes and accents, and README.md's example as it's written.
+
+## Since these reviews
+The bug has been fixed, and so have three of the gaps: a misspelled filter, a wrong password that deleted
+an account, and an application whose form was deleted. The owner has chosen to leave the others.
