@@ -18,7 +18,8 @@ A name is only added once, so a restart doesn't bring back someone who was remov
 **A stolen admin account can't be removed.** Nobody outranks an admin, so a thief who changes its
 password keeps it, even against a new admin.
 
-Data from earlier releases opens as it is. Going back to one takes a backup, once anyone has applied.
+Data from earlier releases opens as it is. Going back to one may take a backup, and does once anyone
+has applied under this release.
 
 **A public board should set `JOIN_KEY`.** `POST /join` then needs exactly that value in a `join-key`
 header, and otherwise gets 403 `join_key`. Logging in needs no key. Make it long and random, since
