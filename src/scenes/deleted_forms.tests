@@ -2,8 +2,8 @@
 import json
 import tasks
 import server/scenarios { TestClient, day, kill, move_clock, start, wait }
-import ./question { Cut }
-import ./main { apply, leave_as, log_in, no, screening_of, sign_up, with_server, yes }
+import ../question { Cut }
+import ./helpers { apply, leave_as, log_in, no, screening_of, sign_up, with_server, yes }
 
 with scenarios
 

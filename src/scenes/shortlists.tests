@@ -2,7 +2,7 @@
 import json
 import tasks
 import server/scenarios { Reply, TestClient, anonymous, day, kill, start, wait }
-import ./main { any_of, checklist, fact_with, log_in, new_form, no, sign_up, with_server, yes }
+import ./helpers { any_of, checklist, fact_with, log_in, new_form, no, sign_up, with_server, yes }
 
 with scenarios
 

@@ -1,14 +1,14 @@
 // Runs generated actions on the server and on the slow model, and compares what everyone is shown.
 import json { Json }
 import server/scenarios { TestClient, day, kill, start, wait }
-import ./answer { Answer }
-import ./application { Confirmed }
-import ./main { experience, log_in, new_form, screening_of, sign_up, with_server }
-import ./model {
+import ../answer { Answer }
+import ../application { Confirmed }
+import ./helpers { experience, log_in, new_form, screening_of, sign_up, with_server }
+import ../model {
   Memory, Model, Part, Person, PersonNumber, Ranking, Said, Shape, every_condition, license_names,
   named_in, parts, picked_option,
 }
-import ./question { Question }
+import ../question { Question }
 
 with scenarios
 

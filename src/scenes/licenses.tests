@@ -1,7 +1,7 @@
 // Scenes about licenses that cover each other, and about asking for any of several.
 import json { Json }
 import server/scenarios { Reply, TestClient, day, kill, start, wait }
-import ./main {
+import ./helpers {
   any_of, apply, checklist, experience, fact_with, keep, keep_option, log_in, new_form, no,
   numbered, post_form, screening_of, sign_up, verdict, with_server, yes,
 }

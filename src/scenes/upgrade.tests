@@ -2,7 +2,8 @@
 // deleted form. Fay had applied to Acme's "Driver", and said "at least 3" on a form that Acme then
 // deleted. ann@example.com had joined.
 import server/scenarios { TestClient, as_user, move_clock, start, wait }
-import ./main { screening_of }
+import ../main
+import ./helpers { apply, screening_of }
 
 with scenarios
 
@@ -72,9 +73,7 @@ test "an earlier application outlasts its form if it has been sent again" {
   is_sent_again = each(false, true)
   with_earlier_data(() => {
     fay = Member.fay.client()
-    if is_sent_again {
-      expect main.apply(fay, driver, [`{"band":1}`]).status() == 200
-    }
+    if is_sent_again { expect apply(fay, driver, [`{"band":1}`]).status() == 200 }
 
     expect Member.acme.client().delete("/forms/{driver}").status() == 204
     shown = fay.get("/applications/{driver}")

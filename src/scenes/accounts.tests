@@ -1,9 +1,10 @@
+// Scenes about joining, logging in, changing a password, leaving and being removed.
 import json
 import tasks
 import server/scenarios { Reply, TestClient, anonymous, as_user, checkpoint, kill, start, wait }
-import ./main {
-  apply, at_least, experience, leave_as, new_form, post_password, sign_up, verdict, with_facts,
-  with_server, yes,
+import ./helpers {
+  apply, at_least, experience, leave_as, log_in, new_form, post_password, sign_up, verdict,
+  with_facts, with_server, yes,
 }
 
 with scenarios
@@ -87,13 +88,12 @@ fn add_member(name: Str, rank: Rank) -> TestClient {
   if rank is :member { return sign_up(name) }
   prefix = rank.name.upper_ascii()
   start(["{prefix}_NAME={name}", "{prefix}_PASSWORD={name} password"])
-  main.log_in(name)
+  log_in(name)
 }
 
 test "removing a member takes their forms and applications, and nobody else's" {
   with_facts(() => {
-    (staff, acme, ann, ben) =
-      (main.log_in("staff"), sign_up("acme"), sign_up("ann"), sign_up("ben"))
+    (staff, acme, ann, ben) = (log_in("staff"), sign_up("acme"), sign_up("ann"), sign_up("ben"))
     (five, three) = (new_form(acme, [at_least(5)]), new_form(staff, [at_least(3)]))
     for applicant in [ann, ben] { expect apply(applicant, five, [yes]).status() == 201 }
     expect apply(staff, three, [yes]).status() == 201
@@ -150,7 +150,7 @@ test "removing a member and taking their name shows none of their answers" {
   with_facts(() => {
     form = new_form(sign_up("acme"), [at_least(5)])
     expect apply(sign_up("ann"), form, [yes]).status() == 201
-    expect remove_as(main.log_in("staff"), "ann") == 204
+    expect remove_as(log_in("staff"), "ann") == 204
     namesake = sign_up("ann")
     expect namesake.get("/applications").json_at("items") == "[]"
     expect verdict(namesake, form) == "open"
@@ -167,7 +167,7 @@ test "no choice of name stops staff removing a member" {
     // These would be ambiguous in a path.
     for name in [".", "..", "..;", "a/b"] { expect join_status(name) == 400 }
 
-    staff = main.log_in("staff")
+    staff = log_in("staff")
     for name in ["...", "a\\b", "a b", "a%2Fb", "%2e%2e", "a?b#c+d;e", "*", "É", "x".repeat(64)] {
       expect join_status(name) == 200 and remove_as(staff, name) == 204
     }
@@ -177,7 +177,7 @@ test "no choice of name stops staff removing a member" {
 test "staff remove a member whose name is an email address like any other" {
   names = ["ann@example.com", "Bea@Example.com", "a@b", "x@"]
   with_facts(() => {
-    (staff, acme) = (main.log_in("staff"), sign_up("acme"))
+    (staff, acme) = (log_in("staff"), sign_up("acme"))
     form = new_form(acme, [at_least(5)])
     applicants = names.map(name => sign_up(name))
     for applicant in applicants { expect apply(applicant, form, [yes]).status() == 201 }
@@ -202,7 +202,7 @@ test "ranks apply to a member whose name is an email address" {
     (acme, ann) = (sign_up("acme"), sign_up("ann@example.com"))
     (kim, admin) = (add_member("kim@example.com", :staff), add_member("admin", :admin))
     expect remove_as(acme, "ann@example.com") == 403
-    refusal = main.log_in("staff").delete("/members/kim@example.com")
+    refusal = log_in("staff").delete("/members/kim@example.com")
     expect refusal.status() == 403 and refusal.text_at("error") == "outranked"
     expect [ann, kim].map(token_status) == [200, 200]
     expect remove_as(admin, "ann@example.com") == 204 and remove_as(admin, "kim@example.com") == 204
@@ -215,7 +215,7 @@ type Printable = u8 where ' ' <= it <= '~'
 
 test "every name that can join can be removed" (before: Text, mark: Printable, after: Text) {
   with_server(() => {
-    staff = main.log_in("staff")
+    staff = log_in("staff")
     for name in ["{before}{Char(mark)}{after}", "a{Char(mark)}b", "{before}@{after}"] {
       if join_status(name) == 200 { expect (name, remove_as(staff, name)) == (name, 204) }
     }
@@ -224,7 +224,7 @@ test "every name that can join can be removed" (before: Text, mark: Printable, a
 
 test "whatever fails, removing a member while they apply leaves only others' applications" {
   with_facts(() => {
-    (staff, acme, ann) = (main.log_in("staff"), sign_up("acme"), sign_up("ann"))
+    (staff, acme, ann) = (log_in("staff"), sign_up("acme"), sign_up("ann"))
     form = new_form(acme, [at_least(5)])
     expect apply(sign_up("ben"), form, [yes]).status() == 201
     replies = simulate(() => tasks.map_index(2, i => {
@@ -279,7 +279,7 @@ type TokenSource = login | new_password | new_account
 fn token_from(source: TokenSource, rank: Rank) -> TestClient {
   first = add_member("ann", rank)
   match source {
-    :login => main.log_in("ann")
+    :login => log_in("ann")
     :new_password => as_user("ann").with_login(post_password(first, "ann password", "ann password"))
     :new_account => first
   }
@@ -328,7 +328,7 @@ test "a token never deletes its own account without the password, and always doe
 
 test "a new password ends every earlier token, and only it logs in" {
   with_facts(() => {
-    tokens = [sign_up("ann"), main.log_in("ann")]
+    tokens = [sign_up("ann"), log_in("ann")]
     expect apply(tokens[0], new_form(sign_up("acme"), [at_least(5)]), [yes]).status() == 201
     changed = post_password(tokens[0], "ann password", "a newer password")
     expect changed.status() == 200
@@ -349,7 +349,7 @@ test "a new password ends every earlier token, and only it logs in" {
 
 test "a wrong old password, or a new one that joining would refuse, changes nothing" {
   with_server(() => {
-    tokens = [sign_up("ann"), main.log_in("ann")]
+    tokens = [sign_up("ann"), log_in("ann")]
     expect post_password(tokens[0], "a wrong password", "a newer password").status() == 403
     expect tokens[0].post("/me/password", `{"new_password":"a newer password"}`).status() == 400
     for unfit in ["", "7 chars", "password", "long".repeat(1_025)] {
@@ -376,7 +376,7 @@ test "a restart doesn't bring back the password that staff or an admin were adde
 
 test "when two sessions change the password at once, just one of them does" {
   with_server(() => {
-    tokens = [sign_up("ann"), main.log_in("ann")]
+    tokens = [sign_up("ann"), log_in("ann")]
     statuses = simulate(only: [], () => tasks.map_index(2, i => {
       post_password(tokens[i], "ann password", "newer password {i}").status()
     }))
