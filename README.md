@@ -281,4 +281,4 @@ forgotten, and with what result, rely on it. It doesn't say which route may make
   the longest options, that takes about 0.15 s for 500 applicants, and took 3.5 s for 20,000 by hand.
 
 The test "each route keeps members apart" prints three "not tested" notes, about requests that it makes
-up and the server rightly refuses. The two tests after it in src/main.tests cover those cases.
+up and the server rightly refuses. The two tests after it in src/scenes/privacy.tests cover those cases.

@@ -1,7 +1,9 @@
 // Scenes about joining, logging in, changing a password, leaving and being removed.
 import json
 import tasks
-import server/scenarios { Reply, TestClient, anonymous, as_user, checkpoint, kill, start, wait }
+import server/scenarios {
+  Reply, TestClient, anonymous, as_user, checkpoint, day, kill, start, wait,
+}
 import ./helpers {
   apply, at_least, experience, leave_as, log_in, new_form, post_password, sign_up, verdict,
   with_facts, with_server, yes,
@@ -261,6 +263,15 @@ test "a wrong password doesn't delete an account that has just joined" {
     expect ann.call("DELETE", "/me", `{"name":"acme","password":"ann password"}`).status() == 204
     wait(1m)
     expect token_status(ann) == 401 and acme.get(received).json_at("items") == "[]"
+  })
+}
+
+test "an old session needs the password to delete the account" {
+  with_server(() => {
+    ann = sign_up("ann")
+    wait(day)
+    expect ann.delete("/me").status() == 403
+    expect ann.call("DELETE", "/me", `{"password":"ann password"}`).status() == 204
   })
 }
 
