@@ -5,8 +5,8 @@ import server/scenarios {
   Reply, TestClient, anonymous, as_user, checkpoint, day, kill, start, wait,
 }
 import ./helpers {
-  apply, at_least, experience, leave_as, log_in, new_form, post_password, sign_up, verdict,
-  with_facts, with_server, yes,
+  apply, at_least, experience, leave_as, log_in, new_form, post_join, post_login, post_password,
+  sign_up, verdict, with_facts, with_server, yes,
 }
 
 with scenarios
@@ -15,12 +15,15 @@ const join_key = "a-long-key-for-the-board"
 
 fn with_key(key: Str) -> TestClient { anonymous().with_header("join-key", key) }
 
-fn try_to_join(visitor: TestClient, name: Str) -> Reply {
-  visitor.post("/join", "name={name}&password={name}+password", :form)
-}
+test "joining and logging in take JSON as well as a form" {
+  with_server(() => {
+    for path in ["/join", "/login"] {
+      reply = anonymous().post(path, `{"name":"ann","password":"ann password"}`)
+      expect token_status(as_user("ann").with_login(reply)) == 200
+    }
 
-fn login_status(name: Str, password: Str) -> Int {
-  anonymous().post("/login", "name={name}&password={password.percent_encode()}", :form).status()
+    expect post_login("ann").status() == 200
+  })
 }
 
 test "while a join key is set, joining needs it and logging in doesn't" {
@@ -38,8 +41,8 @@ test "while a join key is set, joining needs it and logging in doesn't" {
     ]
     for stranger in wrong_keys.map(key => with_key(key)) + [anonymous()] {
       for refusal in [
-        try_to_join(stranger, "ben"),
-        try_to_join(stranger, "ann"),
+        post_join("ben", visitor: stranger),
+        post_join("ann", visitor: stranger),
         stranger.post("/join", ""),
       ] {
         expect refusal.status() == 403 and refusal.text_at("error") == "join_key"
@@ -47,11 +50,11 @@ test "while a join key is set, joining needs it and logging in doesn't" {
       }
     }
 
-    expect login_status("ben", "ben password") == 401
-    joined = try_to_join(with_key(join_key), "ben")
+    expect post_login("ben").status() == 401
+    joined = post_join("ben", visitor: with_key(join_key))
     expect joined.status() == 200 and not joined.contains(join_key)
-    expect try_to_join(with_key(join_key), "ann").status() == 409
-    expect login_status("ann", "ann password") == 200 and login_status("ben", "ben password") == 200
+    expect post_join("ann", visitor: with_key(join_key)).status() == 409
+    expect post_login("ann").status() == 200 and post_login("ben").status() == 200
     expect since.places_reached(join_key).is_empty()
   })
 }
@@ -60,11 +63,11 @@ test "a join key can be replaced, and an empty one lets anyone join" {
   with_server(() => {
     start(["JOIN_KEY={join_key}"])
     start(["JOIN_KEY=short"])
-    expect try_to_join(with_key(join_key), "ann").status() == 403
-    expect try_to_join(with_key("short"), "ann").status() == 200
+    expect post_join("ann", visitor: with_key(join_key)).status() == 403
+    expect post_join("ann", visitor: with_key("short")).status() == 200
     start(["JOIN_KEY="])
-    expect try_to_join(anonymous(), "ben").status() == 200
-    expect try_to_join(with_key("wrong"), "cy").status() == 200
+    expect post_join("ben").status() == 200
+    expect post_join("cy", visitor: with_key("wrong")).status() == 200
   })
 }
 
@@ -104,7 +107,7 @@ test "removing a member takes their forms and applications, and nobody else's" {
     expect remove_as(acme, "ann") == 403 and remove_as(acme, "nobody") == 403
     expect remove_as(anonymous(), "ann") == 401 and remove_as(staff, "nobody") == 404
     expect remove_as(staff, "ann") == 204
-    expect token_status(ann) == 401 and login_status("ann", "ann password") == 401
+    expect token_status(ann) == 401 and post_login("ann").status() == 401
     wait(1m)
     received = acme.get("/forms/{five}/applications")
     expect received.int_at("items.size") == 1 and received.text_at("items.0.applicant") == "ben"
@@ -139,7 +142,7 @@ test "an admin has the rights of staff, and removing one of them lasts" {
     expect remove_as(admin, "staff") == 204
     wait(1m)
     start(["STAFF_NAME=staff"])
-    expect login_status("staff", "staff password") == 401 and admin.get("/facts").body == facts
+    expect post_login("staff").status() == 401 and admin.get("/facts").body == facts
 
     // Whoever takes the name next doesn't become staff by it.
     namesake = sign_up("staff")
@@ -159,19 +162,17 @@ test "removing a member and taking their name shows none of their answers" {
   })
 }
 
-fn join_status(name: Str, password: Str = "a long password") -> Int {
-  login = json.object().put("name", name).put("password", password).finish()
-  anonymous().post("/join", login).status()
-}
+// A password that's made from an odd name may be refused, which would hide whether the name is.
+const long_password = "a long password"
 
 test "no choice of name stops staff removing a member" {
   with_server(() => {
     // These would be ambiguous in a path.
-    for name in [".", "..", "..;", "a/b"] { expect join_status(name) == 400 }
+    for name in [".", "..", "..;", "a/b"] { expect post_join(name, long_password).status() == 400 }
 
     staff = log_in("staff")
     for name in ["...", "a\\b", "a b", "a%2Fb", "%2e%2e", "a?b#c+d;e", "*", "É", "x".repeat(64)] {
-      expect join_status(name) == 200 and remove_as(staff, name) == 204
+      expect post_join(name, long_password).status() == 200 and remove_as(staff, name) == 204
     }
   })
 }
@@ -191,11 +192,12 @@ test "staff remove a member whose name is an email address like any other" {
     for restarts in [false, true] {
       if restarts { start([]) }
       expect applicants.all(applicant => token_status(applicant) == 401)
-      expect names.all(name => login_status(name, "{name} password") == 401)
+      expect names.all(name => post_login(name).status() == 401)
       expect acme.get("/forms/{form}/applications").json_at("items") == "[]"
     }
 
-    expect remove_as(staff, "ann@example.com") == 404 and join_status("ann@example.com") == 200
+    expect remove_as(staff, "ann@example.com") == 404
+      and post_join("ann@example.com").status() == 200
   })
 }
 
@@ -219,7 +221,9 @@ test "every name that can join can be removed" (before: Text, mark: Printable, a
   with_server(() => {
     staff = log_in("staff")
     for name in ["{before}{Char(mark)}{after}", "a{Char(mark)}b", "{before}@{after}"] {
-      if join_status(name) == 200 { expect (name, remove_as(staff, name)) == (name, 204) }
+      if post_join(name, long_password).status() == 200 {
+        expect (name, remove_as(staff, name)) == (name, 204)
+      }
     }
   })
 }
@@ -243,12 +247,14 @@ test "whatever fails, removing a member while they apply leaves only others' app
   })
 }
 
-test "a wrong password doesn't delete an account that has just joined" {
+test "a wrong or missing password doesn't delete an account, however new or old the session" {
+  age = each(0s, day)
   with_facts(() => {
     (acme, ann) = (sign_up("acme"), sign_up("ann"))
     form = new_form(acme, [at_least(5)])
     received = "/forms/{form}/applications"
     expect apply(ann, form, [yes]).status() == 201
+    wait(age)
     for password in ["totally wrong one", "acme password"] {
       body = json.object().put("name", "acme").put("password", password).finish()
       refusal = ann.call("DELETE", "/me", body)
@@ -263,15 +269,6 @@ test "a wrong password doesn't delete an account that has just joined" {
     expect ann.call("DELETE", "/me", `{"name":"acme","password":"ann password"}`).status() == 204
     wait(1m)
     expect token_status(ann) == 401 and acme.get(received).json_at("items") == "[]"
-  })
-}
-
-test "an old session needs the password to delete the account" {
-  with_server(() => {
-    ann = sign_up("ann")
-    wait(day)
-    expect ann.delete("/me").status() == 403
-    expect ann.call("DELETE", "/me", `{"password":"ann password"}`).status() == 204
   })
 }
 
@@ -352,8 +349,8 @@ test "a new password ends every earlier token, and only it logs in" {
 
       expect tokens.map(token_status) == [401, 401]
       expect ann.get("/applications").int_at("items.size") == 1
-      expect login_status("ann", "ann password") == 401
-      expect login_status("ann", "a newer password") == 200
+      expect post_login("ann").status() == 401
+      expect post_login("ann", "a newer password").status() == 200
     }
   })
 }
@@ -364,13 +361,13 @@ test "a wrong old password, or a new one that joining would refuse, changes noth
     expect post_password(tokens[0], "a wrong password", "a newer password").status() == 403
     expect tokens[0].post("/me/password", `{"new_password":"a newer password"}`).status() == 400
     for unfit in ["", "7 chars", "password", "long".repeat(1_025)] {
-      expect join_status("ben", unfit) == 400
+      expect post_join("ben", unfit).status() == 400
       expect post_password(tokens[0], "ann password", unfit).status() == 400
     }
 
     expect tokens.map(token_status) == [200, 200]
-    expect login_status("ann", "a newer password") == 401
-    expect login_status("ann", "ann password") == 200
+    expect post_login("ann", "a newer password").status() == 401
+    expect post_login("ann").status() == 200
   })
 }
 
@@ -380,8 +377,8 @@ test "a restart doesn't bring back the password that staff or an admin were adde
     expect post_password(add_member("sam", rank), "sam password", "a newer password").status()
       == 200
     start([])
-    expect login_status("sam", "sam password") == 401
-    expect login_status("sam", "a newer password") == 200
+    expect post_login("sam").status() == 401
+    expect post_login("sam", "a newer password").status() == 200
   })
 }
 
@@ -394,7 +391,8 @@ test "when two sessions change the password at once, just one of them does" {
 
     expect statuses.count(status => status == 200) == 1
     for i, status in statuses {
-      expect login_status("ann", "newer password {i}") == if status == 200 { 200 } else { 401 }
+      expect post_login("ann", "newer password {i}").status()
+        == if status == 200 { 200 } else { 401 }
     }
   })
 }

@@ -10,14 +10,21 @@ pub fn with_server(scene: fn()) {
   scenarios.run(main.main, settings: ["STAFF_NAME=staff", "STAFF_PASSWORD=staff password"], scene)
 }
 
-pub fn sign_up(name: Str) -> TestClient {
-  as_user(name).with_login(anonymous().post("/join", "name={name}&password={name}+password", :form))
+// Unless a test gives another, a member's password is their name followed by " password".
+fn credentials(name: Str, password: Str?) -> Text {
+  "name={name.percent_encode()}&password={(password else "{name} password").percent_encode()}"
 }
 
-pub fn log_in(name: Str) -> TestClient {
-  as_user(name)
-    .with_login(anonymous().post("/login", "name={name}&password={name}+password", :form))
+pub fn post_join(name: Str, password: Str? = none, visitor: TestClient = anonymous()) -> Reply {
+  visitor.post("/join", credentials(name, password), :form)
 }
+
+pub fn post_login(name: Str, password: Str? = none, visitor: TestClient = anonymous()) -> Reply {
+  visitor.post("/login", credentials(name, password), :form)
+}
+
+pub fn sign_up(name: Str) -> TestClient { as_user(name).with_login(post_join(name)) }
+pub fn log_in(name: Str) -> TestClient { as_user(name).with_login(post_login(name)) }
 
 pub fn post_password(member: TestClient, old_password: Str, new_password: Str) -> Reply {
   body = json.object().put("old_password", old_password).put("new_password", new_password)
