@@ -6,7 +6,7 @@ import server/scenarios {
 }
 import ./helpers {
   apply, at_least, experience, leave_as, log_in, new_form, post_join, post_login, post_password,
-  sign_up, verdict, with_facts, with_server, yes,
+  refusal, sign_up, verdict, with_facts, with_server, yes,
 }
 
 with scenarios
@@ -40,13 +40,13 @@ test "while a join key is set, joining needs it and logging in doesn't" {
       join_key.upper_ascii(),
     ]
     for stranger in wrong_keys.map(key => with_key(key)) + [anonymous()] {
-      for refusal in [
+      for reply in [
         post_join("ben", visitor: stranger),
         post_join("ann", visitor: stranger),
         stranger.post("/join", ""),
       ] {
-        expect refusal.status() == 403 and refusal.text_at("error") == "join_key"
-        expect not refusal.contains(join_key)
+        expect refusal(reply) == "403 join_key"
+        expect not reply.contains(join_key)
       }
     }
 
@@ -206,8 +206,7 @@ test "ranks apply to a member whose name is an email address" {
     (acme, ann) = (sign_up("acme"), sign_up("ann@example.com"))
     (kim, admin) = (add_member("kim@example.com", :staff), add_member("admin", :admin))
     expect remove_as(acme, "ann@example.com") == 403
-    refusal = log_in("staff").delete("/members/kim@example.com")
-    expect refusal.status() == 403 and refusal.text_at("error") == "outranked"
+    expect refusal(log_in("staff").delete("/members/kim@example.com")) == "403 outranked"
     expect [ann, kim].map(token_status) == [200, 200]
     expect remove_as(admin, "ann@example.com") == 204 and remove_as(admin, "kim@example.com") == 204
     expect [ann, kim].map(token_status) == [401, 401]
@@ -257,8 +256,7 @@ test "a wrong or missing password doesn't delete an account, however new or old 
     wait(age)
     for password in ["totally wrong one", "acme password"] {
       body = json.object().put("name", "acme").put("password", password).finish()
-      refusal = ann.call("DELETE", "/me", body)
-      expect refusal.status() == 403 and refusal.text_at("error") == "bad_password"
+      expect refusal(ann.call("DELETE", "/me", body)) == "403 bad_password"
     }
 
     expect ann.call("DELETE", "/me", "\{}").status() == 403 and ann.delete("/me").status() == 403
@@ -276,8 +274,7 @@ test "once a password has been changed, only the new one deletes the account" {
   with_server(() => {
     ann = as_user("ann")
       .with_login(post_password(sign_up("ann"), "ann password", "a newer password"))
-    refusal = leave_as(ann, "ann password")
-    expect refusal.status() == 403 and refusal.text_at("error") == "bad_password"
+    expect refusal(leave_as(ann, "ann password")) == "403 bad_password"
     expect leave_as(ann, "a newer password").status() == 204
   })
 }

@@ -1,7 +1,8 @@
 // Scenes about confirming and withdrawing an application, and what its employer is shown.
 import server/scenarios { kill, start, wait }
 import ./helpers {
-  apply, at_least, checklist, leave_as, log_in, new_form, no, sign_up, with_facts, yes,
+  apply, at_least, band, checklist, leave_as, log_in, new_form, no, sign_up, ticked, with_facts,
+  yes,
 }
 
 with scenarios
@@ -10,10 +11,10 @@ test "an application survives a crash, is replaced whole, and can be withdrawn" 
   with_facts(() => {
     ann = sign_up("ann")
     form = new_form(sign_up("acme"), [at_least(5), checklist(["bus", "car"])])
-    expect apply(ann, form, [yes, `{"ticked":["car"]}`]).status() == 201
+    expect apply(ann, form, [yes, ticked(["car"])]).status() == 201
     kill()
     start([])
-    expect ann.get("/applications").json_at("items.0.answers.1.answer") == `{"ticked":["car"]}`
+    expect ann.get("/applications").json_at("items.0.answers.1.answer") == ticked(["car"])
     expect apply(ann, form, [no]).status() == 200
     expect ann.get("/applications/{form}").json_at("answers") == `[{"question":0,"answer":"no"}]`
     expect ann.delete("/applications/{form}").status() == 204
@@ -32,7 +33,7 @@ test "a refused application leaves the earlier one as it was" {
     backward = `{"answers":[{"question":1,"answer":"no"},{"question":0,"answer":"yes"}]}`
     expect ann.put("/applications/{form}", backward).text_at("message")
       == "the answers to questions 1 and 0 can't both be true"
-    expect apply(ann, form, [`{"band":0}`]).text_at("error") == "bad_answer"
+    expect apply(ann, form, [band(0)]).text_at("error") == "bad_answer"
     expect apply(ann, form, [no, no, no]).text_at("error") == "bad_answer"
     expect apply(ann, "nowhere", [yes]).status() == 404
     expect ann.get("/applications/{form}").body == saved

@@ -3,16 +3,12 @@ import json
 import tasks
 import server/scenarios { TestClient, day, kill, move_clock, start, wait }
 import ../question { Cut }
-import ./helpers { apply, leave_as, log_in, no, screening_of, sign_up, with_server, yes }
+import ./helpers {
+  apply, at_least, band, leave_as, log_in, new_driver_form, new_form, no, screening_of, sign_up,
+  with_classes, years, yes,
+}
 
 with scenarios
-
-const years = `{"label":"Years","kind":"number","fresh_days":2}`
-
-const driver = `{"title":"Driver","questions":[`
-  + `{"fact":"years","ask":{"bands":[2,5]}},{"fact":"years","ask":{"at_least":5}}]}`
-
-const band_1 = `{"band":1}`
 
 // The names of a JSON object's members, in alphabetical order.
 fn fields_of(object: Str) -> Text {
@@ -22,11 +18,10 @@ fn fields_of(object: Str) -> Text {
 data Cast { staff: TestClient, acme: TestClient, fay: TestClient, form: Text }
 
 fn with_application(scene: fn(Cast)) {
-  with_server(() => {
+  with_classes(() => {
     (staff, acme, fay) = (log_in("staff"), sign_up("acme"), sign_up("fay"))
-    expect staff.put("/facts/years", years).status() == 201
-    form = acme.post("/forms", driver).text_at("id")
-    confirmed = apply(fay, form, [band_1])
+    form = new_driver_form(acme)
+    confirmed = apply(fay, form, [band(1)])
     expect fields_of(confirmed.body) == "answers confirmed_at form"
     scene(Cast { staff, acme, fay, form })
   })
@@ -70,7 +65,7 @@ test "an application shows who asked what after its form or its employer has gon
     for member in [fay, ben] {
       expect member.get("/forms/{form}").status() == 404
       expect screening_of(member, form).status() == 404
-      expect apply(member, form, [band_1]).status() == 404
+      expect apply(member, form, [band(1)]).status() == 404
     }
 
     expect ben.get(path).status() == 404
@@ -85,7 +80,7 @@ test "whatever fails, an application that races its form's deletion is refused o
     (ben, path) = (sign_up("ben"), "/applications/{form}")
     questions = fay.get(path).json_at("questions")
     replies = simulate(() => tasks.map_index(3, task => match task {
-      0 => apply(ben, form, [band_1])
+      0 => apply(ben, form, [band(1)])
       1 => acme.delete("/forms/{form}")
       else => fay.delete(path)
     }))
@@ -146,14 +141,8 @@ fn Board.take_step(edit self, step: Step) {
   match step {
     :build(employer, cut) => {
       title = "Job {@forms.size}"
-      body =
-        `{"title":"` + title + `","questions":[{"fact":"years","ask":{"at_least":` + "{cut}}}]}"
-      @forms.push(Built {
-        id: @members[Int(employer)].post("/forms", body).text_at("id"),
-        employer,
-        title,
-        cut,
-      })
+      id = new_form(@members[Int(employer)], [at_least(cut, fact: "years")], title)
+      @forms.push(Built { id, employer, title, cut })
     }
     :apply(who, pick, says_yes) => {
       (at, answer) = (@picked(pick), if says_yes { yes } else { no })
@@ -223,10 +212,9 @@ test "while I have an application I can read who asked me what, whatever anyone 
   employer: Who,
   steps: Steps,
 ) {
-  with_server(() => {
+  with_classes(() => {
     members = [sign_up("ann"), sign_up("bo"), sign_up("cy")]
     var board = Board { staff: log_in("staff"), members }
-    expect board.staff.put("/facts/years", years).status() == 201
     opening: List<Step> = [:build(employer, 5), :apply(:ann, 0, true), :apply(:bo, 0, false)]
     for step in opening + steps {
       board.take_step(step)

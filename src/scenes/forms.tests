@@ -1,9 +1,8 @@
 // Scenes about an employer who builds and deletes forms.
-import json
 import server/scenarios
 import ./helpers {
-  any_of, at_least, checklist, experience, fact_with, log_in, new_form, numbered, post_form,
-  sign_up, with_facts, with_server, years,
+  any_of, at_least, bands, checklist, experience, fact_with, log_in, new_form, numbered, post_form,
+  question_about, sign_up, with_facts, with_server,
 }
 
 with scenarios
@@ -30,10 +29,11 @@ test "a form is refused unless it has questions that suit their facts" {
     acme = sign_up("acme")
     expect post_form(acme, []).status() == 400
     expect post_form(acme, List.filled(51, at_least(1))).status() == 400
-    unknown_fact = at_least(1).replace("experience", "age")
-    for question in [unknown_fact, checklist(["tram"]), years(`{"checklist":["car"]}`)] {
-      refusal = post_form(acme, [at_least(1), question])
-      expect refusal.status() == 422 and refusal.contains("question 1 ")
+    unknown_fact = at_least(1, fact: "age")
+    wrong_kind = question_about("experience", `{"checklist":["car"]}`)
+    for question in [unknown_fact, checklist(["tram"]), wrong_kind] {
+      reply = post_form(acme, [at_least(1), question])
+      expect reply.status() == 422 and reply.contains("question 1 ")
     }
   })
 }
@@ -48,7 +48,7 @@ test "a form is accepted at each of its limits, and refused just past it" {
     forms: List<List<Text>> = [
       List.filled(50 + extra, at_least(1)),
       [at_least(1_000_000_000_000 + extra)],
-      [years(json.object().put("bands", cuts).finish())],
+      [bands(cuts)],
       [checklist(numbered(50 + extra))],
       List.filled(4, checklist(numbered(50))) + List.filled(extra, checklist(["0"])),
       [any_of(numbered(50 + extra))],

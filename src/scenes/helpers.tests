@@ -35,40 +35,36 @@ pub fn leave_as(member: TestClient, password: Str) -> Reply {
   member.call("DELETE", "/me", json.object().put("password", password).finish())
 }
 
+// An error's status and code, such as "422 bad_covers".
+pub fn refusal(reply: Reply) -> Text { "{reply.status()} {reply.text_at("error")}" }
+
+// Facts, questions and answers are all JSON. These are the two facts that `with_facts` defines.
 pub const experience = `{"label":"Years of experience","kind":"number","fresh_days":20}`
 pub const licenses = `{"label":"Licenses","kind":{"options":["car","truck","bus"]},"fresh_days":10}`
 
-fn define_facts() {
-  staff = log_in("staff")
-  expect staff.put("/facts/experience", experience).status() == 201
-  expect staff.put("/facts/licenses", licenses).status() == 201
-}
-
 pub fn with_facts(scene: fn()) {
   with_server(() => {
-    define_facts()
+    staff = log_in("staff")
+    expect staff.put("/facts/experience", experience).status() == 201
+    expect staff.put("/facts/licenses", licenses).status() == 201
     scene()
   })
 }
 
-pub fn years(ask: Str) -> Text { `{"fact":"experience","ask":` + ask + "}" }
+// These are the two that `with_classes` defines, as "years" and "licenses".
+pub const years = `{"label":"Years","kind":"number","fresh_days":2}`
+pub const class_licenses = licenses_with(classes)
 
-pub fn at_least(cut: Int) -> Text { years(json.object().put("at_least", cut).finish()) }
+pub const class_options: List<Text> = ["class_a", "class_b", "class_c", "forklift", "crane"]
+pub const classes = `"class_a":["class_b"],"class_b":["class_c"]`
 
-pub fn checklist(options: List<Text>) -> Text {
-  `{"fact":"licenses","ask":{"checklist":` + json.encode(options) + "}}"
-}
-
-pub fn any_of(options: List<Text>) -> Text { checklist(options).replace("checklist", "any_of") }
-
-pub fn post_form(employer: TestClient, questions: [Text]) -> Reply {
-  title = json.quote("A job at {employer.name}")
-  employer.post("/forms", `{"title":` + title + `,"questions":[` + questions.join(",") + "]}")
-}
-
-// Returns the new form's id.
-pub fn new_form(employer: TestClient, questions: [Text]) -> Text {
-  post_form(employer, questions).text_at("id")
+pub fn with_classes(scene: fn()) {
+  with_server(() => {
+    staff = log_in("staff")
+    expect staff.put("/facts/years", years).status() == 201
+    expect staff.put("/facts/licenses", class_licenses).status() == 201
+    scene()
+  })
 }
 
 pub fn numbered(count: Int) -> List<Text> { List.filled_by(count, i => "{i}") }
@@ -78,12 +74,61 @@ pub fn fact_with(options: List<Text>, label: Str = "Skills", fresh_days: Int = 1
   json.object().put("label", label).object("kind", kind).put("fresh_days", fresh_days).finish()
 }
 
+// `covers` is the members of a JSON object.
+pub fn with_covers(fact: Str, covers: Str) -> Text {
+  fact.trim_suffix("}") + `,"covers":{` + covers + "}}"
+}
+
+pub fn licenses_with(covers: Str, added: [Text] = []) -> Text {
+  with_covers(fact_with(class_options + added, label: "Licenses", fresh_days: 30), covers)
+}
+
+pub fn question_about(fact: Str, ask: Str) -> Text { "\{\"fact\":\"{fact}\",\"ask\":{ask}}" }
+
+pub fn at_least(cut: Int, fact: Str = "experience") -> Text {
+  question_about(fact, json.object().put("at_least", cut).finish())
+}
+
+pub fn bands(cuts: List<Int>, fact: Str = "experience") -> Text {
+  question_about(fact, json.object().put("bands", cuts).finish())
+}
+
+pub fn checklist(options: List<Text>) -> Text {
+  question_about("licenses", json.object().put("checklist", options).finish())
+}
+
+pub fn any_of(options: List<Text>) -> Text {
+  question_about("licenses", json.object().put("any_of", options).finish())
+}
+
+pub fn post_form(employer: TestClient, questions: [Text], title: Str? = none) -> Reply {
+  quoted = json.quote(title else "A job at {employer.name}")
+  employer.post("/forms", `{"title":` + quoted + `,"questions":[` + questions.join(",") + "]}")
+}
+
+// Returns the new form's id.
+pub fn new_form(employer: TestClient, questions: [Text], title: Str? = none) -> Text {
+  post_form(employer, questions, title).text_at("id")
+}
+
+pub fn new_driver_form(employer: TestClient) -> Text {
+  new_form(employer, [bands([2, 5], fact: "years"), at_least(5, fact: "years")], title: "Driver")
+}
+
 pub const yes = `"yes"`
 pub const no = `"no"`
+pub const skipped = ""
 
-// Answers the form's first questions, in order. Each answer is JSON.
+pub fn band(number: Int) -> Text { json.object().put("band", number).finish() }
+pub fn ticked(ticks: List<Text>) -> Text { json.object().put("ticked", ticks).finish() }
+
+// Answers the form's first questions in order, but for any that are `skipped`.
 pub fn apply(applicant: TestClient, form: Str, answers: [Str]) -> Reply {
-  confirmed = List.filled_by(answers.size, i => "\{\"question\":{i},\"answer\":{answers[i]}}")
+  var confirmed = List<Text>()
+  for i, answer in answers {
+    if answer != skipped { confirmed.push("\{\"question\":{i},\"answer\":{answer}}") }
+  }
+
   applicant.put("/applications/{form}", `{"answers":[` + confirmed.join(",") + "]}")
 }
 
@@ -102,10 +147,8 @@ pub fn verdict(applicant: TestClient, form: Str) -> Text {
   }
 }
 
-pub fn keep(applicant: TestClient, form: Str) -> Int {
-  applicant.post("/applications/{form}/remembered/0/keep", "").status()
-}
-
-pub fn keep_option(applicant: TestClient, form: Str, option: Str) -> Reply {
-  applicant.post("/applications/{form}/remembered/0/keep?option={option.percent_encode()}", "")
+// Keeps the answer to the form's first question, or what it says of one option.
+pub fn keep(applicant: TestClient, form: Str, option: Str? = none) -> Reply {
+  query = if option is some(name) { "?option={name.percent_encode()}" } else { "" }
+  applicant.post("/applications/{form}/remembered/0/keep{query}", "")
 }

@@ -2,33 +2,20 @@
 import json { Json }
 import server/scenarios { Reply, TestClient, day, kill, start, wait }
 import ./helpers {
-  any_of, apply, checklist, experience, fact_with, keep, keep_option, log_in, new_form, no,
-  numbered, post_form, screening_of, sign_up, verdict, with_server, yes,
+  any_of, apply, checklist, class_licenses, class_options, classes, experience, fact_with, keep,
+  licenses_with, log_in, new_form, no, numbered, post_form, refusal, screening_of, sign_up, ticked,
+  verdict, with_classes, with_covers, with_server, yes,
 }
 
 with scenarios
 
-const options: List<Text> = ["class_a", "class_b", "class_c", "forklift", "crane"]
-const classes = `"class_a":["class_b"],"class_b":["class_c"]`
-
-// `covers` is the members of a JSON object.
-fn with_covers(fact: Str, covers: Str) -> Text {
-  fact.trim_suffix("}") + `,"covers":{` + covers + "}}"
-}
-
-fn licenses(covers: Str, added: [Text] = []) -> Text {
-  with_covers(fact_with(options + added, label: "Licenses", fresh_days: 30), covers)
-}
-
 fn define(fact: Str) -> Reply { log_in("staff").put("/facts/licenses", fact) }
-
-fn refusal(reply: Reply) -> Text { "{reply.status()} {reply.text_at("error")}" }
 
 test "a fact shows its covers only if it has some" {
   with_server(() => {
-    for covers in ["", `"crane":[]`] { expect not define(licenses(covers)).contains("covers") }
+    for covers in ["", `"crane":[]`] { expect not define(licenses_with(covers)).contains("covers") }
     repeated = classes.replace(`["class_c"]`, `["class_c","class_c"],"crane":[]`)
-    expect log_in("staff").put("/facts/classes", licenses(repeated)).status() == 201
+    expect log_in("staff").put("/facts/classes", licenses_with(repeated)).status() == 201
     expect sign_up("ann").get("/facts").json_at("items.0.covers") == "\{{classes}}"
   })
 }
@@ -36,12 +23,12 @@ test "a fact shows its covers only if it has some" {
 test "covers are refused for an unknown option, a loop or a number" {
   with_server(() => {
     for fact in [
-      licenses(classes + `,"class_c":["class_a"]`),
-      licenses(`"crane":["crane"]`),
-      licenses(`"crane":["van"]`),
-      licenses(`"van":["crane"]`),
-      licenses(`"van":[]`),
-      licenses(`"crane":[""]`),
+      licenses_with(classes + `,"class_c":["class_a"]`),
+      licenses_with(`"crane":["crane"]`),
+      licenses_with(`"crane":["van"]`),
+      licenses_with(`"van":["crane"]`),
+      licenses_with(`"van":[]`),
+      licenses_with(`"crane":[""]`),
       with_covers(experience, `"a":["b"]`),
     ] {
       expect refusal(define(fact)) == "422 bad_covers"
@@ -68,15 +55,15 @@ test "a fact has at most 1,000 pairs" {
 
 test "a revision can't change which of the earlier options cover which" {
   with_server(() => {
-    expect define(licenses(classes)).status() == 201
+    expect define(class_licenses).status() == 201
     for added in [`"class_c":["class_a"]`, `"crane":["crane"]`, `"crane":["van"]`] {
-      expect refusal(define(licenses("{classes},{added}"))) == "422 bad_covers"
+      expect refusal(define(licenses_with("{classes},{added}"))) == "422 bad_covers"
     }
 
     for fact in [
-      licenses(classes + `,"crane":["forklift"]`),
-      fact_with(options),
-      licenses(classes + `,"crane":["tower"],"tower":["forklift"]`, ["tower"]),
+      licenses_with(classes + `,"crane":["forklift"]`),
+      fact_with(class_options),
+      licenses_with(classes + `,"crane":["tower"],"tower":["forklift"]`, ["tower"]),
     ] {
       expect refusal(define(fact)) == "409 covers_changed"
     }
@@ -85,9 +72,10 @@ test "a revision can't change which of the earlier options cover which" {
     expect refusal(define(with_covers(fact_with(["crane"]), classes))) == "422 bad_covers"
 
     // These say the same of the earlier options in other ways.
-    expect define(licenses(classes.replace(`["class_b"]`, `["class_b","class_c"]`))).status() == 200
+    expect define(licenses_with(classes.replace(`["class_b"]`, `["class_b","class_c"]`))).status()
+      == 200
     through_new = `"class_a":["ab"],"ab":["class_b"],"class_b":["class_c"]`
-    expect define(licenses(through_new, ["ab"])).status() == 200
+    expect define(licenses_with(through_new, ["ab"])).status() == 200
   })
 }
 
@@ -95,13 +83,8 @@ test "a revision can't change which of the earlier options cover which" {
 data Board { acme: TestClient, ann: TestClient }
 
 fn with_licenses(scene: fn(Board)) {
-  with_server(() => {
-    expect define(licenses(classes)).status() == 201
-    scene(Board { acme: sign_up("acme"), ann: sign_up("ann") })
-  })
+  with_classes(() => scene(Board { acme: sign_up("acme"), ann: sign_up("ann") }))
 }
-
-fn ticked(ticks: List<Text>) -> Text { json.object().put("ticked", ticks).finish() }
 
 // Returns the form's id.
 fn Board.tell(self, question: Text, answer: Str) -> Text {
@@ -188,7 +171,7 @@ test "an application can't tick a license and deny one that it covers" {
 test "an earlier answer settles a new option that it covers" {
   with_licenses(board => {
     _ = board.tell(checklist(["class_a"]), ticked(["class_a"]))
-    expect define(licenses(classes + `,"class_c":["moped"]`, ["moped"])).status() == 200
+    expect define(licenses_with(classes + `,"class_c":["moped"]`, ["moped"])).status() == 200
     expect board.verdict(checklist(["moped"])) == ticked(["moped"])
   })
 }
@@ -201,22 +184,22 @@ test "keeping a license forgets each denial of one that it covers" {
   with_licenses(board => {
     held = board.tell(checklist(["class_b"]), ticked(["class_b"]))
     denied = board.tell(checklist(["class_a", "class_b", "class_c", "crane"]), ticked([]))
-    expect keep_option(board.ann, held, "class_c").status() == 404
-    expect keep_option(board.ann, held, "class_b").status() == 204
+    expect keep(board.ann, held, "class_c").status() == 404
+    expect keep(board.ann, held, "class_b").status() == 204
     expect board.remembered(denied) == ["no class_a", "no crane"]
   })
 }
 
 test "keeping a denial forgets each license that covers it, even one that has expired" {
   with_licenses(board => {
-    all = copy options
+    all = copy class_options
     held = board.tell(checklist(all), ticked(all))
     wait(day * 2)
-    expect define(licenses(classes).replace("30", "1")).status() == 200
+    expect define(class_licenses.replace("30", "1")).status() == 200
     denied = board.tell(checklist(["class_b"]), ticked([]))
     expect board.remembered(held) == []
-    expect keep_option(board.ann, denied, "class_b").status() == 204
-    expect define(licenses(classes)).status() == 200
+    expect keep(board.ann, denied, "class_b").status() == 204
+    expect define(class_licenses).status() == 200
     expect board.remembered(held) == ["holds class_c", "holds forklift", "holds crane"]
   })
 }
@@ -271,16 +254,15 @@ test "a conflict of three statements stays until the yes is kept with the option
     no_forklift = board.tell(checklist(["forklift"]), ticked([]))
     no_crane = board.tell(checklist(["crane"]), ticked([]))
     _ = board.tell(checklist(["class_c"]), ticked(["class_c"]))
-    expect keep_option(board.ann, no_forklift, "forklift").status() == 204
+    expect keep(board.ann, no_forklift, "forklift").status() == 204
     for question in [checklist(["crane"]), any_of(["class_c", "forklift"])] {
       expect board.between(question) == ["any of forklift, crane", "no forklift", "no crane"]
     }
 
     expect board.verdict(checklist(["class_c"])) == ticked(["class_c"])
-    expect refusal(board.ann.post("/applications/{either}/remembered/0/keep", ""))
-      == "422 bad_option"
-    expect keep_option(board.ann, either, "class_c").status() == 404
-    expect keep_option(board.ann, either, "crane").status() == 204
+    expect refusal(keep(board.ann, either)) == "422 bad_option"
+    expect keep(board.ann, either, "class_c").status() == 404
+    expect keep(board.ann, either, "crane").status() == 204
     expect [either, no_forklift, no_crane].map(form => board.remembered(form).size) == [1, 1, 0]
     expect board.verdict(checklist(["forklift", "crane"])) == ticked(["crane"])
     board.forget(no_forklift)
@@ -295,8 +277,8 @@ test "keeping a no forgets the license that covers it, and the employer keeps th
     neither = board.tell(any_of(["class_c", "crane"]), no)
     expect board.between(checklist(["class_b"])) == ["holds class_a", "no class_c"]
     expect board.verdict(checklist(["forklift", "crane"])) == ticked(["forklift"])
-    expect keep(board.ann, neither) == 422
-    expect keep_option(board.ann, neither, "class_c").status() == 204
+    expect keep(board.ann, neither).status() == 422
+    expect keep(board.ann, neither, "class_c").status() == 204
     expect board.verdict(both) == ticked(["forklift"])
     expect board.acme.get("/forms/{first}/applications").json_at("items.0.answers.0.answer")
       == ticked(["class_a", "forklift"])
@@ -308,7 +290,7 @@ test "keeping a denial forgets a yes only if it rules out all of its options" {
     covering = board.tell(any_of(["class_a", "class_b"]), yes)
     wider = board.tell(any_of(["class_a", "crane"]), yes)
     denied = board.tell(checklist(["class_b"]), ticked([]))
-    expect keep_option(board.ann, denied, "class_b").status() == 204
+    expect keep(board.ann, denied, "class_b").status() == 204
     expect [covering, wider].map(form => board.remembered(form).size) == [0, 1]
   })
 }

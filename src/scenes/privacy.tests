@@ -4,20 +4,20 @@ import server/request_search
 import server/scenarios { anonymous }
 import server/two_worlds
 import ./helpers {
-  any_of, apply, at_least, checklist, experience, keep, keep_option, leave_as, licenses, log_in,
-  new_form, no, post_form, post_password, screening_of, sign_up, verdict, with_facts, with_server,
-  years, yes,
+  any_of, apply, at_least, band, bands, checklist, experience, keep, leave_as, licenses, log_in,
+  new_form, no, post_form, post_password, question_about, screening_of, sign_up, ticked, verdict,
+  with_facts, with_server, yes,
 }
 
 with scenarios
 
 // A question of each kind, with an answer.
-fn answered_questions() -> List<(Text, Str)> {
+fn answered_questions() -> List<(Text, Text)> {
   [
     (at_least(5), yes),
-    (years(`{"under":2}`), no),
-    (years(`{"bands":[2,8]}`), `{"band":1}`),
-    (checklist(["car", "bus"]), `{"ticked":["car"]}`),
+    (question_about("experience", `{"under":2}`), no),
+    (bands([2, 8]), band(1)),
+    (checklist(["car", "bus"]), ticked(["car"])),
     (any_of(["car", "truck"]), yes),
   ]
 }
@@ -43,14 +43,14 @@ fn set_up_customer(name: Str) -> Customer {
     form = new_form(member, [question])
     expect apply(member, form, [answer]).status() == 201
     for path in shortlists_of(form) { expect member.get(path).status() == 200 }
-    if answer.contains("ticked") { expect keep_option(member, form, "car").status() == 204 }
+    if answer.contains("ticked") { expect keep(member, form, "car").status() == 204 }
   }
 
   // This application outlasts its form, and keeping another's answer forgets what it said.
   (deleted, other) = (new_form(member, [at_least(9)]), new_form(member, [at_least(9)]))
   expect apply(member, deleted, [yes]).status() == 201
     and apply(member, other, [no]).status() == 201
-  expect member.delete("/forms/{deleted}").status() == 204 and keep(member, other) == 204
+  expect member.delete("/forms/{deleted}").status() == 204 and keep(member, other).status() == 204
 
   Customer {
     people: [member],
@@ -158,12 +158,12 @@ test "an employer who asks for any of several can't tell which is held" {
     _ = worlds.secretly_either(
       owner: ann,
       outsiders: [bolt, anonymous()],
-      () => apply(ann, which, [`{"ticked":["car"]}`]),
-      () => apply(ann, which, [`{"ticked":["bus"]}`]),
+      () => apply(ann, which, [ticked(["car"])]),
+      () => apply(ann, which, [ticked(["bus"])]),
     )
 
     expect verdict(ann, either) == yes and apply(ann, either, [yes]).status() == 201
-    for option in ["car", "bus"] { expect keep_option(bolt, either, option).status() == 404 }
+    for option in ["car", "bus"] { expect keep(bolt, either, option).status() == 404 }
     worlds.also_get(shortlists_of(either))
   })
 }
@@ -174,12 +174,12 @@ test "an employer can't tell which option their applicant named to keep a yes" {
     (either, which) =
       (new_form(bolt, [any_of(["car", "bus"])]), new_form(bolt, [checklist(["car", "bus"])]))
     expect apply(ann, either, [yes]).status() == 201
-    expect apply(ann, which, [`{"ticked":[]}`]).status() == 201
+    expect apply(ann, which, [ticked([])]).status() == 201
     _ = worlds.secretly_either(
       owner: ann,
       outsiders: [bolt, anonymous()],
-      () => keep_option(ann, either, "car"),
-      () => keep_option(ann, either, "bus"),
+      () => keep(ann, either, "car"),
+      () => keep(ann, either, "bus"),
     )
 
     worlds.also_get(shortlists_of(either))
@@ -196,8 +196,8 @@ test "an employer can't tell that their applicant kept, forgot or withdrew an an
     (other, theirs) = (new_form(acme, [at_least(5)]), new_form(bolt, [at_least(3)]))
     expect apply(ann, other, [yes]).status() == 201 and apply(ann, theirs, [no]).status() == 201
     reply = worlds.secretly(owner: ann, outsiders: [bolt, anonymous()], () => match step {
-      :keep_theirs => ann.post("/applications/{theirs}/remembered/0/keep", "")
-      :keep_other => ann.post("/applications/{other}/remembered/0/keep", "")
+      :keep_theirs => keep(ann, theirs)
+      :keep_other => keep(ann, other)
       :forget_theirs => ann.delete("/applications/{theirs}/remembered/0")
       :forget_other => ann.delete("/applications/{other}/remembered/0")
       :withdraw_other => ann.delete("/applications/{other}")

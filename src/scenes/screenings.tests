@@ -3,7 +3,7 @@ import tasks
 import server/scenarios { day, wait }
 import ./helpers {
   apply, at_least, checklist, experience, leave_as, log_in, new_form, no, screening_of, sign_up,
-  verdict, with_facts, yes,
+  ticked, verdict, with_facts, yes,
 }
 
 with scenarios
@@ -13,8 +13,8 @@ test "a screening has suggestions with their reasons, remaining questions and co
     (acme, bolt, ann) = (sign_up("acme"), sign_up("bolt"), sign_up("ann"))
     first = new_form(acme, [at_least(5), checklist(["car", "bus"])])
     second = new_form(acme, [checklist(["bus"])])
-    expect apply(ann, first, [yes, `{"ticked":["car"]}`]).status() == 201
-    expect apply(ann, second, [`{"ticked":["bus"]}`]).status() == 201
+    expect apply(ann, first, [yes, ticked(["car"])]).status() == 201
+    expect apply(ann, second, [ticked(["bus"])]).status() == 201
 
     form =
       new_form(bolt, [at_least(8), checklist(["bus", "truck"]), at_least(3), checklist(["car"])])
@@ -26,7 +26,7 @@ test "a screening has suggestions with their reasons, remaining questions and co
     expect reply.text_at("settled.0.because.0.form") == first
     expect reply.int_at("settled.0.because.0.at_least") == 5
     expect reply.is_time_near("settled.0.because.0.expires_at", day * 20)
-    expect reply.json_at("settled.1.answer") == `{"ticked":["car"]}`
+    expect reply.json_at("settled.1.answer") == ticked(["car"])
     expect reply.int_at("conflicts.size") == 1 and reply.int_at("conflicts.0.question") == 1
     expect reply.text_at("conflicts.0.between.0.option") == "bus"
     for (i, source, held) in [(0, second, "true"), (1, first, "false")] {
@@ -90,7 +90,7 @@ test "forgetting an answer stops its suggestions, and the employer keeps it" {
     (acme, ann) = (sign_up("acme"), sign_up("ann"))
     first = new_form(acme, [at_least(5), checklist(["car"])])
     three = new_form(acme, [at_least(3)])
-    expect apply(ann, first, [yes, `{"ticked":[]}`]).status() == 201
+    expect apply(ann, first, [yes, ticked([])]).status() == 201
     received = acme.get("/forms/{first}/applications").body
     remembered = "/applications/{first}/remembered"
     expect ann.get(remembered).int_at("remembered.size") == 2

@@ -1,33 +1,12 @@
 // Scenes about an employer who shortlists their applicants.
-import json
 import tasks
 import server/scenarios { Reply, TestClient, anonymous, day, kill, start, wait }
-import ./helpers { any_of, checklist, fact_with, log_in, new_form, no, sign_up, with_server, yes }
+import ./helpers {
+  any_of, apply, band, bands, checklist, class_licenses, fact_with, log_in, new_driver_form,
+  new_form, no, sign_up, skipped, ticked, with_classes, with_server, years, yes,
+}
 
 with scenarios
-
-const years = `{"label":"Years","kind":"number","fresh_days":30}`
-
-const licenses = `{"label":"Licenses","fresh_days":30,`
-  + `"kind":{"options":["class_a","class_b","class_c","forklift","crane"]},`
-  + `"covers":{"class_a":["class_b"],"class_b":["class_c"]}}`
-
-const bands = `{"fact":"years","ask":{"bands":[2,5,8]}}`
-const skipped = ""
-
-fn band(number: Int) -> Text { json.object().put("band", number).finish() }
-fn ticked(ticks: List<Text>) -> Text { json.object().put("ticked", ticks).finish() }
-
-// Each answer is JSON, or `skipped`.
-fn send(applicant: TestClient, form: Str, answers: [Text]) {
-  confirmed = List
-    .filled_by(answers.size, i => i)
-    .filter(i => answers[i] != skipped)
-    .map(i => "\{\"question\":{i},\"answer\":{answers[i]}}")
-
-  reply = applicant.put("/applications/{form}", `{"answers":[` + confirmed.join(",") + "]}")
-  expect reply.status() is 200 | 201
-}
 
 data Job { employer: TestClient, form: Text }
 
@@ -40,23 +19,27 @@ fn names_in(page: Reply) -> Text {
 fn Job.names(self, query: Str) -> Text { names_in(@list(query)) }
 
 fn with_applicants(scene: fn(Job)) {
-  with_server(() => {
-    staff = log_in("staff")
-    expect staff.put("/facts/years", years).status() == 201
-    expect staff.put("/facts/licenses", licenses).status() == 201
+  with_classes(() => {
     acme = sign_up("acme")
     form = new_form(acme, [
-      bands,
+      bands([2, 5, 8], fact: "years"),
       checklist(["class_a", "class_b"]),
       any_of(["forklift", "crane"]),
       checklist(["forklift"]),
     ])
 
-    send(sign_up("ann"), form, [band(2), ticked(["class_a", "class_b"]), yes, ticked([])])
-    send(sign_up("ben"), form, [band(1), ticked(["class_b"]), yes])
-    send(sign_up("cat"), form, [band(0), ticked([]), no])
-    send(sign_up("dan"), form, [band(3), skipped, skipped, ticked(["forklift"])])
-    send(sign_up("eve"), form, [])
+    applications: List<(Str, List<Text>)> = [
+      ("ann", [band(2), ticked(["class_a", "class_b"]), yes, ticked([])]),
+      ("ben", [band(1), ticked(["class_b"]), yes]),
+      ("cat", [band(0), ticked([]), no]),
+      ("dan", [band(3), skipped, skipped, ticked(["forklift"])]),
+      ("eve", []),
+    ]
+
+    for (name, answers) in applications {
+      expect apply(sign_up(name), form, answers).status() == 201
+    }
+
     scene(Job { employer: acme, form })
   })
 }
@@ -106,7 +89,7 @@ test "a shortlist is paged like the full list, and counts only those who are lis
 
 test "a shortlist follows new answers and withdrawals, and outlasts a restart" {
   with_applicants(job => {
-    send(log_in("ben"), job.form, [band(2), ticked(["class_b"]), yes])
+    expect apply(log_in("ben"), job.form, [band(2), ticked(["class_b"]), yes]).status() == 200
     expect job.names("fact=years&at_least=5") == "ann ben dan"
     expect log_in("ann").delete("/applications/{job.form}").status() == 204
     expect job.names("fact=years&at_least=5") == "ben dan"
@@ -127,10 +110,13 @@ test "a shortlist counts answers that have expired" {
 
 test "a shortlist doesn't use what was said on another form, even one of the same employer's" {
   with_applicants(job => {
-    other = new_form(job.employer, [bands, checklist(["forklift"])])
+    other = new_form(job.employer, [bands([2, 5, 8], fact: "years"), checklist(["forklift"])])
 
     // This would settle what Eve skipped and Ben left open, and it contradicts Ann.
-    for name in ["eve", "ben", "ann"] { send(log_in(name), other, [band(3), ticked(["forklift"])]) }
+    for name in ["eve", "ben", "ann"] {
+      expect apply(log_in(name), other, [band(3), ticked(["forklift"])]).status() == 201
+    }
+
     job.check_at_least()
     job.check_holds()
   })
@@ -159,7 +145,7 @@ test "paging gives each of the rest once, while others change their applications
         expect ann.delete("/applications/{job.form}").status() == 204
       }
 
-      if task == 1 { send(cat, job.form, []) }
+      if task == 1 { expect apply(cat, job.form, []).status() == 200 }
       second = job.list("{query}&from={first.text_at("next")}")
       third = job.list("{query}&from={second.text_at("next")}")
       "{names_in(second)} {names_in(third)} {third.json_at("next")}"
@@ -171,7 +157,7 @@ test "paging gives each of the rest once, while others change their applications
 
 test "a shortlist follows the covers of an option that was added after people applied" {
   with_applicants(job => {
-    revised = licenses
+    revised = class_licenses
       .replace(`"crane"]`, `"crane","hoist"]`)
       .replace(`"covers":{`, `"covers":{"forklift":["hoist"],"crane":["hoist"],`)
 
@@ -185,7 +171,7 @@ test "a shortlist isn't misled by another fact of the same kind" {
   with_applicants(job => {
     staff = log_in("staff")
     expect staff.put("/facts/age", years).status() == 201
-    expect staff.put("/facts/permits", licenses).status() == 201
+    expect staff.put("/facts/permits", class_licenses).status() == 201
     expect job.names("fact=age&at_least=2") == ""
     expect job.names("fact=permits&holds=class_c") == ""
   })
@@ -198,7 +184,7 @@ test "a shortlist finds an option however it's spelled" {
     (acme, ann) = (sign_up("acme"), sign_up("ann"))
     job = Job { employer: acme, form: new_form(acme, [checklist(options)]) }
     for held in options {
-      send(ann, job.form, [ticked([held])])
+      expect apply(ann, job.form, [ticked([held])]).status() is 200 | 201
       expect options.filter(option => {
         job.names("fact=licenses&holds={option.percent_encode()}") == "ann"
       }) == [held]
@@ -268,16 +254,11 @@ test "the list's own refusals come before a bad filter's" {
 }
 
 test "a misspelled shortlist is refused, and doesn't list those who don't qualify" {
-  with_server(() => {
-    expect log_in("staff").put("/facts/years", years).status() == 201
+  with_classes(() => {
     (acme, ben, cat) = (sign_up("acme"), sign_up("ben"), sign_up("cat"))
-    questions: List<Text> = [
-      `{"fact":"years","ask":{"bands":[2,5]}}`,
-      `{"fact":"years","ask":{"at_least":5}}`,
-    ]
-    job = Job { employer: acme, form: new_form(acme, questions) }
-    send(ben, job.form, [skipped, yes])
-    send(cat, job.form, [skipped, no])
+    job = Job { employer: acme, form: new_driver_form(acme) }
+    expect apply(ben, job.form, [skipped, yes]).status() == 201
+    expect apply(cat, job.form, [skipped, no]).status() == 201
     for query in [
       "Fact=years&At_least=5",
       "hold=crane",
@@ -340,18 +321,18 @@ table SoundQuery.parts(self) -> Str {
 
 // Whatever reads a value refuses "%ff" with 400, since it isn't text. So any other reply to that
 // value means that nothing read it.
-test "no part of a request for a shortlist is ignored" (
+test "each parameter of a request for a shortlist is either read or refused" (
   query: SoundQuery,
   extras: [(Parameter, Spelling); 4],
 ) {
   with_applicants(job => {
     for (parameter, spelling) in extras {
       name = spelling.of(parameter.name)
-      refusal = job.list("{query.parts()}&{name}=%ff").status()
-      expect (name, refusal) is (_, 400 | 422)
+      status = job.list("{query.parts()}&{name}=%ff").status()
+      expect (name, status) is (_, 400 | 422)
 
       // A part that wasn't read is refused whatever its value, and wherever it comes.
-      if refusal == 422 {
+      if status == 422 {
         for part in [name, "{name}=", "{name}=1"].filter(part => part != "") {
           expect job.list("{part}&{query.parts()}").text_at("error") == "bad_filter"
         }

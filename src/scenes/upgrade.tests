@@ -1,9 +1,9 @@
 // Scenes on the data in earlier_data/, which was saved by the last release that didn't keep a
 // deleted form. Fay had applied to Acme's "Driver", and said "at least 3" on a form that Acme then
 // deleted. ann@example.com had joined.
-import server/scenarios { TestClient, as_user, move_clock, start, wait }
+import server/scenarios { TestClient, as_user, move_clock, start }
 import ../main
-import ./helpers { apply, screening_of }
+import ./helpers { apply, band, bands, new_form, screening_of }
 
 with scenarios
 
@@ -58,9 +58,8 @@ test "an earlier application shows who asked what, unless its form had already b
     expect shown.json_at("questions") == fay.get("/forms/{driver}").json_at("questions")
 
     // It takes the "at least 3" from the lost form to settle this.
-    asked = `{"title":"Cook","questions":[{"fact":"years","ask":{"bands":[3,5]}}]}`
-    cook = Member.acme.client().post("/forms", asked).text_at("id")
-    expect screening_of(fay, cook).json_at("settled.0.answer") == `{"band":1}`
+    cook = new_form(Member.acme.client(), [bands([3, 5], fact: "years")])
+    expect screening_of(fay, cook).json_at("settled.0.answer") == band(1)
 
     for form in [driver, deleted] {
       expect fay.delete("/applications/{form}/remembered/0").status() == 204
@@ -73,7 +72,7 @@ test "an earlier application outlasts its form if it has been sent again" {
   is_sent_again = each(false, true)
   with_earlier_data(() => {
     fay = Member.fay.client()
-    if is_sent_again { expect apply(fay, driver, [`{"band":1}`]).status() == 200 }
+    if is_sent_again { expect apply(fay, driver, [band(1)]).status() == 200 }
 
     expect Member.acme.client().delete("/forms/{driver}").status() == 204
     shown = fay.get("/applications/{driver}")
