@@ -75,6 +75,49 @@ test "an application shows who asked what after its form or its employer has gon
   })
 }
 
+// One field of each item of a list, which is read one item to a page.
+fn paged(member: TestClient, path: Str, field: Str) -> List<Text> {
+  var values = List<Text>(), from = ""
+  loop {
+    page = member.get("{path}?limit=1&from={from}")
+    values.push(page.text_at("items.0.{field}"))
+    if page.json_at("next") == "null" { return values }
+    from = page.text_at("next")
+  }
+}
+
+test "applications are listed in the order that their forms were built, deleted or not" {
+  with_classes(() => {
+    (acme, ann) = (sign_up("acme"), sign_up("ann"))
+    forms =
+      ["One", "Two", "Three"].map(title => new_form(acme, [at_least(5, fact: "years")], title))
+    for form in forms.reversed() { expect apply(ann, form, []).status() == 201 }
+    expect acme.delete("/forms/{forms[1]}").status() == 204
+    expect paged(ann, "/applications", "title") == ["One", "Two", "Three"]
+    expect paged(ann, "/applications", "employer") == ["acme", "acme", "acme"]
+    expect paged(acme, "/forms", "title") == ["One", "Three"]
+    expect ann.get("/applications/{forms[1]}/remembered").body == `{"remembered":[]}`
+  })
+}
+
+test "an application to a deleted form counts toward the quota until it's withdrawn" {
+  set_time_limit(5m)
+  with_classes(() => {
+    (acme, ann, bolt) = (sign_up("acme"), sign_up("ann"), sign_up("bolt"))
+    forms = List.filled_by(1_000, _ => new_driver_form(acme))
+    for form in forms { expect apply(ann, form, []).status() == 201 }
+    expect acme.delete("/forms/{forms[0]}").status() == 204
+
+    one_more = new_driver_form(bolt)
+    reply = apply(ann, one_more, [])
+    expect reply.status() == 409
+    expect reply.text_at("message") == "You have too many applications. Withdraw one first."
+    expect apply(ann, forms[1], [band(1)]).status() == 200
+    expect ann.delete("/applications/{forms[0]}").status() == 204
+    expect apply(ann, one_more, []).status() == 201
+  })
+}
+
 test "whatever fails, an application that races its form's deletion is refused or stays readable" {
   with_application(Cast { acme, fay, form, .. } => {
     (ben, path) = (sign_up("ben"), "/applications/{form}")

@@ -2,9 +2,9 @@
 import json { Json }
 import server/scenarios { Reply, TestClient, day, kill, start, wait }
 import ./helpers {
-  any_of, apply, checklist, class_licenses, class_options, classes, experience, fact_with, keep,
-  licenses_with, log_in, new_form, no, numbered, post_form, refusal, screening_of, sign_up, ticked,
-  verdict, with_classes, with_covers, with_server, yes,
+  any_of, apply, at_least, checklist, class_licenses, class_options, classes, experience, fact_with,
+  keep, licenses_with, log_in, new_form, no, numbered, post_form, refusal, screening_of, sign_up,
+  ticked, verdict, with_classes, with_covers, with_server, yes,
 }
 
 with scenarios
@@ -168,6 +168,22 @@ test "an application can't tick a license and deny one that it covers" {
   })
 }
 
+test "an application's direct contradiction is named before one that takes covering" {
+  with_licenses(board => {
+    form = new_form(board.acme, [
+      checklist(["class_a", "class_c"]),
+      at_least(5, fact: "years"),
+      at_least(3, fact: "years"),
+    ])
+
+    reply = apply(board.ann, form, [ticked(["class_a"]), yes, no])
+    expect refusal(reply) == "422 contradictory"
+    expect reply.text_at("message") == "the answers to questions 1 and 2 can't both be true"
+    expect apply(board.ann, form, [ticked(["class_a"]), yes, yes]).text_at("message")
+      == "class_a covers class_c, so the answer to question 0 can't be true"
+  })
+}
+
 test "an earlier answer settles a new option that it covers" {
   with_licenses(board => {
     _ = board.tell(checklist(["class_a"]), ticked(["class_a"]))
@@ -227,6 +243,15 @@ test "a yes settles what all of its options cover, even after a restart" {
       kill()
       start([])
     }
+  })
+}
+
+test "a tick takes the place of a yes as the reason for what both settle" {
+  with_licenses(board => {
+    _ = board.tell(any_of(["class_a", "class_b"]), yes)
+    expect board.because(checklist(["class_c"])) == ["any of class_a, class_b"]
+    _ = board.tell(checklist(["class_a"]), ticked(["class_a"]))
+    expect board.because(checklist(["class_c"])) == ["holds class_a"]
   })
 }
 

@@ -1,7 +1,9 @@
 // Scenes about a client who sends a write again.
 import tasks
-import server/scenarios { Reply, TestClient, day, wait }
-import ./helpers { apply, at_least, new_form, sign_up, with_facts, yes }
+import server/scenarios { TestClient, anonymous, as_user, day, wait }
+import ./helpers {
+  apply, at_least, new_form, post_join, post_login, post_password, sign_up, with_facts, yes,
+}
 
 with scenarios
 
@@ -24,8 +26,29 @@ test "whatever fails, an acknowledged application is kept, and a retry doesn't a
   })
 }
 
-fn apply_with_key(applicant: TestClient, form: Str, key: Int) -> Reply {
-  apply(applicant.with_header("idempotency-key", "key-{key}"), form, [yes])
+fn with_key(client: TestClient, key: Int) -> TestClient {
+  client.with_header("idempotency-key", "key-{key}")
+}
+
+test "the routes for one's own account don't repeat their first reply" {
+  with_facts(() => {
+    (acme, password) = (sign_up("acme"), "ben password")
+    joins = List.filled_by(2, _ => post_join("Ben", password, with_key(anonymous(), 0)))
+    expect joins.map(reply => reply.status()) == [200, 409]
+
+    logins = List.filled_by(2, _ => post_login("BEN", password, with_key(anonymous(), 1)))
+    expect logins.map(reply => reply.status()) == [200, 200]
+    expect logins[0].text_at("token") != logins[1].text_at("token")
+
+    ben = with_key(as_user("ben").with_login(logins[0]), 2)
+    changes = List.filled_by(2, _ => post_password(ben, password, "a newer password"))
+    expect changes.map(reply => reply.status()) == [200, 401]
+
+    // His name is shown as he wrote it when he joined.
+    form = new_form(acme, [at_least(5)])
+    expect apply(as_user("ben").with_login(changes[0]), form, [yes]).status() == 201
+    expect acme.get("/forms/{form}/applications").text_at("items.0.applicant") == "Ben"
+  })
 }
 
 // That's enough to fill both of their quotas in one day.
@@ -34,17 +57,20 @@ test "a member can have only 2,000 replies a day stored for retries" {
   with_facts(() => {
     (ann, bo) = (sign_up("ann"), sign_up("bo"))
     form = new_form(sign_up("acme"), [at_least(5)])
-    first = apply_with_key(ann, form, 0)
+    first = apply(with_key(ann, 0), form, [yes])
 
     // Ann still has just one application, but each reply is stored.
-    for key in 1..2_000 { expect apply_with_key(ann, form, key).status() == 200 }
-    expect apply_with_key(ann, form, 2_000).status() == 429
+    for key in 1..2_000 {
+      expect apply(with_key(ann, key), form, [yes]).status() == 200
+    }
+
+    expect apply(with_key(ann, 2_000), form, [yes]).status() == 429
 
     // That doesn't stop her retries, her writes without a key, anyone else, or her next day.
-    expect apply_with_key(ann, form, 0).body == first.body
+    expect apply(with_key(ann, 0), form, [yes]).body == first.body
     expect apply(ann, form, [yes]).status() == 200
-    expect apply_with_key(bo, form, 2_000).status() == 201
+    expect apply(with_key(bo, 2_000), form, [yes]).status() == 201
     wait(day + 1h)
-    expect apply_with_key(ann, form, 2_000).status() == 200
+    expect apply(with_key(ann, 2_000), form, [yes]).status() == 200
   })
 }

@@ -3,7 +3,7 @@ import tasks
 import server/scenarios { day, wait }
 import ./helpers {
   apply, at_least, checklist, experience, leave_as, log_in, new_form, no, screening_of, sign_up,
-  ticked, verdict, with_facts, yes,
+  ticked, verdict, with_classes, with_facts, yes,
 }
 
 with scenarios
@@ -37,6 +37,22 @@ test "a screening has suggestions with their reasons, remaining questions and co
     // Ann's answers settle nothing for anyone else, and Bolt hasn't been sent the suggestions.
     expect screening_of(bolt, form).int_at("open.size") == 4
     expect bolt.get("/forms/{form}/applications").json_at("items") == "[]"
+  })
+}
+
+test "of two answers that say the same, the reason is the one on the form that was built first" {
+  with_classes(() => {
+    (acme, ann) = (sign_up("acme"), sign_up("ann"))
+    (five, three) = (at_least(5, fact: "years"), at_least(3, fact: "years"))
+    (first, second, third) =
+      (new_form(acme, [five]), new_form(acme, [five]), new_form(acme, [three]))
+    for form in [second, first] { expect apply(ann, form, [yes]).status() == 201 }
+    for form in [first, second] {
+      reply = screening_of(ann, third)
+      expect reply.int_at("settled.0.because.size") == 1
+      expect reply.text_at("settled.0.because.0.form") == form
+      expect ann.delete("/applications/{form}/remembered/0").status() == 204
+    }
   })
 }
 

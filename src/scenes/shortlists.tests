@@ -2,8 +2,8 @@
 import tasks
 import server/scenarios { Reply, TestClient, anonymous, day, kill, start, wait }
 import ./helpers {
-  any_of, apply, band, bands, checklist, class_licenses, fact_with, log_in, new_driver_form,
-  new_form, no, sign_up, skipped, ticked, with_classes, with_server, years, yes,
+  any_of, apply, at_least, band, bands, checklist, class_licenses, fact_with, log_in,
+  new_driver_form, new_form, no, sign_up, skipped, ticked, with_classes, with_server, years, yes,
 }
 
 with scenarios
@@ -84,6 +84,20 @@ test "a shortlist is paged like the full list, and counts only those who are lis
     second = job.list("{query}&from={first.text_at("next")}")
     expect second.json_at("items") == "[{full.json_at("items.3")}]"
     expect second.json_at("next") == "null"
+  })
+}
+
+test "a from that isn't a cursor gives the first page, which holds at most 200" {
+  with_classes(() => {
+    acme = sign_up("acme")
+    job = Job { employer: acme, form: new_form(acme, [at_least(5, fact: "years")]) }
+    for (name, answer) in [("ann", no), ("ben", yes), ("cat", yes)] {
+      expect apply(sign_up(name), job.form, [answer]).status() == 201
+    }
+
+    expect job.names("fact=years&at_least=5&limit=1&from=nonsense") == "ben"
+    expect job.names("limit=1&from=nonsense") == "ann"
+    expect job.names("limit=200") == "ann ben cat" and job.list("limit=201").status() == 400
   })
 }
 
@@ -221,6 +235,8 @@ test "a filter needs one fact, and one condition that suits it" {
       reply = job.list(query)
       expect (query, reply.status()) == (query, 422)
       expect reply.text_at("error") == "bad_filter"
+      expect reply.text_at("message")
+        == "name one fact, with one of at_least or under for a number, or holds for one of its options"
     }
   })
 }
@@ -271,7 +287,8 @@ test "a misspelled shortlist is refused, and doesn't list those who don't qualif
     ] {
       reply = job.list(query)
       expect (query, reply.status()) == (query, 422) and reply.text_at("error") == "bad_filter"
-      expect reply.text_at("message").contains("fact, at_least, under, holds, limit and from")
+      expect reply.text_at("message")
+        == "the only parameters are fact, at_least, under, holds, limit and from"
     }
 
     for query in [

@@ -3,7 +3,7 @@
 // deleted. ann@example.com had joined.
 import server/scenarios { TestClient, as_user, move_clock, start }
 import ../main
-import ./helpers { apply, band, bands, new_form, screening_of }
+import ./helpers { apply, band, bands, new_form, screening_of, sign_up }
 
 with scenarios
 
@@ -80,5 +80,17 @@ test "an earlier application outlasts its form if it has been sent again" {
     for part in ["Driver", "acme", "Years: which band?"] {
       expect shown.contains(part) == is_sent_again
     }
+  })
+}
+
+test "an earlier application outlasts its form if someone has applied since, even if they withdrew" {
+  with_earlier_data(() => {
+    (fay, gus, path) = (Member.fay.client(), sign_up("gus"), "/applications/{driver}")
+    questions = fay.get("/forms/{driver}").json_at("questions")
+    expect apply(gus, driver, [band(0)]).status() == 201 and gus.delete(path).status() == 204
+    expect Member.acme.client().delete("/forms/{driver}").status() == 204
+    shown = fay.get(path)
+    expect shown.text_at("title") == "Driver" and shown.text_at("employer") == "acme"
+    expect shown.json_at("questions") == questions
   })
 }
