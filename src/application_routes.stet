@@ -3,7 +3,6 @@
 import error
 import json { Json }
 import server/http { Request, Response, SignedIn }
-import server/private_rows { Private }
 import server/verbs { Verbs }
 import ./access { Received }
 import ./application { Application, Confirmed, Refusal, Remembered }
@@ -59,8 +58,7 @@ fn confirm(caller: SignedIn<Text>, request: Request, form: Str, body: Confirmati
     prove could_be_true(state.facts, questions, sent.answers)
     key = access.writer_for(tx).key(form)
     status: u16 = if state.applications.has(key) { 200 } else { 201 }
-    state.applications.put(key, Private(tx.user_id, sent))
-    if not state.form_copies.has(form) { state.form_copies.insert(form, asked) }
+    state.save_application(key, sent, asked)
     http.json_of(status, application_view(form, sent))
   })
 }

@@ -94,6 +94,18 @@ pub fn State.coverings_for(self, questions: [Question]) -> Coverings {
   Map.of(fact_ids, id => (id, @read_fact(id, fact => copy fact.covers)))
 }
 
+// `form` is the one that it answers, which is copied unless it already has been.
+pub fn State.save_application(
+  edit self,
+  key: (Text, Text),
+  take sent: Application,
+  take form: Form,
+) {
+  @applications.put(key, Private(key.0, sent))
+  if not @form_copies.has(key.1) { @form_copies.insert(key.1, form) }
+}
+
+// The form's copy goes with its last application.
 pub fn State.remove_application(edit self, key: (Text, Text)) {
   @applications.remove(key)
   if not @has_applications_to(key.1) { @form_copies.remove(key.1) }

@@ -10,21 +10,23 @@ fn form_by(employer: Str, option: fact.OptionName = "car") -> Form {
   Form { employer, employer_name: employer, title: "Driver", questions }
 }
 
-fn application_by(name: Str) -> Private<Application> {
-  Private(name, Application {
-    applicant_name: name,
-    confirmed_at: Moment.epoch(),
-    answers: [],
-    remembered: [],
-  })
+fn application_by(name: Str) -> Application {
+  Application { applicant_name: name, confirmed_at: Moment.epoch(), answers: [], remembered: [] }
 }
+
+// Saves an application as the server does.
+fn State.apply(edit self, applicant: Str, form_id: Str) {
+  form = @forms.get(form_id) else panic("there's such a form")
+  @save_application((applicant, form_id), application_by(applicant), form)
+}
+
+fn row_of(name: Str) -> Private<Application> { Private(name, application_by(name)) }
 
 fn sample_state() -> State {
   var state = State {}
   state.facts.put("licenses", licenses(["car"]))
   state.forms.put("driver", form_by("acme"))
-  state.form_copies.put("driver", form_by("acme"))
-  state.applications.put(("ann", "driver"), application_by("ann"))
+  state.apply("ann", "driver")
   state
 }
 
@@ -79,9 +81,8 @@ test "a question suits its fact" {
 
 test "a new form has no applications" {
   expect not is_allowed("ann", state => {
-    state.applications.put(("ann", "reused"), application_by("ann"))
-    state.form_copies.put("reused", form_by("ann"))
     state.forms.put("reused", form_by("ann"))
+    state.apply("ann", "reused")
   })
 }
 
@@ -103,12 +104,9 @@ test "a removed employer's forms are deleted, and nobody else's are" {
 
 test "only its applicant can change an application" {
   expect is_allowed("ann", state => state.remove_application(("ann", "driver")))
-  expect is_allowed("bo", state => state.applications.put(("bo", "driver"), application_by("bo")))
+  expect is_allowed("bo", state => state.apply("bo", "driver"))
   expect not is_allowed(each("acme", "admin"), state => state.remove_application(("ann", "driver")))
-  expect not is_allowed(
-    "bo",
-    state => state.applications.put(("bo", "driver"), application_by("ann")),
-  )
+  expect not is_allowed("bo", state => state.applications.put(("bo", "driver"), row_of("ann")))
 }
 
 test "a form's copy is the same as the form" {
@@ -119,10 +117,7 @@ test "a form's copy is the same as the form" {
 test "a form's copy lasts just as long as its applications" {
   expect not is_allowed("acme", state => state.form_copies.remove("driver"))
   expect not is_allowed("ann", state => state.applications.remove(("ann", "driver")))
-  expect not is_allowed(
-    "ann",
-    state => state.applications.put(("ann", "other"), application_by("ann")),
-  )
+  expect not is_allowed("ann", state => state.applications.put(("ann", "other"), row_of("ann")))
   expect not is_allowed("acme", state => {
     state.forms.put("other", form_by("acme"))
     state.form_copies.put("other", form_by("acme"))
@@ -134,10 +129,7 @@ test "an applicant has at most 1,000 applications" {
   var before = sample_state()
   for i in 1..count { before.forms.put("{i}", form_by("bolt")) }
   allowed = is_allowed("ann", before: before, state => {
-    for i in 1..count {
-      state.applications.put(("ann", "{i}"), application_by("ann"))
-      state.form_copies.put("{i}", form_by("bolt"))
-    }
+    for i in 1..count { state.apply("ann", "{i}") }
   })
 
   expect allowed == (count == 1_000)
@@ -145,7 +137,7 @@ test "an applicant has at most 1,000 applications" {
 
 test "a removed applicant's applications are deleted, and nobody else's are" {
   var state = sample_state(), tx = saved_state.fake_tx("ann", Moment.epoch())
-  state.applications.put(("bo", "driver"), application_by("bo"))
+  state.apply("bo", "driver")
   state.remove_member(edit tx, "ann")
   expect state.applications.all().keys() == [("bo", "driver")]
 }

@@ -1,10 +1,18 @@
 // An employer can time their list, so the work that it takes mustn't depend on what's private.
 // These tests count the bytes that it allocates, which unlike its time are the same in every run.
+import error
 import sim
+import server/saved_state
+import ./access { Viewer, received_page, writer_for }
+import ./application { Confirmed }
 import ./fact { Fact }
+import ./form { Form }
 import ./memory
 import ./model { PersonNumber, Ranking, Shape, picked_option }
+import ./paging { Wanted }
 import ./question { Question }
+import ./shortlist { Filter }
+import ./state { State }
 
 fn viewer_named(id: Str) -> Viewer { writer_for(saved_state.fake_tx(id, Moment.epoch())) }
 
@@ -29,7 +37,7 @@ fn apply(edit state: State, applicant: Str, form_id: Str, answers: [Confirmed]) 
   form = state.forms.get(form_id) else panic("there's such a form")
   coverings = state.coverings_for(form.questions)
   sent = application.confirm(form.questions, coverings, answers, applicant, Moment.epoch())
-  state.applications.put((applicant, form_id), Private(applicant, sent))
+  state.save_application((applicant, form_id), sent, form)
 }
 
 // The full list, and a shortlist by each fact.
@@ -78,7 +86,7 @@ fn PrivateStep.take_as(self, applicant: Str, edit state: State, questions: [Ques
   viewer = viewer_named(applicant)
   match self {
     :tell_bolt(person) => apply(edit state, applicant, "bolt", answers_of(person, questions))
-    :withdraw_from_bolt => state.applications.remove(viewer.key("bolt"))
+    :withdraw_from_bolt => state.remove_application(viewer.key("bolt"))
     :forget(employer, at) => memory.forget(edit state, viewer, employer.name, at)
     :forget_all(employer) => for at in 0..questions.size {
       memory.forget(edit state, viewer, employer.name, at)
