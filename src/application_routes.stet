@@ -6,8 +6,8 @@ import server/http { Request, Response, SignedIn }
 import server/verbs { Verbs }
 import ./access { Received }
 import ./application { Application, Confirmed, Refusal, Remembered }
-import ./form_routes { QuestionView, question_views }
 import ./paging { Page, Wanted }
+import ./question_view { QuestionView, question_views }
 import ./shortlist { Filter }
 import ./state { State, could_be_true, database }
 
@@ -20,29 +20,8 @@ pub fn add_routes(edit router: http.Router<Text>) {
   router.read("GET /forms/:form/applications", list_received)
 }
 
-// The reply to confirming has none of the optional fields, and a list's items have no `questions`.
-data ApplicationView is Json {
-  form: Text,
-  title: Text? = none,
-  employer: Text? = none,
-  questions: List<QuestionView>? = none,
-  confirmed_at: Moment,
-  answers: List<Confirmed>,
-}
-
-fn application_view(form: Str, sent: Application) -> ApplicationView {
-  ApplicationView { form, confirmed_at: sent.confirmed_at, answers: sent.answers }
-}
-
-fn titled_view(state: State, form: Str, sent: Application) -> ApplicationView {
-  ApplicationView {
-    ..application_view(form, sent),
-    title: state.read_answered_form(form, asked => "{asked.title}"),
-    employer: state.read_answered_form(form, asked => copy asked.employer_name),
-  }
-}
-
 data Confirmation is Json { answers: List<Confirmed> }
+data Receipt is Json { form: Text, confirmed_at: Moment, answers: List<Confirmed> }
 
 fn confirm(caller: SignedIn<Text>, request: Request, form: Str, body: Confirmation) -> Response {
   database.write(request, caller, (state, tx) => {
@@ -59,7 +38,7 @@ fn confirm(caller: SignedIn<Text>, request: Request, form: Str, body: Confirmati
     key = access.writer_for(tx).key(form)
     status: u16 = if state.applications.has(key) { 200 } else { 201 }
     state.save_application(key, sent, asked)
-    http.json_of(status, application_view(form, sent))
+    http.json_of(status, Receipt { form, confirmed_at: sent.confirmed_at, answers: sent.answers })
   })
 }
 
@@ -93,23 +72,63 @@ fn explained(between: [Remembered]) -> Text {
   }
 }
 
-fn list(caller: SignedIn<Text>, request: Request, wanted: Wanted) -> Page<ApplicationView> {
+// The optional fields here and in `ApplicationView` are the form's. They're left out only if it was
+// deleted without ever being copied.
+data ApplicationSummary is Json {
+  form: Text,
+  title: Text? = none,
+  employer: Text? = none,
+  confirmed_at: Moment,
+  answers: List<Confirmed>,
+}
+
+fn application_summary(state: State, form: Str, sent: Application) -> ApplicationSummary {
+  Application { confirmed_at, answers, .. } = sent
+  state.read_answered_form(form, asked => ApplicationSummary {
+    form,
+    title: asked.title,
+    employer: asked.employer_name,
+    confirmed_at,
+    answers,
+  }) else ApplicationSummary { form, confirmed_at, answers }
+}
+
+fn list(caller: SignedIn<Text>, request: Request, wanted: Wanted) -> Page<ApplicationSummary> {
   database.read(request, state => {
     viewer = access.viewer_for(caller)
     rows = state.applications.all().under(viewer.id())
     page = rows.page(wanted.from, wanted.limit, ((_, form), stored) => {
-      titled_view(state, form, try access.read_own(viewer, stored))
+      application_summary(state, form, try access.read_own(viewer, stored))
     })
 
     Page { items: page.items, next: page.next }
   })
 }
 
+data ApplicationView is Json {
+  form: Text,
+  title: Text? = none,
+  employer: Text? = none,
+  questions: List<QuestionView>? = none,
+  confirmed_at: Moment,
+  answers: List<Confirmed>,
+}
+
+fn application_view(state: State, form: Str, sent: Application) -> ApplicationView {
+  Application { confirmed_at, answers, .. } = sent
+  state.read_answered_form(form, asked => ApplicationView {
+    form,
+    title: asked.title,
+    employer: asked.employer_name,
+    questions: question_views(state, asked),
+    confirmed_at,
+    answers,
+  }) else ApplicationView { form, confirmed_at, answers }
+}
+
 fn show(caller: SignedIn<Text>, request: Request, form: Str) -> ApplicationView {
   database.read(request, state => {
-    sent = access.own_application(state, access.viewer_for(caller), form)
-    questions = state.read_answered_form(form, asked => question_views(state, asked))
-    ApplicationView { ..titled_view(state, form, sent), questions }
+    application_view(state, form, access.own_application(state, access.viewer_for(caller), form))
   })
 }
 

@@ -7,7 +7,7 @@ import ./access
 import ./fact { Label }
 import ./form { Form, Questions }
 import ./paging { Page, Wanted }
-import ./question { Ask, Question }
+import ./question_view { QuestionView, question_views }
 import ./state { database, State }
 
 pub fn add_routes(edit router: http.Router<Text>) {
@@ -15,25 +15,6 @@ pub fn add_routes(edit router: http.Router<Text>) {
   router.read("GET /forms", list_own)
   router.read("GET /forms/:id", show)
   router.write("DELETE /forms/:id", delete)
-}
-
-// `question` is its position on the form, from 0.
-pub data QuestionView is Json {
-  question: Int,
-  fact: Text,
-  ask: Ask,
-  text: Text,
-  choices: List<Text>,
-}
-
-pub fn question_view(state: State, form: Form, position: Int) -> QuestionView {
-  Question { fact, ask } = form.questions[position]
-  text = state.read_fact(fact, stored => ask.wording(stored))
-  QuestionView { question: position, fact, ask, text, choices: ask.choices() }
-}
-
-pub fn question_views(state: State, form: Form) -> List<QuestionView> {
-  List.filled_by(form.questions.size, position => question_view(state, form, position))
 }
 
 data FormView is Json { id: Text, employer: Text, title: Text, questions: List<QuestionView> }

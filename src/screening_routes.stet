@@ -7,9 +7,9 @@ import server/verbs { Verbs }
 import ./access
 import ./answer { Answer }
 import ./evidence { Evidence }
-import ./form_routes { QuestionView, question_view }
 import ./memory
 import ./question { Checklist }
+import ./question_view { QuestionView, question_view }
 import ./state { database }
 
 pub fn add_routes(edit router: http.Router<Text>) {
