@@ -1,4 +1,6 @@
-// The stored data, and the rules that every change to it has to pass.
+// The stored data. state_rules.stet has the rules that every change to it has to pass.
+part state_rules, state_terms
+
 import server/private_rows { Private }
 import server/saved_state { Tx }
 import server/store
@@ -44,16 +46,6 @@ pub type State {
 pub State is store.Tables
 
 pub const database = saved_state.Database<State>.new()
-
-// What's stored for an applicant and a form. Only claims can look inside a row this way.
-pub spec fn State.application(self, applicant: Str, form_id: Str) -> Application? {
-  stored = try @applications.row((applicant, form_id))
-  stored.read(private_rows.read_as(stored.owner))
-}
-
-spec fn State.is_applied_to(self, form_id: Str) -> Bool {
-  any applicant: Text { @application(applicant, form_id) is not none }
-}
 
 pub fn State.can_ask(self, question: Question) -> Bool {
   @facts.read(question.fact, fact => question.ask.suits(fact)) == true
@@ -156,177 +148,3 @@ pub fn State.remove_member(edit self, edit tx: Tx, _member_id: Str) {
     @forms.remove(form_id)
   }
 }
-
-pub State is saved_state.Stored {
-  keeps_members = true
-
-  fn rules(before: State, after: State, edit tx: Tx) {
-    // A new table won't compile until it's listed here.
-    State { facts, forms, applications, form_copies } = after
-
-    only_staff = facts.all_changes(before.facts, (_, _, _) => tx.role >= staff_role)
-    kept_only_staff = tx.keeps_rule("only staff define facts", only_staff)
-    proved require kept_only_staff
-
-    facts_only_grow = facts.all_changes(before.facts, (_, old_fact, new_fact) => {
-      earlier = old_fact else return true
-      new_fact is some(revised) and earlier.may_become(revised)
-    })
-
-    kept_facts_only_grow = tx.keeps_rule("a fact keeps its kind and its options", facts_only_grow)
-    proved require kept_facts_only_grow
-
-    covers_stay = facts.all_changes(before.facts, (_, old_fact, new_fact) => {
-      earlier = old_fact else return true
-      new_fact is some(revised) and earlier.covers_alike(revised)
-    })
-
-    kept_covers_stay = tx.keeps_rule("a fact's earlier options cover the same", covers_stay)
-    proved require kept_covers_stay
-
-    only_own_forms = forms.all_old_rows(before.forms, form => form.employer == tx.user_id)
-      and forms.all_new_values(before.forms, form => form.employer, id => id == tx.user_id)
-
-    kept_only_own_forms =
-      tx.keeps_rule("only its employer can add or remove a form", only_own_forms)
-    proved require kept_only_own_forms
-
-    forms_are_fixed = forms.all_changes(
-      before.forms,
-      (_, old_form, new_form) => old_form is none or new_form is none,
-    )
-
-    kept_forms_are_fixed = tx.keeps_rule("a form is never edited", forms_are_fixed)
-    proved require kept_forms_are_fixed
-
-    questions_suit = forms.all_new_values(
-      before.forms,
-      form => form.questions,
-      questions => questions.all(question => after.can_ask(question)),
-    )
-
-    kept_questions_suit = tx.keeps_rule("a question suits its fact", questions_suit)
-    proved require kept_questions_suit
-
-    // An application outlasts its form, and would pass to a new one that had the same id.
-    forms_are_new = forms.all_changes(before.forms, (id, _, new_form) => {
-      new_form is none or not after.has_applications_to(id)
-    })
-
-    kept_forms_are_new = tx.keeps_rule("a new form has no applications", forms_are_new)
-    proved require kept_forms_are_new
-
-    tx.guard_rule(
-      "an employer has at most 1,000 forms",
-      forms.count_by(it => it.employer, tx.user_id) <= 1_000,
-      message: "You have too many forms. Delete one first.",
-    )
-
-    only_own_applications = applications.all_changes(
-      before.applications,
-      ((applicant, _), _, row) => applicant == tx.user_id
-        and (row is none or row?.owner == applicant),
-    )
-
-    kept_only_own_applications =
-      tx.keeps_rule("only its applicant can change an application", only_own_applications)
-    proved require kept_only_own_applications
-
-    tx.guard_rule(
-      "an applicant has at most 1,000 applications",
-      applications.count_under(tx.user_id) <= 1_000,
-      message: "You have too many applications. Withdraw one first.",
-    )
-
-    copies_are_true = form_copies.all_changes(before.form_copies, (id, _, new_copy) => {
-      new_copy is none or new_copy == forms.get(id)
-    })
-
-    kept_copies_are_true = tx.keeps_rule("a form's copy is the same as the form", copies_are_true)
-    proved require kept_copies_are_true
-
-    // An application that's older than this table may have no copy.
-    copies_last = form_copies.all_changes(
-      before.form_copies,
-      (id, _, _) => after.has_copy_as_needed(id),
-    )
-      and applications.all_changes(before.applications, ((_, id), old_row, _) => {
-        after.has_copy_as_needed(id) or (old_row is not none and not form_copies.has(id))
-      })
-
-    kept_copies_last =
-      tx.keeps_rule("a form's copy lasts just as long as its applications", copies_last)
-    proved require kept_copies_last
-
-    // These two never run, since keeping one answer may rewrite a quarter of a million statements.
-    if not tx.skips_proof {
-      proved require only_confirms_or_forgets(before, after, tx.now)
-      proved require if before.is_valid() { after.is_valid() }
-    }
-  }
-}
-
-// Whether the form's copy is as it was, unless its last application has gone and so has it.
-spec fn State.has_copy_left_of(self, before: State, form_id: Str) -> Bool {
-  is_emptied = before.is_applied_to(form_id) and not @is_applied_to(form_id)
-  identical(
-    @form_copies.row(form_id),
-    if is_emptied { none } else { before.form_copies.row(form_id) },
-  )
-}
-
-fn State.has_copy_as_needed(self, form_id: Str) -> Bool {
-  @form_copies.has(form_id) == @has_applications_to(form_id)
-}
-
-// Whether each application is either confirmed now, with a copy of its form and all that it implies
-// remembered, or is as it was but for what's been forgotten.
-spec fn only_confirms_or_forgets(before: State, after: State, now: Moment) -> Bool {
-  every applicant: Text {
-    every form_id: Text {
-      if after.application(applicant, form_id) is some(sent) {
-        (before.application(applicant, form_id) is some(earlier) and sent.is_left_of(earlier))
-          or (after.forms.row(form_id) is some(form)
-            and after.form_copies.row(form_id) is not none
-            and sent.confirmed_at == now
-            and are_choices(form.questions, sent.answers)
-            and could_be_true(after.facts, form.questions, sent.answers)
-            and means_the_same(sent.remembered, form.questions, sent.answers))
-      }
-    }
-  }
-}
-
-// Whether someone could give all of the answers, by the covers that are stored.
-pub spec fn could_be_true(
-  facts: store.Table<Text, Fact>,
-  questions: [Question],
-  answers: [Confirmed],
-) -> Bool {
-  opaque
-
-  every question in questions {
-    facts.row(question.fact) is some(fact) and any person: Person {
-      person.respects(fact.covers) and would_confirm(person, question.fact, questions, answers)
-    }
-  }
-}
-
-// Whether each application is under its owner's key, agrees with itself, and remembers only what
-// its answers imply. Once its form is deleted there's nothing to compare it with, but then it can
-// only forget.
-pub spec fn State.is_valid(self) -> Bool {
-  every applicant: Text {
-    every form_id: Text {
-      if @application(applicant, form_id) is some(sent) {
-        @applications.row((applicant, form_id))?.owner == some(applicant)
-          and sent.is_coherent()
-          and if @forms.row(form_id) is some(form) {
-            sent.remembers_only_its_answers(form.questions)
-          }
-      }
-    }
-  }
-}
-
-pub proof fn new_state_is_valid() { claim State {}.is_valid() }
