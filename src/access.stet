@@ -4,6 +4,7 @@
 import error
 import settings
 import sha256
+import url
 import server/config
 import server/http
 import server/private_rows { Private, Reader }
@@ -12,7 +13,7 @@ import ./application { Application, Confirmed }
 import ./evidence { History }
 import ./form { Form }
 import ./paging { Page, Wanted }
-import ./shortlist { Filter }
+import ./shortlist { Filter, are_all_known, check_parameters }
 import ./state { State }
 
 // Who may join.
@@ -141,16 +142,21 @@ pub fn read_received(state: State, viewer: Viewer, applicant: Str, form_id: Str)
   })
 }
 
-// One page of the applications to a form that pass the filter. Fails unless the viewer is its
-// employer, or else if the filter is bad.
+// One page of the applications to a form that pass the filter. `parameters` is the whole query that
+// `filter` and `wanted` were read from. Fails unless the viewer is the form's employer, or else if
+// a parameter is unknown or the filter is bad.
 pub fn received_page(
   state: State,
   viewer: Viewer,
   form_id: Str,
+  parameters: [url.Param],
   filter: Filter,
   wanted: Wanted,
 ) -> Page<Received> {
-  claim succeeds == (viewer.is_employer_of(state, form_id) and filter.is_sound(state))
+  claim succeeds
+    == (viewer.is_employer_of(state, form_id)
+      and are_all_known(parameters)
+      and filter.is_sound(state))
   claim if succeeds {
     every received in result.items {
       any applicant: Text { confirmed_part(state, applicant, form_id) == some(received) }
@@ -165,6 +171,7 @@ pub fn received_page(
   }
 
   form = own_form(state, viewer, form_id)
+  check_parameters(parameters)
   shortlist = filter.shortlist(state, form.questions)
   rows = state.applications.all_with_key(it => it.form, form_id)
   page = rows.page(wanted.from, wanted.limit, ((applicant, _), _) => {

@@ -8,7 +8,7 @@ import ./access { Received }
 import ./application { Application, Confirmed, Refusal, Remembered }
 import ./paging { Page, Wanted }
 import ./question_view { QuestionView, question_views }
-import ./shortlist { Filter }
+import ./shortlist { Filter, parameters_of }
 import ./state { State, could_be_true, database }
 
 // A member has one application for each form, so the form's id names it.
@@ -155,9 +155,10 @@ fn list_received(
   filter: Filter,
   wanted: Wanted,
 ) -> Page<ReceivedView> {
-  checked = filter.checked_against(request)
+  parameters = parameters_of(request)
   database.read(request, state => {
-    page = access.received_page(state, access.viewer_for(caller), form, checked, wanted)
+    viewer = access.viewer_for(caller)
+    page = access.received_page(state, viewer, form, parameters, filter, wanted)
     Page { items: page.items.map(received_view), next: page.next }
   })
 }

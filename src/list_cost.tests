@@ -50,7 +50,7 @@ fn cost_of_acmes_lists(state: State) -> List<Int> {
   ]
 
   filters.map(filter => sim.bytes_allocated(() => {
-    _ = received_page(state, acme, "acme", filter, Wanted { limit: 1 })
+    _ = received_page(state, acme, "acme", [], filter, Wanted { limit: 1 })
   }))
 }
 

@@ -5,6 +5,7 @@
 part shortlist_lemmas
 
 import error
+import format
 import url
 import server/http
 import ./answer { Answer, Finding, implications }
@@ -16,27 +17,31 @@ import ./meaning {
   Person, are_linked, are_neighbors, asks_about, asks_for_number, bearing_on, can_all_be_true,
   is_forced, is_true_of, options_of,
 }
+import ./paging { Wanted }
 import ./question { Ask, Cut, Question }
 import ./state { State }
 
 // These are lists so that a repeated one is a `bad_filter`, like any other second condition.
-pub data Filter {
+pub data Filter is http.Query {
   fact: List<Text> = [],
   at_least: List<Cut> = [],
   under: List<Cut> = [],
   holds: List<Text> = [],
-  has_unknown_parameter: Bool = false,
 }
 
-pub Filter is http.Query { skip has_unknown_parameter }
+// All that a form's list of applications reads from its query.
+const known_parameters =
+  format.names_of<Filter, http.InQuery>() + format.names_of<Wanted, http.InQuery>()
 
-// All that `Filter` and `paging.Wanted` read.
-const parameters: List<Text> = ["fact", "at_least", "under", "holds", "limit", "from"]
+pub fn parameters_of(request: http.Request) -> List<url.Param> {
+  url.parse_query(request.target().cut('?').1 else "")
+}
 
 // Reading a query drops any other parameter, so a misspelled condition would list everyone.
-pub fn Filter.checked_against(self, request: http.Request) -> Filter {
-  sent = url.parse_query(request.target().cut('?').1 else "")
-  Filter { ..self, has_unknown_parameter: sent.any(each => not parameters.has(each.name)) }
+pub fn check_parameters(sent: [url.Param]) {
+  claim succeeds == are_all_known(sent)
+
+  if sent.any(each => not known_parameters.has(each.name)) { fail unknown_parameter() }
 }
 
 // Returns none if the full list is wanted.
@@ -59,7 +64,6 @@ pub fn Filter.shortlist(self, state: State, questions: [Question]) -> Shortlist?
       }
   }
 
-  if @has_unknown_parameter { fail unknown_parameter() }
   if self == Filter {} { return none }
   condition = @condition() else fail bad_filter()
   if not state.can_ask(condition) { fail bad_filter() }
@@ -80,6 +84,7 @@ fn Filter.condition(self) -> Question? {
   Question { fact: try FactId.of(fact), ask }
 }
 
+// An error's message has to be written out, so a test compares this one with `known_parameters`.
 fn unknown_parameter() -> error.Error {
   error.new(
     422,

@@ -1,5 +1,10 @@
 import ./model { Model, PersonNumber, Ranking, Shape, every_condition, parts }
 
+test "the refusal of an unknown parameter lists just the known ones" {
+  listed = unknown_parameter().reason.trim_prefix("the only parameters are ").replace(" and ", ", ")
+  expect listed.split_text(", ").list().sorted() == known_parameters.sorted()
+}
+
 test "a shortlist agrees with the slow model, whichever questions are skipped" (
   ranking: Ranking,
   form: [(Shape, Bool); 4],

@@ -11,14 +11,16 @@ spec fn Shortlist.is_settled_by(self, answers: [Confirmed]) -> Bool {
   }
 }
 
+pub spec fn are_all_known(sent: [url.Param]) -> Bool {
+  every each in sent { known_parameters.has(each.name) }
+}
+
 spec fn Filter.condition_count(self) -> Int { @at_least.size + @under.size + @holds.size }
 
 pub spec fn Filter.is_blank(self) -> Bool { @fact.size == 0 and @condition_count() == 0 }
 
-// Whether it has no unknown parameter, and is blank or has one stored fact and one condition that
-// suits it.
+// Whether it's blank, or has one stored fact and one condition that suits it.
 pub spec fn Filter.is_sound(self, state: State) -> Bool {
-  if @has_unknown_parameter { return false }
   @is_blank()
     or (@fact.size == 1
       and @condition_count() == 1
