@@ -90,7 +90,7 @@ pub fn implied_range(ask: Ask, answer: Answer) -> Range {
 }
 
 // This looks only at the same number or the same option. `Kept.contradicts` follows covers too.
-pub fn Statement.contradicts(self, other: Statement) -> Bool {
+pub fn Statement.directly_contradicts(self, other: Statement) -> Bool {
   claim if result {
     every covers: Covers { exclude_each_other(self, other, covers) }
   }

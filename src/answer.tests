@@ -33,9 +33,9 @@ fn years(range: Range) -> Statement { Statement { fact: "years", says: :within(r
 
 test "statements contradict each other when they leave no value for the same fact" {
   (under_five, five) = (years(Range { under: 5 }), years(Range { at_least: 5 }))
-  expect five.contradicts(under_five) and under_five.contradicts(five)
-  expect not under_five.contradicts(years(Range { at_least: 4 }))
-  expect not under_five.contradicts(Statement { ..five, fact: "age" })
+  expect five.directly_contradicts(under_five) and under_five.directly_contradicts(five)
+  expect not under_five.directly_contradicts(years(Range { at_least: 4 }))
+  expect not under_five.directly_contradicts(Statement { ..five, fact: "age" })
 }
 
 test "a statement that was stored as a range means what it did" {

@@ -1,7 +1,7 @@
 // What an applicant confirmed for one form, and what the service remembers from it.
 import json { Json }
 import ./answer { Answer, Statement, accepts, implications }
-import ./covering { Covering, Coverings, Covers }
+import ./covering { Covering, Covers, CoversByFact }
 import ./kept { Kept }
 import ./knowledge { Knowledge }
 import ./meaning { Person, exclude_each_other, is_choice, is_implied, is_true_of }
@@ -32,12 +32,12 @@ pub type Refusal =
 // change, but not each other.
 pub fn confirm(
   questions: [Question],
-  coverings: Coverings,
+  covers_by_fact: CoversByFact,
   answers: [Confirmed],
   name: Str,
   now: Moment,
 ) -> Application {
-  proved require every question in questions { coverings.has(question.fact) }
+  proved require every question in questions { covers_by_fact.has(question.fact) }
   claim if succeeds { result.answers == answers and result.confirmed_at == now }
   claim if succeeds { result.applicant_name == name }
   claim if succeeds { means_the_same(result.remembered, questions, answers) }
@@ -46,26 +46,30 @@ pub fn confirm(
   }
 
   // It's refused only for the reason that's given, so any answers that someone could give pass.
-  claim if fails refusal { refusal.is_deserved(questions, coverings, answers) }
+  claim if fails refusal { refusal.is_deserved(questions, covers_by_fact, answers) }
   claim if succeeds { are_choices(questions, answers) }
-  claim if succeeds { are_possible(questions, coverings, answers) }
+  claim if succeeds { are_possible(questions, covers_by_fact, answers) }
 
   check_answers(questions, answers)
   remembered = implied_by(questions, answers)
 
   // A direct clash is the plainest to report, so it comes first.
   for at, later in remembered {
-    clash = remembered[..at].first_where(earlier => earlier.statement.contradicts(later.statement))
+    clash = remembered[..at].first_where(earlier => {
+      earlier.statement.directly_contradicts(later.statement)
+    })
+
     if clash is some(earlier) {
       spec fact = later.statement.fact
-      prove coverings.has(fact) and exclude_everyone([earlier, later], fact, coverings[fact])
-      prove not is_possible(fact, coverings[fact], remembered)
-      prove not are_possible(questions, coverings, answers)
+      prove covers_by_fact.has(fact)
+        and exclude_everyone([earlier, later], fact, covers_by_fact[fact])
+      prove not is_possible(fact, covers_by_fact[fact], remembered)
+      prove not are_possible(questions, covers_by_fact, answers)
       fail Refusal.contradictory([earlier, later])
     }
   }
 
-  for fact, covers in coverings {
+  for fact, covers in covers_by_fact {
     if contradiction_about(fact, covers, remembered) is some(between) {
       fail Refusal.contradictory(between)
     }
@@ -74,7 +78,7 @@ pub fn confirm(
   prove every fact: Text {
     any person: Person { fits_memory(person, fact, remembered) }
   } by {
-    if not coverings.has(fact) {
+    if not covers_by_fact.has(fact) {
       prove fits_memory(Person { number: 0, lacks: SpecSet<Text>() }, fact, remembered)
     }
   }
@@ -140,7 +144,8 @@ pub fn Application.forget(edit self, question: Int) {
   @remembered.retain(each => each.question != question)
 }
 
-// Of a checklist's answer, this forgets only the options that are contradicted.
+// This goes statement by statement. So a checklist's answer, or a "no" to any of several, loses
+// only the options that are contradicted, while a number's answer or a "yes" goes or stays whole.
 pub fn Application.forget_contradictions(edit self, kept: Kept) {
   claim @is_left_of(old self)
   claim every each in old @remembered {
@@ -177,10 +182,10 @@ pub spec fn are_choices(questions: [Question], answers: [Confirmed]) -> Bool {
 // Whether, for each fact, there's someone who would give all of these answers.
 pub spec fn are_possible(
   questions: [Question],
-  coverings: Coverings,
+  covers_by_fact: CoversByFact,
   answers: [Confirmed],
 ) -> Bool {
-  every fact, covers in coverings {
+  every fact, covers in covers_by_fact {
     any person: Person {
       person.respects(covers) and would_confirm(person, fact, questions, answers)
     }
@@ -220,15 +225,15 @@ pub spec fn would_confirm(
 spec fn Refusal.is_deserved(
   self,
   questions: [Question],
-  coverings: Coverings,
+  covers_by_fact: CoversByFact,
   answers: [Confirmed],
 ) -> Bool {
   match self {
     :no_such_question(_) | :answered_twice(_) | :not_a_choice(_) =>
       not are_choices(questions, answers)
-    :contradictory(between) => not are_possible(questions, coverings, answers)
+    :contradictory(between) => not are_possible(questions, covers_by_fact, answers)
       and every each in between { each.is_from(questions, answers) }
-      and any fact, covers in coverings { exclude_everyone(between, fact, covers) }
+      and any fact, covers in covers_by_fact { exclude_everyone(between, fact, covers) }
   }
 }
 

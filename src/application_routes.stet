@@ -28,8 +28,8 @@ fn confirm(caller: SignedIn<Text>, request: Request, form: Str, body: Confirmati
     asked = error.found(state.forms.get(form))
     questions = asked.questions
     name = access.writer_name(tx)
-    coverings = state.coverings_for(questions)
-    sent = application.confirm(questions, coverings, body.answers, name, tx.now) catch refusal {
+    covers = state.covers_for(questions)
+    sent = application.confirm(questions, covers, body.answers, name, tx.now) catch refusal {
       return refusal_reply(refusal)
     }
 

@@ -5,8 +5,8 @@ import ./meaning { Person, implies, lacking }
 // The options that each option covers directly.
 pub type Covers = Map<Text, List<Text>>
 
-// By the id of their fact.
-pub type Coverings = Map<Text, Covers>
+// The key is a fact's id.
+pub type CoversByFact = Map<Text, Covers>
 
 // The same pairs, each listed once, and no option that covers nothing.
 pub fn tidied(covers: Covers) -> Covers {

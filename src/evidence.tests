@@ -1,5 +1,5 @@
 import ./application { Confirmed, confirm }
-import ./covering { Coverings }
+import ./covering { CoversByFact }
 import ./question { Question }
 
 const questions: List<Question> = [
@@ -11,8 +11,8 @@ const questions: List<Question> = [
 fn counted_after(age: Duration, freshness: [(Text, FreshDays)]) -> List<Int> {
   answers = [Confirmed { question: 0, answer: :yes }, Confirmed { question: 1, answer: :no }]
   given_at = Moment.from_seconds(1_800_000_000)
-  coverings: Coverings = Map.of_pairs([("years", Map()), ("notice", Map())])
-  sent = confirm(questions, coverings, answers, "ann", given_at)
+  covers_by_fact: CoversByFact = Map.of_pairs([("years", Map()), ("notice", Map())])
+  sent = confirm(questions, covers_by_fact, answers, "ann", given_at)
   unexpired([("form", sent)], Map.of_pairs(freshness), given_at + age).map(found => found.question)
 }
 

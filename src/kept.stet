@@ -8,14 +8,14 @@ pub type Kept {
   pub readonly covers: Covers,
 
   // All that's held if the statement's option is, or all that's lacked if that's lacked.
-  settled: Set<Text>,
+  implied: Set<Text>,
 }
   claim @statement.says is not :holds_any(_)
   claim every other: Text {
     match @statement.says {
       :within(_) | :holds_any(_) => true
-      :holds(option) => @settled.has(other) == implies(@covers, option, other)
-      :lacks(option) => @settled.has(other) == implies(@covers, other, option)
+      :holds(option) => @implied.has(other) == implies(@covers, option, other)
+      :lacks(option) => @implied.has(other) == implies(@covers, other, option)
     }
   }
 
@@ -23,24 +23,25 @@ pub fn Kept.new(take statement: Statement, take covers: Covers) -> Kept {
   proved require statement.says is not :holds_any(_)
   claim result.statement == statement and identical(result.covers, covers)
 
-  settled = match statement.says {
+  implied = match statement.says {
     :within(_) => Set<Text>()
     :holds_any(_) => panic("the applicant names the one that's held")
     :holds(option) => held_with(covers, option)
     :lacks(option) => Set.of(Covering(covers).ruled_out_by([option]).keys())
   }
 
-  Kept { statement, covers, settled }
+  Kept { statement, covers, implied }
 }
 
+// Unlike `Statement.directly_contradicts`, this follows covers.
 pub fn Kept.contradicts(self, other: Statement) -> Bool {
   claim result == exclude_each_other(@statement, other, @covers)
 
   proof only_opposites_clash(@statement.says, other.says, @covers)
   other.fact == @statement.fact and match (@statement.says, other.says) {
     (:within(one), :within(another)) => one.is_apart_from(another)
-    (:holds(_), :lacks(option)) | (:lacks(_), :holds(option)) => @settled.has(option)
-    (:lacks(_), :holds_any(options)) => options.all(option => @settled.has(option))
+    (:holds(_), :lacks(option)) | (:lacks(_), :holds(option)) => @implied.has(option)
+    (:lacks(_), :holds_any(options)) => options.all(option => @implied.has(option))
     else => false
   }
 }

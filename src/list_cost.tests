@@ -35,8 +35,8 @@ fn state_with_forms(questions: List<Question>) -> State {
 
 fn apply(edit state: State, applicant: Str, form_id: Str, answers: [Confirmed]) {
   form = state.forms.get(form_id) else panic("there's such a form")
-  coverings = state.coverings_for(form.questions)
-  sent = application.confirm(form.questions, coverings, answers, applicant, Moment.epoch())
+  covers_by_fact = state.covers_for(form.questions)
+  sent = application.confirm(form.questions, covers_by_fact, answers, applicant, Moment.epoch())
   state.save_application((applicant, form_id), sent, form)
 }
 

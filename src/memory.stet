@@ -1,5 +1,5 @@
 // Reads and forgets what the service remembers of an applicant. The claims here are about the
-// tables themselves, so they also cover finding the right applications and facts.
+// tables themselves, so they also include finding the right applications and facts.
 part memory_terms, memory_lemmas
 
 import error
@@ -7,7 +7,7 @@ import server/private_rows { Private }
 import ./access { Viewer }
 import ./answer { Finding, Statement }
 import ./application { Application, Remembered, are_possible }
-import ./covering { Coverings }
+import ./covering { CoversByFact }
 import ./evidence { Evidence, is_fresh, unexpired, unexpired_in }
 import ./kept { Kept, someone_could_say_it }
 import ./meaning {
@@ -22,16 +22,16 @@ pub fn screen(state: State, viewer: Viewer, questions: [Question], now: Moment) 
   claim result.is_right(
     questions,
     all_that_counts(state, viewer.id(), now),
-    state.coverings_for(questions),
+    state.covers_for(questions),
   )
-  claim are_possible(questions, state.coverings_for(questions), result.suggestions())
+  claim are_possible(questions, state.covers_for(questions), result.suggestions())
   claim every found: Evidence {
     if result.cites(found) { counts(state, viewer.id(), now, found) }
   }
 
   history = access.history(state, viewer)
   freshness = state.freshness_of(questions.map(question => question.fact))
-  screened = screening.screen(questions, history, freshness, state.coverings_for(questions), now)
+  screened = screening.screen(questions, history, freshness, state.covers_for(questions), now)
 
   // What was screened leaves out only statements about facts that no question asks about.
   spec said = unexpired(history, freshness, now).map(found => found.statement)
@@ -55,7 +55,7 @@ pub fn screen(state: State, viewer: Viewer, questions: [Question], now: Moment) 
     questions,
     said,
     all,
-    state.coverings_for(questions),
+    state.covers_for(questions),
   )
 
   screened

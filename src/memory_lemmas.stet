@@ -52,19 +52,19 @@ proof fn only_what_is_asked_about_matters(
   questions: [Question],
   said: [Frozen<Statement>],
   all: [Frozen<Statement>],
-  coverings: Coverings,
+  covers_by_fact: CoversByFact,
 ) {
-  require screened.is_right(questions, said, coverings)
+  require screened.is_right(questions, said, covers_by_fact)
   require every question in questions {
     every finding: Finding {
       said_about(said, question.fact).has(finding) == said_about(all, question.fact).has(finding)
     }
   }
 
-  claim screened.is_right(questions, all, coverings)
+  claim screened.is_right(questions, all, covers_by_fact)
 
   prove every question in questions {
-    if coverings.get(question.fact) is some(covers) {
+    if covers_by_fact.get(question.fact) is some(covers) {
       meaning.carries_over(
         said_about(said, question.fact),
         said_about(all, question.fact),
@@ -73,7 +73,7 @@ proof fn only_what_is_asked_about_matters(
       )
     }
   } by {
-    if coverings.get(question.fact) is some(covers) {
+    if covers_by_fact.get(question.fact) is some(covers) {
       same_findings_give_the_same(
         said_about(said, question.fact),
         said_about(all, question.fact),

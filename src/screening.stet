@@ -1,7 +1,7 @@
 // Sorts a form's questions for one applicant.
 import ./answer { Answer, Finding, Statement }
 import ./application { Confirmed, are_possible, would_confirm }
-import ./covering { Covering, Coverings, Covers }
+import ./covering { Covering, Covers, CoversByFact }
 import ./evidence { Evidence, Freshness, History, unexpired }
 import ./knowledge { Knowledge }
 import ./meaning { is_in_conflict, is_open, is_settled, said_about, same_findings_give_the_same }
@@ -23,28 +23,28 @@ pub fn screen(
   questions: [Question],
   history: History,
   freshness: Freshness,
-  coverings: Coverings,
+  covers_by_fact: CoversByFact,
   now: Moment,
 ) -> Screening {
   spec said = unexpired(history, freshness, now).map(found => found.statement)
 
   // An answer that's left out could turn a conflict into a suggestion.
   proved require every question in questions { freshness.has(question.fact) }
-  proved require every question in questions { coverings.has(question.fact) }
+  proved require every question in questions { covers_by_fact.has(question.fact) }
 
   claim never panics
   claim unexpired(history, freshness, now) returns _  // So that a caller's proof can name it.
   claim result.lists_each_once(questions.size)
-  claim result.is_right(questions, said, coverings)
+  claim result.is_right(questions, said, covers_by_fact)
 
   // So `confirm` wouldn't refuse the suggestions as contradictory.
-  claim are_possible(questions, coverings, result.suggestions())
+  claim are_possible(questions, covers_by_fact, result.suggestions())
   claim every found: Evidence {
     if result.cites(found) { unexpired(history, freshness, now).has(found) }
   }
 
   sources = first_sources(unexpired(history, freshness, now))
-  known = knowledge_by_fact(sources, coverings)
+  known = knowledge_by_fact(sources, covers_by_fact)
   var screening = Screening {}
   for at, question in questions {
     invariant screening.lists_each_once(at)
@@ -54,14 +54,14 @@ pub fn screen(
         and found.example().would_give(ask, item.answer)
     }
 
-    invariant screening.is_right(questions, said, coverings)
+    invariant screening.is_right(questions, said, covers_by_fact)
     invariant every found: Evidence {
       if screening.cites(found) { sources.get(found.statement) == some(found) }
     }
 
     verdict = known[question.fact].verdict(question.ask)
     spec about = said_about(said, question.fact)
-    spec covers = coverings[question.fact]
+    spec covers = covers_by_fact[question.fact]
     prove every says: Finding {
       about.has(says) == sources.has(Statement { fact: question.fact, says })
     }
@@ -81,7 +81,7 @@ pub fn screen(
     }
   }
 
-  prove every fact, covers in coverings {
+  prove every fact, covers in covers_by_fact {
     known[fact].example().respects(covers)
       and would_confirm(known[fact].example(), fact, questions, screening.suggestions())
   }
@@ -104,14 +104,14 @@ fn first_sources(evidence: [Evidence]) -> Sources {
   sources
 }
 
-fn knowledge_by_fact(sources: Sources, coverings: Coverings) -> Map<Text, Knowledge> {
-  claim every fact, covers in coverings {
+fn knowledge_by_fact(sources: Sources, covers_by_fact: CoversByFact) -> Map<Text, Knowledge> {
+  claim every fact, covers in covers_by_fact {
     result.get(fact) is some(known) and knows_all_about(known, fact, sources, covers)
   }
 
   var known = Map<Text, Knowledge>()
-  for fact, covers in coverings {
-    invariant every done, its_covers in coverings {
+  for fact, covers in covers_by_fact {
+    invariant every done, its_covers in covers_by_fact {
       _rest.has(done)
         or (known.get(done) is some(found) and knows_all_about(found, done, sources, its_covers))
     }
@@ -165,24 +165,24 @@ pub spec fn Screening.is_right(
   self,
   questions: [Question],
   said: [Frozen<Statement>],
-  coverings: Coverings,
+  covers_by_fact: CoversByFact,
 ) -> Bool {
   are_suggestions_forced = every item in @settled {
     questions.get(item.question) is some(Question { fact, ask })
-      and coverings.get(fact) is some(covers)
+      and covers_by_fact.get(fact) is some(covers)
       and every found in item.because { found.statement.fact == fact }
       and is_settled(said_about(said, fact), covers, ask, item.answer, findings_of(item.because))
   }
 
   are_open_ones_unsettled = every at in @open {
     questions.get(at) is some(Question { fact, ask })
-      and coverings.get(fact) is some(covers)
+      and covers_by_fact.get(fact) is some(covers)
       and is_open(said_about(said, fact), covers, ask)
   }
 
   are_conflicts_real = every item in @conflicts {
     questions.get(item.question) is some(Question { fact, ask })
-      and coverings.get(fact) is some(covers)
+      and covers_by_fact.get(fact) is some(covers)
       and every found in item.between { found.statement.fact == fact }
       and is_in_conflict(said_about(said, fact), covers, ask, findings_of(item.between))
   }

@@ -9,7 +9,7 @@ type DaysAgo = Int where 0 <= it <= 4
 // One earlier form. It was answered truthfully, unless `as_if` names someone else.
 data Earlier { shape: Shape, days_ago: DaysAgo, as_if: PersonNumber? }
 
-fn coverings_of(ranking: Ranking) -> Coverings {
+fn covers_of(ranking: Ranking) -> CoversByFact {
   Map.of_pairs([("experience", Map()), ("licenses", ranking.covers())])
 }
 
@@ -20,19 +20,21 @@ fn source_of(found: Evidence, fresh: Map<Text, List<Part>>) -> Part {
 }
 
 fn check_screening(ranking: Ranking, applicant: PersonNumber, earlier: [Earlier], shapes: [Shape]) {
-  (now, model, coverings) =
-    (Moment.from_seconds(1_800_000_000), Model(ranking), coverings_of(ranking))
+  (now, model, covers_by_fact) =
+    (Moment.from_seconds(1_800_000_000), Model(ranking), covers_of(ranking))
   var history: History = [], fresh = Map<Text, List<Part>>()
   for i, form in earlier {
     (asked, speaker) = (form.shape.question(), ranking.person(form.as_if else applicant))
     answers = [Confirmed { question: 0, answer: speaker.answers(asked) }]
-    history.push(("{i}", confirm([asked], coverings, answers, "ann", now - 24h * form.days_ago)))
+    history.push(
+      ("{i}", confirm([asked], covers_by_fact, answers, "ann", now - 24h * form.days_ago))
+    )
     if form.days_ago < fresh_days { fresh["{i}"] = parts(asked, speaker) }
   }
 
   (questions, given) = (shapes.map(shape => shape.question()), fresh.values().flat_map(all => all))
   freshness: Freshness = Map.of_pairs([("experience", fresh_days), ("licenses", fresh_days)])
-  screening = screen(questions, history, freshness, coverings, now)
+  screening = screen(questions, history, freshness, covers_by_fact, now)
   expect screening.settled.size + screening.open.size + screening.conflicts.size == questions.size
   for at, asked in questions {
     relevant = model.bearing_on(asked, given)
@@ -55,7 +57,7 @@ fn check_screening(ranking: Ranking, applicant: PersonNumber, earlier: [Earlier]
 
   suggested =
     screening.settled.map(item => Confirmed { question: item.question, answer: item.answer })
-  expect confirm(questions, coverings, suggested, "ann", now).answers == suggested
+  expect confirm(questions, covers_by_fact, suggested, "ann", now).answers == suggested
 }
 
 test "a screening agrees with trying every possible applicant" (
@@ -96,7 +98,7 @@ test "an application is refused just when nobody could have given all of its ans
 
   questions = said.map(each => each.0)
   is_accepted = {
-    _ = confirm(questions, coverings_of(ranking), answers, "ann", Moment.epoch())
+    _ = confirm(questions, covers_of(ranking), answers, "ann", Moment.epoch())
     true
   } catch :contradictory(_) {
     false

@@ -99,7 +99,7 @@ fn forget(caller: SignedIn<Text>, request: Request, form: Str, question: Int) ->
   })
 }
 
-// An empty `option` counts as given, so it's refused like any other that the answer doesn't cover.
+// An empty `option` counts as given, so it's refused like any other that the answer doesn't name.
 data Choice { option: Text? }
 Choice is http.Query { null_is_none = false }
 

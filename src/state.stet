@@ -5,7 +5,7 @@ import server/private_rows { Private }
 import server/saved_state { Tx }
 import server/store
 import ./application { Application, Confirmed, are_choices, means_the_same, would_confirm }
-import ./covering { Coverings }
+import ./covering { CoversByFact }
 import ./evidence { Freshness }
 import ./fact { Fact }
 import ./form { Form }
@@ -76,7 +76,7 @@ pub fn State.freshness_of(self, fact_ids: [Text]) -> Freshness {
 }
 
 // The covers of each fact that the questions ask about.
-pub fn State.coverings_for(self, questions: [Question]) -> Coverings {
+pub fn State.covers_for(self, questions: [Question]) -> CoversByFact {
   claim every question in questions { result.has(question.fact) }
   claim every id, covers in result {
     @facts.row(id) is some(fact) and identical(fact.covers, covers)

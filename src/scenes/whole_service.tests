@@ -18,7 +18,7 @@ type Days = Int where 1 <= it <= 3
 type License = car | bus | truck | van
 
 // Keeping and forgetting pick one of the answers ever given, even if it no longer counts. `keep`
-// names something that the answer covered, and `keep_naming` may not.
+// picks an option that the answer named, and `keep_naming` may not.
 type Action =
   | apply(Who, FormNumber, as_if: PersonNumber, skips_first: Bool)
   | keep(u8, part: u8)
