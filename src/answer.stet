@@ -1,5 +1,12 @@
 // Answers, and what they imply.
-import server/store
+//
+// What an answer implies is held in four types, each of which adds to the one before:
+// - A `Finding` is one thing that's said, such as "at least 5" or "holds class A".
+// - A `Statement` adds the fact that it's about.
+// - A `Remembered` (application.stet) adds the question that it came from, and is what's stored.
+// - An `Evidence` (evidence.stet) adds the form and when it expires, and is what's shown.
+part answer_v1
+
 import ./covering { Covers }
 import ./fact { OptionName }
 import ./meaning { Person, exclude_each_other, is_choice, is_implied, is_true_of, options_of }
@@ -27,27 +34,6 @@ pub fn Finding.options(self) -> List<Text> {
 }
 
 pub data Statement { fact: Text, says: Finding }
-
-pub Statement is store.Row {
-  version = 2
-
-  fn upgrade(take old: StatementV1) -> Statement {
-    says: Finding = match old.subject.option {
-      none => :within(Range { at_least: old.range.at_least, under: old.range.under })
-      some(option) => if old.range.at_least > 0 { :holds(option) } else { :lacks(option) }
-    }
-
-    Statement { fact: old.subject.fact, says }
-  }
-}
-
-// Older data has an option as a number, which is 0 if it isn't held. No answer left an empty range.
-data StatementV1 { subject: Subject, range: RangeV1 }
-  where if range.under is some(end) { range.at_least < end } else { true }
-
-data Subject { fact: Text, option: Text? = none }
-data RangeV1 { at_least: Size = 0, under: Size? = none }
-pub StatementV1 is store.Row
 
 pub fn accepts(ask: Ask, answer: Answer) -> Bool {
   claim result == is_choice(ask, answer)

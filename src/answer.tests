@@ -46,6 +46,6 @@ test "a statement that was stored as a range means what it did" {
     ("car", RangeV1 { under: 1 }, :lacks("car")),
   )
 
-  stored = StatementV1 { subject: Subject { fact: "a", option }, range }
+  stored = StatementV1 { subject: SubjectV1 { fact: "a", option }, range }
   expect Statement.upgrade(stored) == Statement { fact: "a", says }
 }
