@@ -1,7 +1,9 @@
 // Runs the built server on the most that one applicant can store: 1,000 applications, each to a
-// form with the most questions and the longest options. One applicant ticks checklists, and two
-// more say "yes" to any of several, with facts that have the most covers. Then an employer
-// shortlists a crowd of applicants by one of those facts.
+// form with the most questions and the longest options. `main` goes through these scenarios:
+// - Ann ticks checklists, and keeps an answer that contradicts all of her other applications.
+// - Staff remove her, and then the employer whose 1,000 forms she applied to.
+// - Bo and Cy say "yes" to any of several, with facts that have the most covers.
+// - An employer shortlists a crowd of applicants by one of those facts.
 import exec
 import json { Json }
 import settings
@@ -16,6 +18,8 @@ const crowd_size = 500  // One address can't sign up many more at once.
 const longest_option = 80
 const years = "years-with-the-longest-id-that-there-is_"
 const licenses = "licenses-with-the-longest-id-there-is___"
+const yes = `"yes"`
+const no = `"no"`
 const password: Literal = "a long password"
 
 fn start() -> exec.Child {
@@ -53,90 +57,136 @@ fn signed_in(path: Url, name: Str) -> web.Client {
   api
 }
 
-fn option_names(from: Int, count: Int) -> List<Text> {
-  List.filled_by(count, i => "{from + i}".pad_start(longest_option, 'x'))
+// Facts, questions and answers are all JSON.
+fn question(fact: Str, kind: Str, options: List<Text>) -> Text {
+  json.object().put("fact", fact).object("ask", json.object().put(kind, options)).finish()
 }
 
-fn define_facts(staff: web.Client) {
-  _ = call(staff, "PUT", "/facts/{years}", `{"label":"Years","kind":"number","fresh_days":30}`)
-  kind = json.object().put("options", option_names(0, 500))
-  fact = json.object().put("label", "Licenses").object("kind", kind).put("fresh_days", 30)
-  _ = call(staff, "PUT", "/facts/{licenses}", fact.finish())
+// Returns the form's id.
+fn new_form(employer: web.Client, questions: [Text]) -> Text {
+  call(employer, "POST", "/forms", `{"title":"Driver","questions":[` + questions.join(",") + "]}")
+    .at("id")
+    .text()
+}
+
+// Answers the form's first questions, in order.
+fn apply(applicant: web.Client, form: Str, answers: [Text]) {
+  confirmed = List.filled_by(answers.size, i => "\{\"question\":{i},\"answer\":{answers[i]}}")
+  _ = call(applicant, "PUT", "/applications/{form}", `{"answers":[` + confirmed.join(",") + "]}")
+}
+
+// Keeps what the answer to the form's first question says of the option.
+fn keep(applicant: web.Client, form: Str, option: Str) {
+  _ = call(applicant, "POST", "/applications/{form}/remembered/0/keep?option={option}")
+}
+
+// Logs how long the work took, and returns that.
+fn timed<E>(what: Literal, work: fn() fails E) -> Duration {
+  started = Clock.monotonic()
+  work()
+  took = Clock.monotonic() - started
+  Log.line("{what} took {took}")
+  took
+}
+
+fn expect_screening(applicant: web.Client, form: Str, settled: Int, conflicts: Int) {
+  took = timed("a screening", () => {
+    screening = call(applicant, "GET", "/forms/{form}/screening")
+    sizes = ["settled", "open", "conflicts"].map(list => screening.at(list).items().count())
+    if sizes != [settled, 0, conflicts] { panic("the screening is wrong") }
+  })
+
+  if took > 2s { panic("the screening is too slow") }
+}
+
+// A removed member's rows are deleted in the background, so this waits until they have gone.
+fn remove<E>(staff: web.Client, name: Str, has_gone: fn() -> Bool fails E) {
+  started = Clock.monotonic()
+  _ = call(staff, "DELETE", "/members/{name}")
+  while not has_gone() {
+    if Clock.monotonic() - started > 30s { panic("a removed member's rows are still there") }
+    _ = tasks.sleep(20ms)
+  }
+
+  Log.line("removing {name} took {Clock.monotonic() - started}")
+}
+
+fn option_names(from: Int, count: Int) -> List<Text> {
+  List.filled_by(count, i => option_name(from + i))
+}
+
+fn option_name(number: Int) -> Text { "{number}".pad_start(longest_option, 'x') }
+
+fn licenses_fact(covers: Map<Text, List<Text>>) -> Text {
+  json.object()
+    .put("label", "Licenses")
+    .object("kind", json.object().put("options", option_names(0, 500)))
+    .put("fresh_days", 30)
+    .put("covers", covers)
+    .finish()
 }
 
 fn checklist_options(position: Int) -> List<Text> {
   option_names(position * options_per_checklist, options_per_checklist)
 }
 
-fn largest_form() -> Text {
+// Returns the forms' ids.
+fn build_largest_forms(staff: web.Client, employer: web.Client) -> List<Text> {
+  _ = call(staff, "PUT", "/facts/{years}", `{"label":"Years","kind":"number","fresh_days":30}`)
+  _ = call(staff, "PUT", "/facts/{licenses}", licenses_fact(Map()))
+  bands = json.object().put("bands", List.filled_by(20, cut => cut + 1))
+  about_years = json.object().put("fact", years).object("ask", bands).finish()
   questions = List.filled_by(question_count, i => {
-    (fact, ask) = if i < checklist_count {
-      (licenses, json.object().put("checklist", checklist_options(i)))
+    if i < checklist_count {
+      question(licenses, "checklist", checklist_options(i))
     } else {
-      (years, json.object().put("bands", List.filled_by(20, cut => cut + 1)))
+      about_years
     }
-
-    json.object().put("fact", fact).object("ask", ask).finish()
   })
 
-  `{"title":"Driver","questions":[` + questions.join(",") + "]}"
+  List.filled_by(application_count, _ => new_form(employer, questions))
 }
 
 // The applicant has every license, but for the first `missing` of each checklist.
-fn answers(missing: Int) -> Text {
-  confirmed = List.filled_by(question_count, i => {
-    answer = if i < checklist_count {
-      json.object().put("ticked", copy checklist_options(i)[missing..])
-    } else {
-      json.object().put("band", 7)
-    }
-
-    json.object().put("question", i).object("answer", answer).finish()
+fn largest_answers(missing: Int) -> List<Text> {
+  List.filled_by(question_count, i => {
+    if i >= checklist_count { return `{"band":7}` }
+    json.object().put("ticked", copy checklist_options(i)[missing..]).finish()
   })
-
-  `{"answers":[` + confirmed.join(",") + "]}"
 }
 
-fn expect_screening(ann: web.Client, form: Str, settled: Int, conflicts: Int) {
-  started = Clock.monotonic()
-  screening = call(ann, "GET", "/forms/{form}/screening")
-  took = Clock.monotonic() - started
-  Log.line("a screening took {took}")
-  if took > 2s { panic("the screening is too slow") }
-  sizes = ["settled", "open", "conflicts"].map(list => screening.at(list).items().count())
-  if sizes != [settled, 0, conflicts] { panic("the screening is wrong") }
+fn screen_many_checklists(edit server: exec.Child, employer: web.Client, forms: [Text]) {
+  (ann, with_licenses) = (signed_in("/join", "ann"), largest_answers(missing: 0))
+  for form in forms { apply(ann, form, with_licenses) }
+  last = forms[application_count - 1]
+  expect_screening(ann, last, settled: question_count, conflicts: 0)
+  _ = call(ann, "GET", "/applications?limit=200")
+  _ = call(employer, "GET", "/forms/{last}/applications")
+
+  // This contradicts every other application, and keeping it rewrites them all.
+  apply(ann, last, largest_answers(missing: 1))
+  undisputed = question_count - checklist_count
+  expect_screening(ann, last, settled: undisputed, conflicts: checklist_count)
+  _ = timed("keeping an answer", () => keep(ann, last, option_name(0)))
+
+  // All of that is really on the disk.
+  _ = exec.stop(server, :kill, 0s)
+  server = start()
+  expect_screening(ann, last, settled: undisputed + 1, conflicts: checklist_count - 1)
 }
 
-// Her applications are deleted in the background, so this waits for that.
-fn remove_applicant(staff: web.Client, acme: web.Client, form: Str) {
-  started = Clock.monotonic()
-  _ = call(staff, "DELETE", "/members/ann")
-  while call(acme, "GET", "/forms/{form}/applications").at("items").items().count() > 0 {
-    if Clock.monotonic() - started > 30s {
-      panic("a removed member's applications are still there")
-    }
-
-    _ = tasks.sleep(20ms)
-  }
-
-  Log.line("removing the applicant took {Clock.monotonic() - started}")
+fn remove_applicant(staff: web.Client, acme: web.Client, forms: [Text]) {
+  last = forms[application_count - 1]
+  remove(staff, "ann", () => {
+    call(acme, "GET", "/forms/{last}/applications").at("items").items().count() == 0
+  })
 }
 
 // Fay applies to every one of Acme's forms, and reads them all once Acme has gone.
 fn remove_employer(staff: web.Client, forms: [Text]) {
   fay = signed_in("/join", "fay")
-  for form in forms {
-    _ = call(fay, "PUT", "/applications/{form}", `{"answers":[]}`)
-  }
-
-  started = Clock.monotonic()
-  _ = call(staff, "DELETE", "/members/acme")
-  while fay.send("/forms/{forms[0]}", web.Request {}).status() != 404 {
-    if Clock.monotonic() - started > 30s { panic("a removed member's forms are still there") }
-    _ = tasks.sleep(20ms)
-  }
-
-  Log.line("removing the employer took {Clock.monotonic() - started}")
+  for form in forms { apply(fay, form, []) }
+  remove(staff, "acme", () => fay.send("/forms/{forms[0]}", web.Request {}).status() == 404)
   for form in forms {
     if call(fay, "GET", "/applications/{form}").at("questions").items().count() != question_count {
       panic("an application has lost its questions")
@@ -145,8 +195,6 @@ fn remove_employer(staff: web.Client, forms: [Text]) {
 
   _ = call(staff, "DELETE", "/members/fay")
 }
-
-fn option_name(number: Int) -> Text { option_names(number, 1)[0] }
 
 fn covering_id(number: Int) -> Text { "{number}".pad_start(licenses.size, 'x') }
 
@@ -160,85 +208,67 @@ fn covering_fact() -> Text {
     covers[option_name(i)] = option_names(0, if i < 452 { 3 } else { 2 })
   }
 
-  kind = json.object().put("options", option_names(0, 500))
-  json.object()
-    .put("label", "Licenses")
-    .object("kind", kind)
-    .put("fresh_days", 30)
-    .put("covers", covers)
-    .finish()
+  licenses_fact(covers)
 }
 
-fn question(fact: Int, kind: Str, options: List<Text>) -> Text {
-  json.object()
-    .put("fact", covering_id(fact))
-    .object("ask", json.object().put(kind, options))
-    .finish()
+// These two ask about one of the facts that have covers, by its number.
+fn any_of(fact: Int, options: List<Text>) -> Text { question(covering_id(fact), "any_of", options) }
+
+fn checklist(fact: Int, options: List<Text>) -> Text {
+  question(covering_id(fact), "checklist", options)
 }
 
-// The member builds the form, since an employer has only 1,000.
-fn new_form(member: web.Client, questions: [Text]) -> Text {
-  call(member, "POST", "/forms", `{"title":"Driver","questions":[` + questions.join(",") + "]}")
-    .at("id")
-    .text()
-}
-
-// Gives the same answer to every question of a new form, and returns the form's id.
-fn answer_all(member: web.Client, questions: [Text], answer: Str) -> Text {
-  form = new_form(member, questions)
-  confirmed = List.filled_by(questions.size, i => {
-    json.object().put("question", i).put("answer", answer).finish()
-  })
-
-  _ = call(member, "PUT", "/applications/{form}", `{"answers":[` + confirmed.join(",") + "]}")
+// Gives the same answer to every question of a new form, and returns the form's id. The applicant
+// builds it, since an employer has only 1,000.
+fn answer_all(applicant: web.Client, questions: [Text], answer: Text) -> Text {
+  form = new_form(applicant, questions)
+  apply(applicant, form, List.filled(questions.size, answer))
   form
 }
 
 // No two of these are the same. Three of the options are high in the chain, and one is outside it.
 fn nth_any_of(fact: Int, n: Int) -> Text {
   numbers = [200 + n % 50, 250 + n / 50 % 50, 300 + n / 2_500, 400 + n % 100]
-  question(fact, "any_of", numbers.map(option_name))
+  any_of(fact, numbers.map(option_name))
 }
 
 // Bo's last "yes" settles 398 options, and each of 49,950 earlier ones almost does.
 fn screen_many_yeses(bo: web.Client, employer: web.Client) {
   for form in 0..application_count - 1 {
-    _ = answer_all(bo, List.filled_by(50, i => nth_any_of(0, form * 50 + i)), "yes")
+    _ = answer_all(bo, List.filled_by(50, i => nth_any_of(0, form * 50 + i)), yes)
   }
 
-  last = answer_all(bo, [question(0, "any_of", option_names(398, 2))], "yes")
-  checklists = List.filled_by(checklist_count, i => question(0, "checklist", checklist_options(i)))
+  last = answer_all(bo, [any_of(0, option_names(398, 2))], yes)
+  checklists = List.filled_by(checklist_count, i => checklist(0, checklist_options(i)))
   expect_screening(bo, new_form(employer, checklists), settled: checklist_count, conflicts: 0)
 
   // Every one of those options covers option 0, so keeping its denial forgets them all.
   _ = call(bo, "DELETE", "/applications/{last}")
-  denial = new_form(employer, [question(0, "any_of", option_names(0, 1))])
-  _ = call(bo, "PUT", "/applications/{denial}", `{"answers":[{"question":0,"answer":"no"}]}`)
+  denial = new_form(employer, [any_of(0, option_names(0, 1))])
+  apply(bo, denial, [no])
   expect_screening(bo, last, settled: 0, conflicts: 1)
-  started = Clock.monotonic()
-  _ = call(bo, "POST", "/applications/{denial}/remembered/0/keep?option={option_name(0)}")
-  Log.line("keeping a denial took {Clock.monotonic() - started}")
+  _ = timed("keeping a denial", () => keep(bo, denial, option_name(0)))
   expect_screening(bo, last, settled: 1, conflicts: 0)
 }
 
 // Cy has a contradiction of 51 statements about each of 50 facts.
 fn screen_many_conflicts(cy: web.Client, employer: web.Client) {
   for fact in 0..question_count {
-    lowest = [question(fact, "any_of", option_names(0, 50))]
-    _ = answer_all(cy, lowest, "yes")
-    _ = answer_all(cy, lowest, "no")
+    lowest = [any_of(fact, option_names(0, 50))]
+    _ = answer_all(cy, lowest, yes)
+    _ = answer_all(cy, lowest, no)
   }
 
   for form in 2 * question_count..application_count {
     _ = answer_all(
       cy,
       List.filled_by(question_count, i => nth_any_of(form % 50, form * 50 + i)),
-      "yes",
+      yes,
     )
   }
 
   form = new_form(employer, List.filled_by(question_count, fact => {
-    question(fact, "checklist", option_names(0, 4))
+    checklist(fact, option_names(0, 4))
   }))
 
   expect_screening(cy, form, settled: 0, conflicts: question_count)
@@ -247,9 +277,10 @@ fn screen_many_conflicts(cy: web.Client, employer: web.Client) {
 fn screen_with_covers(staff: web.Client) {
   fact = covering_fact()
   for number in 0..question_count { _ = call(staff, "PUT", "/facts/{covering_id(number)}", fact) }
-  started = Clock.monotonic()
-  _ = call(staff, "PUT", "/facts/{covering_id(0)}", fact.replace("Licenses", "Permits"))
-  Log.line("revising a fact took {Clock.monotonic() - started}")
+  _ = timed("revising a fact", () => {
+    _ = call(staff, "PUT", "/facts/{covering_id(0)}", fact.replace("Licenses", "Permits"))
+  })
+
   _ = call(staff, "GET", "/facts?limit=200")
 
   bolt = signed_in("/join", "bolt")
@@ -259,34 +290,25 @@ fn screen_with_covers(staff: web.Client) {
 
 fn expect_shortlist(employer: web.Client, form: Str, option: Int, count: Int) {
   (fact, held) = (covering_id(0), option_name(option))
-  started = Clock.monotonic()
-  page = call(employer, "GET", "/forms/{form}/applications?fact={fact}&holds={held}&limit=200")
-  took = Clock.monotonic() - started
-  Log.line("a shortlist took {took}")
+  took = timed("a shortlist", () => {
+    page = call(employer, "GET", "/forms/{form}/applications?fact={fact}&holds={held}&limit=200")
+    if page.at("items").items().count() != count { panic("the shortlist is wrong") }
+  })
+
   if took > 2s { panic("the shortlist is too slow") }
-  if page.at("items").items().count() != count { panic("the shortlist is wrong") }
 }
 
 // Each applicant's denials rule out most options. That leaves several behind their "yes", all of
 // which cover option 0. A shortlist that has nobody goes through every application.
 fn shortlist_a_crowd(employer: web.Client) {
-  denied = [2, 52, 400].map(from => question(0, "any_of", option_names(from, 50)))
-  affirmed = question(0, "any_of", option_names(0, 1) + option_names(451, 49))
+  denied = [2, 52, 400].map(from => any_of(0, option_names(from, 50)))
+  affirmed = any_of(0, option_names(0, 1) + option_names(451, 49))
   form = new_form(employer, denied + [affirmed])
-  confirmed = List.filled_by(4, i => {
-    json.object().put("question", i).put("answer", if i < 3 { "no" } else { "yes" }).finish()
-  })
 
   // Hashing a password is slow, so they join in three queues.
   _ = tasks.map_index(3, queue => {
     for number in queue..crowd_size by 3 {
-      applicant = signed_in("/join", "applicant{number}")
-      _ = call(
-        applicant,
-        "PUT",
-        "/applications/{form}",
-        `{"answers":[` + confirmed.join(",") + "]}",
-      )
+      apply(signed_in("/join", "applicant{number}"), form, [no, no, no, yes])
     }
   })
 
@@ -296,36 +318,10 @@ fn shortlist_a_crowd(employer: web.Client) {
 
 fn main() {
   var server = start()
-  staff = signed_in("/login", "staff")
-  define_facts(staff)
-  (acme, ann) = (signed_in("/join", "acme"), signed_in("/join", "ann"))
-  (form, with_licenses) = (largest_form(), answers(missing: 0))
-  forms =
-    List.filled_by(application_count, _ => "{call(acme, "POST", "/forms", form).at("id").text()}")
-  for id in forms { _ = call(ann, "PUT", "/applications/{id}", with_licenses) }
-  last = forms[application_count - 1]
-  expect_screening(ann, last, settled: question_count, conflicts: 0)
-  _ = call(ann, "GET", "/applications?limit=200")
-  _ = call(acme, "GET", "/forms/{last}/applications")
-
-  // This contradicts every other application, and keeping it rewrites them all.
-  _ = call(ann, "PUT", "/applications/{last}", answers(missing: 1))
-  expect_screening(ann, last, settled: question_count - checklist_count, conflicts: checklist_count)
-  started = Clock.monotonic()
-  _ = call(ann, "POST", "/applications/{last}/remembered/0/keep?option={checklist_options(0)[0]}")
-  Log.line("keeping an answer took {Clock.monotonic() - started}")
-
-  // All of that is really on the disk.
-  _ = exec.stop(server, :kill, 0s)
-  server = start()
-  expect_screening(
-    ann,
-    last,
-    settled: question_count - checklist_count + 1,
-    conflicts: checklist_count - 1,
-  )
-
-  remove_applicant(staff, acme, last)
+  (staff, acme) = (signed_in("/login", "staff"), signed_in("/join", "acme"))
+  forms = build_largest_forms(staff, acme)
+  screen_many_checklists(edit server, acme, forms)
+  remove_applicant(staff, acme, forms)
   remove_employer(staff, forms)
   screen_with_covers(staff)
   shortlist_a_crowd(signed_in("/join", "crux"))
