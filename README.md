@@ -1,72 +1,162 @@
 # Screening Questions Asked Once
 
-An HTTP service where employers build application forms from shared facts, and an applicant's
-earlier answers settle any new questions that they imply. Someone who has told one employer that
-they have at least five years of experience is suggested "yes" when another asks for three.
+This is an HTTP service for a job board, which saves applicants from answering nearly the same question
+for every employer. The board's staff define facts, such as years of experience, and employers build
+application forms from them. An applicant's earlier answers then settle any new questions that they imply.
+Someone who has told one employer that they have at least five years of experience is suggested "yes"
+when another asks for three. An employer sees only the answers that were confirmed for their own form.
 
-## Running it
+It's proved that an answer is suggested only when the applicant's unexpired answers leave no other, and
+that an application is only opened for its applicant or its employer. How requests are read and replies
+are written is only tested. [The last section](#whats-proved-and-whats-tested) has the whole list.
 
-    stet build
-    STAFF_NAME=staff STAFF_PASSWORD='a long password' tmp/main
+## Trying it
 
-It listens on 127.0.0.1:8080 (`HOST`, `PORT`) and keeps its data in data/ (`DATA`). Set `HOSTS` to
-the names that it's reached by. Each new `STAFF_NAME` that it's started with adds a member of staff,
-unless a member has already taken that name, in which case it logs a warning. `ADMIN_NAME` and
-`ADMIN_PASSWORD` add an admin in the same way, who has the rights of staff and may also remove staff.
-A name is only added once, so a restart doesn't bring back someone who was removed.
-
-**A stolen admin account can't be removed.** Nobody outranks an admin, so a thief who changes its
-password keeps it, even against a new admin.
-
-Data from earlier releases opens as it is. Going back to one may take a backup, and does once anyone
-has applied under this release.
-
-**A public board should set `JOIN_KEY`.** `POST /join` then needs exactly that value in a `join-key`
-header, and otherwise gets 403 `join_key`. Logging in needs no key. Make it long and random, since
-guesses at it aren't limited. If it's unset or empty, anyone may join.
-
-**Members who were let in can still fill the server.** With `STET_MEMORY=1G`, the sixth account to fill
-its quotas with the largest forms and applications filled it. Then nobody can apply (507), and it may also
-refuse to screen, keep, forget or withdraw. Removing those members makes room again.
-
-**`/healthz` only says that the server is answering.** It can say `ok` while nothing can be saved, as when
-memory or the disk is full, or the data folder has gone.
-
-**What's deleted may stay in the data files for a day,** and in backups for as long as they're kept.
-
-## An example
+Build the server, and start it with one member of staff. It listens on 127.0.0.1:8080, and keeps its data
+in data/. Before you let anyone else use it, read [Running a board](#running-a-board).
 
 ```sh
-api() { token=$1 path=$2; shift 2; curl -s "127.0.0.1:8080$path" -H "Authorization: Bearer $token" "$@"; }
+stet build
+STAFF_NAME=staff STAFF_PASSWORD='a long password' tmp/main
+```
+
+Run the rest in another terminal, which needs curl and Python. It expects a server with no data yet. First,
+staff define two facts, and the employers Acme and Bolt each build a form.
+
+```sh
+api() { token=$1 route=$2; shift 2; curl -s -w '\n' "127.0.0.1:8080$route" -H "Authorization: Bearer $token" "$@"; }
 field() { python3 -c "import json, sys; print(json.load(sys.stdin)['$1'])"; }
 token() { curl -s "127.0.0.1:8080/$1" -d "name=$2&password=a+long+password" | field token; }
 staff=$(token login staff) acme=$(token join acme) bolt=$(token join bolt) ann=$(token join ann)
 
-api $staff /facts/experience -X PUT --json '{"label":"Years of experience","kind":"number","fresh_days":180}'
-api $staff /facts/licenses -X PUT --json '{"label":"Licenses","kind":{"options":["car","bus"]},"fresh_days":365}'
+api $staff /facts/experience -X PUT --json '{"label":"Years of experience","kind":"number","fresh_days":180}' > /dev/null
+api $staff /facts/licenses -X PUT --json '{"label":"Licenses","kind":{"options":["car","bus"]},"fresh_days":365}' > /dev/null
 
-first=$(api $acme /forms --json '{"title":"Driver","questions":[
+driver=$(api $acme /forms --json '{"title":"Driver","questions":[
   {"fact":"experience","ask":{"at_least":5}}]}' | field id)
-second=$(api $bolt /forms --json '{"title":"Courier","questions":[
+courier=$(api $bolt /forms --json '{"title":"Courier","questions":[
   {"fact":"experience","ask":{"at_least":3}},
   {"fact":"licenses","ask":{"checklist":["car"]}}]}' | field id)
-
-api $ann /applications/$first -X PUT --json '{"answers":[{"question":0,"answer":"yes"}]}'
-api $ann /forms/$second/screening      # Question 0 is settled as "yes", and question 1 is open.
-api $bolt /forms/$second/applications  # Bolt sees nothing until Ann confirms.
-api $ann /applications/$second -X PUT --json '{"answers":[
-  {"question":0,"answer":"yes"}, {"question":1,"answer":{"ticked":["car"]}}]}'
-api $bolt /forms/$second/applications  # Bolt sees "at least 3", and never "at least 5".
-
-api $acme "/forms/$first/applications?fact=experience&at_least=4"   # Acme's shortlist has Ann.
-api $bolt "/forms/$second/applications?fact=experience&at_least=4"  # Bolt's doesn't: she told it only 3.
-api $bolt "/forms/$second/applications?fact=licenses&holds=car"     # This one has her.
 ```
+
+Ann tells Acme that she has at least five years, and then asks for a screening of Bolt's form.
+
+```sh
+api $ann /applications/$driver -X PUT --json '{"answers":[{"question":0,"answer":"yes"}]}' > /dev/null
+api $ann /forms/$courier/screening | python3 -m json.tool --indent 2
+```
+
+Her answer to Acme settles Bolt's first question as "yes", and the second is still open. Your ids and
+times will differ.
+
+```json
+{
+  "settled": [
+    {
+      "question": 0,
+      "fact": "experience",
+      "ask": {
+        "at_least": 3
+      },
+      "text": "Years of experience: at least 3?",
+      "choices": [
+        "yes",
+        "no"
+      ],
+      "answer": "yes",
+      "because": [
+        {
+          "form": "06647a07cfda50bed7b3227ed6fb33bc",
+          "question": 0,
+          "fact": "experience",
+          "at_least": 5,
+          "expires_at": "2027-07-06T12:32:20.215Z"
+        }
+      ]
+    }
+  ],
+  "open": [
+    {
+      "question": 1,
+      "fact": "licenses",
+      "ask": {
+        "checklist": [
+          "car"
+        ]
+      },
+      "text": "Licenses: which of these do you have?",
+      "choices": [
+        "car"
+      ]
+    }
+  ],
+  "conflicts": []
+}
+```
+
+Bolt sees nothing until Ann confirms her answers. It then learns that she has at least three years, and
+never that she has five. So a shortlist of those with at least four has her for Acme, but not for Bolt.
+
+```sh
+api $bolt /forms/$courier/applications
+api $ann /applications/$courier -X PUT --json '{"answers":[
+  {"question":0,"answer":"yes"}, {"question":1,"answer":{"ticked":["car"]}}]}' > /dev/null
+api $bolt /forms/$courier/applications
+api $acme "/forms/$driver/applications?fact=experience&at_least=4"
+api $bolt "/forms/$courier/applications?fact=experience&at_least=4"
+```
+
+```json
+{"items":[],"next":null}
+{"items":[{"applicant":"ann","confirmed_at":"2027-01-07T12:32:20.298Z","answers":[{"question":0,"answer":"yes"},{"question":1,"answer":{"ticked":["car"]}}]}],"next":null}
+{"items":[{"applicant":"ann","confirmed_at":"2027-01-07T12:32:20.215Z","answers":[{"question":0,"answer":"yes"}]}],"next":null}
+{"items":[],"next":null}
+```
+
+## Running a board
+
+The server takes its settings from these environment variables.
+
+| Variable | What it sets |
+|-|-|
+| `HOST`, `PORT` | The address to listen on, in place of 127.0.0.1:8080. |
+| `HOSTS` | The names that the server is reached by. |
+| `DATA` | The folder for its data, in place of data/. |
+| `STAFF_NAME`, `STAFF_PASSWORD` | A member of staff to add. |
+| `ADMIN_NAME`, `ADMIN_PASSWORD` | An admin to add, who has the rights of staff and may also remove staff. |
+| `JOIN_KEY` | A key that new members need. If it's unset or empty, anyone may join. |
+
+Each new name that the server is started with adds a member of staff or an admin, unless a member has
+already taken that name, in which case it logs a warning. A name is only added once, so a restart doesn't
+bring back someone who was removed.
+
+**A public board should set `JOIN_KEY`.** `POST /join` then needs exactly that value in a `join-key`
+header, and otherwise gets 403 `join_key`. Logging in needs no key. Make it long and random, since
+guesses at it aren't limited.
+
+**A stolen admin account can't be removed.** Nobody outranks an admin, so a thief who changes its
+password keeps it, even against a new admin.
+
+**Members who were let in can still fill the server.** With `STET_MEMORY=1G`, it takes about six or seven
+accounts that fill their quotas with the largest forms and applications. That figure is rough, and varies
+from run to run. Then nobody can apply (507), and the server may also refuse to screen, keep, forget or
+withdraw. Removing those members makes room again.
+
+**`/healthz` only says that the server is answering.** It can say `ok` while nothing can be saved, as when
+memory or the disk is full, or the data folder has gone.
+
+**What's deleted, withdrawn or forgotten may stay in the data files for a day,** and in backups for as
+long as they're kept.
+
+**Going back to an earlier release may take a backup,** though data from earlier releases opens as it is.
+The server now copies a form when someone applies to it. Once it has copied one, going back to a release
+that didn't copy forms does take a backup.
 
 ## Questions and answers
 
 A fact is a `number`, which is 0 or more, or a list of `options`, each of which is held or not.
-Questions and bands are named by their position, from 0.
+Questions and bands are named by their position, from 0. NOTES.md has the limits on their sizes, and the
+finer rules.
 
 | `ask` | About | `answer` |
 |-|-|-|
@@ -139,12 +229,13 @@ list's cursors gives the first page. A shortlist is refused with the first of th
 ### Reading an application
 `GET /applications/:form` shows the form's `title`, `employer` and `questions` as `GET /forms/:id` does,
 worded from each fact's present label. Each item of `GET /applications` has the `title` and `employer`.
-They stay after the form or its employer's account has gone, and after answers expire or are forgotten.
-They go when the applicant withdraws. For every other purpose, a deleted form gets 404.
+The server copies a form when someone applies to it, so these stay after the form or its employer's account
+has gone, and after answers expire or are forgotten. They go when the applicant withdraws. For every other
+purpose, a deleted form gets 404.
 
-**An application from before this release may lose them.** It shows them while its form exists, and
-afterwards only if someone applied to that form, or applied again, under this release. Where they're lost,
-they're left out, and its answers still settle questions.
+**An application from before forms were copied may lose them.** It shows them while its form exists, and
+afterwards only if someone has applied to that form, or applied again, since the server began copying
+forms. Where they're lost, they're left out, and its answers still settle questions.
 
 ## Routes
 
@@ -182,7 +273,8 @@ member's id, which has the time.
 ## What's proved, and what's tested
 
 The proofs are about calls that return, and they trust sign-in and the store. What questions and
-answers mean is written out for them in src/meaning.stet.
+answers mean is written out for them in src/meaning.stet. `stet prove` checks the proofs, and
+`stet test --scripts` runs the tests.
 
 ### Proved of a screening, from the stored applications and facts
 - A remembered answer counts exactly while it's younger than its fact's `fresh_days`.
@@ -214,8 +306,9 @@ answers mean is written out for them in src/meaning.stet.
   condition, by the fact's stored covers.
 - An application qualifies whenever its answers could all be true and settle the condition. That everyone
   who qualifies then appears on a page is only tested.
-- A filter is accepted just when no unknown parameter was found, and it's empty or has one stored fact
-  and one condition that suits it. Reading it from the query, and finding those, are only tested.
+- The employer's request is accepted just when each of its parameters is a known one, and its filter is
+  empty or has one stored fact and one condition that suits it. Reading those from the query, and which
+  names are known, are only tested.
 
 ### Proved of clearing up after a deleted or removed account
 - Clearing up removes all of that member's forms and applications, and nobody else's. It removes a
@@ -249,6 +342,7 @@ that's loaded from disk, beyond the store's own check for damage. The proofs of 
 forgotten, and with what result, rely on it. It doesn't say which route may make which of those changes.
 
 ### Checked at run time
+The server checks these as it runs:
 - That whoever removes another member outranks them. The library checks that on every call, and
   package.stet forbids its ways round the check.
 - The quotas of 1,000 forms and 1,000 applications, on every change.
@@ -256,6 +350,7 @@ forgotten, and with what result, rely on it. It doesn't say which route may make
 - That a new form's id has no applications left from a deleted form, each time that one is built.
 
 ### Only tested
+These are tested, and not proved:
 - That the routes pass on the right caller, name, form, answers, option and time, save what's confirmed,
   delete what's withdrawn, and write the results out as JSON faithfully.
 - How questions and errors are worded.
@@ -281,4 +376,5 @@ forgotten, and with what result, rely on it. It doesn't say which route may make
   the longest options, that takes about 0.15 s for 500 applicants, and took 3.5 s for 20,000 by hand.
 
 The test "each route keeps members apart" prints three "not tested" notes, about requests that it makes
-up and the server rightly refuses. The two tests after it in src/scenes/privacy.tests cover those cases.
+up and the server rightly refuses. The two tests after it in src/scenes/privacy.tests try
+those cases.
